@@ -1,0 +1,32 @@
+# Notes
+
+## Open questions
+SPEC.md leaves these open. Each says what the program does for now.
+
+1. **How much does each sign count?** SPEC.md names the three signs and gives no weights. The points
+   in README.md are our own, modeled on the usual field checklists, and haven't been tried against
+   real avalanches. A forecaster should review them.
+2. **Which side of an interface gets the credit?** A hardness jump counts for the softer layer, and
+   a jump in grain size for the coarser one. A change of grain type counts for both, and so does a
+   fracture that's exactly on the interface.
+3. **What if no layer shows any sign?** The pit is stored with no failure layer. That doesn't say
+   that the slope is safe.
+4. **What's the recorded depth?** The observer gives it with the upload, and the layers have to
+   reach from the surface to exactly that depth. A file that was cut short is then a gap.
+5. **What format is a profile file?** CSV, with depths measured down from the surface. CAAML isn't
+   read.
+6. **Who may use the service?** Only people whom the forecast office has added, since a made-up pit
+   could mislead a forecast. Each of them sees every pit.
+
+## What must always hold
+1. The layer that I'm shown is one of the profile's own, and lies within the pit's recorded depth.
+2. No layer scores more than the one that I'm shown, and of two that score the same I get the
+   shallower.
+3. I'm never shown a layer that has no hardness jump, no grain change and no test fracture.
+4. If a test broke the snow, I'm never told that the pit has no failure layer.
+5. A profile whose layers overlap or leave a gap is rejected, and I'm told at which depths.
+6. Once I'm told that my pit is stored, it stays as I sent it, with its files, until I or the office
+   withdraw it. Sending it again doesn't make a second one.
+7. An open map shows each new pit without my reloading it.
+
+## Other rules
