@@ -30,3 +30,4 @@ SPEC.md leaves these open. Each says what the program does for now.
 7. An open map shows each new pit without my reloading it.
 
 ## Other rules
+- A pit may be dated up to 24 hours ahead of the server's clock, to allow for a wrong time zone.

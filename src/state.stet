@@ -1,0 +1,37 @@
+// The stored data, and the rules that every change to it has to pass.
+import server/saved_state { Tx }
+import server/store
+
+// The role of the forecast office's own account. Everyone else has role 0.
+pub const office_role = 1
+
+pub type SiteName = Text where 1 <= it.char_count() <= 120
+
+pub type Degrees = Decimal(6)
+pub type Latitude = Degrees where -90 <= it <= 90
+pub type Longitude = Degrees where -180 <= it <= 180
+
+// Where and when a pit was dug.
+pub data Visit { site: SiteName, latitude: Latitude, longitude: Longitude, observed_at: Moment }
+
+pub data Pit { observer_id: Text, received_at: Moment, visit: Visit }
+
+// A pit's id comes from `tx.new_id()`, so the table is in order of arrival.
+pub type State { pub pits: store.Table<Text, Pit> = store.Table() }
+pub State is store.Tables
+
+pub const database = saved_state.Database<State>.new()
+
+pub State is saved_state.Stored {
+  keeps_members = true
+
+  fn rules(before: State, after: State, edit tx: Tx) {
+    State { pits } = after  // A new table won't compile until it's listed here.
+
+    by_sender = pits.all_new_values(before.pits, pit => pit.observer_id, id => id == tx.user_id)
+    tx.guard_rule("a pit's observer is the member who sent it", by_sender)
+
+    never_edited = pits.all_changes(before.pits, (_, was, now) => was is none or now is none)
+    tx.guard_rule("a stored pit is never edited", never_edited)
+  }
+}

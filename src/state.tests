@@ -1,0 +1,27 @@
+// These tests break each rule in `State.rules` on purpose, since the routes never do.
+
+fn pit_by(observer_id: Str) -> Pit {
+  visit = Visit { site: "Bowl", latitude: 46.8, longitude: 9.8, observed_at: Moment.epoch() }
+  Pit { observer_id, received_at: Moment.epoch(), visit }
+}
+
+// Returns whether the rules let `user_id` make this edit, when Ann has stored the pit "first".
+fn is_allowed(user_id: Str, make_edit: fn(edit State)) -> Bool {
+  var before = State {}
+  before.pits.insert("first", pit_by("ann"))
+  var after = copy before, tx = saved_state.fake_tx(user_id, Moment.epoch())
+  make_edit(edit after)
+  saved_state.run_rules(before, after, edit tx)
+  tx.broken_rule is none
+}
+
+test "a pit's observer is the member who sent it" {
+  expect is_allowed("bo", state => state.pits.insert("second", pit_by("bo")))
+  expect not is_allowed("bo", state => state.pits.insert("second", pit_by("ann")))
+}
+
+test "a stored pit is never edited" {
+  expect not is_allowed("ann", state => {
+    _ = state.pits.update("first", pit => { pit.visit.site = "Ridge" })
+  })
+}
