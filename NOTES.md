@@ -31,3 +31,4 @@ SPEC.md leaves these open. Each says what the program does for now.
 
 ## Other rules
 - A pit may be dated up to 24 hours ahead of the server's clock, to allow for a wrong time zone.
+- A disabled member's pits are kept. Someone who forgets their password needs a new account.

@@ -1,14 +1,22 @@
-// Logging in and out.
-import server/http { Anyone, NoLimit, Request, Response, SignedIn }
+// Accounts. Nobody signs up: the forecast office adds each observer and forecaster.
+import error
+import json { Json }
+import server/account { Password }
+import server/http { Anyone, NoLimit, Request, Response, SignedIn, Staff }
 import server/members
 import server/verbs { Verbs }
 import ./state { database }
 
 pub fn add_routes(edit router: http.Router<Text>) {
   router.write("POST /logout", log_out)
+  router.write("POST /members/:name/disable", disable_member)
 
   // These hash a password, so they get a longer time limit.
-  router.with(members.slow, group => { group.write("POST /login", log_in) })
+  router.with(members.slow, group => {
+    group.write("POST /login", log_in)
+    group.write("POST /members", add_member)
+    group.write("PUT /me/password", change_password)
+  })
 }
 
 // server/members limits the rate of this itself.
@@ -18,4 +26,35 @@ fn log_in(_: Anyone<NoLimit>, request: Request) -> Response {
 
 fn log_out(caller: SignedIn<Text>, request: Request) -> Response {
   members.log_out(request, caller, database)
+}
+
+data NewMember is Json { name: Text, password: Text }
+
+fn add_member(office: Staff<Text>, request: Request, new: NewMember) -> Response {
+  password = members.hash_password(new.password, database)
+  database.write(request, office, (_, tx) => {
+    http.json_of(201, members.add_account(edit tx, new.name, password, database).to_member())
+  })
+}
+
+// The account is kept, so that its pits still show who dug them.
+fn disable_member(office: Staff<Text>, request: Request, name: Str) -> Response {
+  database.write(request, office, (_, tx) => {
+    member = error.found(tx.members.by_name(name))
+    members.disable(edit tx, member.id, members.as_staff(office), database)
+    http.empty(204)
+  })
+}
+
+data PasswordChange is Json { password: Password, new_password: Password }
+
+fn change_password(caller: SignedIn<Text>, request: Request, change: PasswordChange) -> Response {
+  members.new_password(
+    request,
+    caller,
+    change.password,
+    change.new_password,
+    database,
+    (_, member) => { http.json_of(200, member) },
+  )
 }

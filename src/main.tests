@@ -1,4 +1,5 @@
 // These tests run the real server on a simulated network, disk and clock.
+import json
 import multipart
 import server/scenarios { Reply, TestClient, anonymous, as_user, kill, start, stored_rows }
 
@@ -9,6 +10,16 @@ fn with_server(scene: fn()) {
 fn log_in(name: Str) -> TestClient {
   as_user(name)
     .with_login(anonymous().post("/login", "name={name}&password={name}+password", :form))
+}
+
+fn add_member(by: TestClient, name: Str) -> Reply {
+  by.post("/members", json.object().put("name", name).put("password", "{name} password").finish())
+}
+
+// Has the office add a member, and returns them logged in.
+fn new_member(name: Str) -> TestClient {
+  expect add_member(log_in("office"), name).status() == 201
+  log_in(name)
 }
 
 // The form for a valid pit, which a test can change. A field that's none is left out.
@@ -68,5 +79,29 @@ test "a bad field is refused by its name" with scenarios {
     }
 
     expect stored_rows("pits").is_empty()
+  })
+}
+
+test "only the office adds and disables members" with scenarios {
+  with_server(() => {
+    (office, ann, bo) = (log_in("office"), new_member("ann"), new_member("bo"))
+    expect add_member(anonymous(), "eve").status() == 401
+    expect add_member(ann, "eve").status() == 403
+    expect add_member(office, "ann").status() == 409
+
+    expect bo.post("/members/ann/disable", "").status() == 403
+    expect send(ann).status() == 201
+    expect office.post("/members/ann/disable", "").status() == 204
+    expect send(ann).status() == 401
+    expect office.post("/members/eve/disable", "").status() == 404
+  })
+}
+
+test "a member can replace the password that the office gave them" with scenarios {
+  with_server(() => {
+    change = `{"password":"ann password","new_password":"only mine now"}`
+    expect new_member("ann").put("/me/password", change).status() == 200
+    expect anonymous().post("/login", "name=ann&password=ann+password", :form).status() == 401
+    expect anonymous().post("/login", "name=ann&password=only+mine+now", :form).status() == 200
   })
 }
