@@ -1,0 +1,70 @@
+import ./snow { Hardness }
+
+const header = "top_cm,bottom_cm,hardness,grain_type,grain_size_mm\n"
+
+const hoar = Layer {
+  top: 35,
+  bottom: 35.5,
+  hardness: Hardness { hand_test: :fist, grade: :harder },
+  grain_type: :surface_hoar,
+  grain_size: 4.25,
+}
+
+expect read_layers("{header}35,35.5,F+,SH,4.25\n") == [hoar]
+expect read_layers("{header}35,35.5,F+,SH,") == [Layer { ..hoar, grain_size: none }]
+
+test "a spreadsheet's export is read, whatever its columns' order and case" {
+  file = "\u{feff}Hardness; Top_cm;Notes;bottom_cm;grain_size_mm;grain_type\r\n"
+    + "f+; 35 ;\"thin; upright\";35.5;4.25;SHsu\r\n;;;;;\r\n"
+  expect read_layers(file) == [hoar]
+}
+
+test "any layers read back as they were written" (first: Layer, rest: List<Layer>) {
+  layers = [first] + rest
+  var file = copy header
+  for layer in layers {
+    size = layer.grain_size?.text() else ""
+    file.add("{layer.top},{layer.bottom},{layer.hardness.code()},{layer.grain_type.code},{size}\n")
+  }
+
+  expect read_layers(file) == layers
+}
+
+test "a bad row is refused with its line and what's wrong" {
+  (row, words) = each(
+    ("-1,20,F,PP,1", "top_cm"),
+    (",20,F,PP,1", "top_cm"),
+    ("10,20.05,F,PP,1", "bottom_cm"),
+    ("10,1e300,F,PP,1", "bottom_cm"),
+    ("20,10,F,PP,1", "bottom at 10.0 cm isn't deeper than its top at 20.0 cm"),
+    ("10,10,F,PP,1", "isn't deeper"),
+    ("10,20,soft,PP,1", "hardness"),
+    ("10,20,F,powder,1", "grain_type"),
+    ("10,20,F,PP,0", "grain_size_mm"),
+    ("10,20,F,PP,1-2", "grain_size_mm"),
+    ("10,20,F,PP", "cells"),
+    ("10,20,F,\"PP,1", "quote"),
+  )
+
+  expect read_layers("{header}0,10,F,PP,1\n{row}\n") fails e
+    and e.line == 3
+    and e.problem.contains(words)
+}
+
+expect read_layers("") fails BadFile { line: none, problem: "it has no layers" }
+expect read_layers(header) fails BadFile { line: none, problem: "it has no layers" }
+expect read_layers([0xff, 0xd8]) fails BadFile { line: none, problem: "it isn't UTF-8 text" }
+
+expect read_layers("top_cm,hardness\n0,F") fails BadFile {
+  line: none,
+  problem: "it has no column bottom_cm",
+}
+
+test "a file may have 1,000 layers, and no more" {
+  expect read_layers(header + "0,1,F,PP,1\n".repeat(1_000)).size == 1_000
+  expect read_layers(header + "0,1,F,PP,1\n".repeat(1_001)) fails BadFile { line: none, .. }
+}
+
+test "no bytes cause a panic" (bytes: List<u8>) {
+  _ = read_layers(concat([each("", header), bytes])) catch _ {}
+}
