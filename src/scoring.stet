@@ -1,0 +1,107 @@
+// Scores a layer by the signs that it may fail. README.md has the same points as a table.
+import ./snow { Layer, Millimeters, thirds_per_step }
+import ./stability { Fracture, Taps, Trigger }
+
+pub type Points = Int where 0 <= it <= 9
+pub data Score { hardness: Points, grains: Points, tests: Points }
+
+pub fn Score.total(self) -> Int { @hardness + @grains + @tests }
+
+pub fn score(layers: [Layer], at: Int, fractures: [Fracture]) -> Score {
+  require 0 <= at < layers.size
+  claim (result.hardness > 0) == has_hardness_jump(layers, at)
+  claim (result.grains > 0) == has_grain_change(layers, at)
+  claim (result.tests > 0) == has_fracture(layers[at], fractures)
+
+  // The surface and the pit's floor aren't interfaces. There a layer stands in for its missing
+  // neighbor, and so shows no change.
+  layer = layers[at]
+  above = if at > 0 { layers[at - 1] } else { layer }
+  below = if at + 1 < layers.size { layers[at + 1] } else { layer }
+  Score {
+    hardness: max(hardness_points(layer, above), hardness_points(layer, below)),
+    grains: max(grain_points(layer, above), grain_points(layer, below)),
+    tests: test_points(layer, fractures),
+  }
+}
+
+// A point for each whole step that the layer is softer by, up to three.
+fn hardness_points(layer: Layer, neighbor: Layer) -> Points {
+  ((neighbor.hardness.thirds() - layer.hardness.thirds()) / thirds_per_step).clamp(0, 3)
+}
+
+const size_jump: Millimeters = 0.5
+
+fn grain_points(layer: Layer, neighbor: Layer) -> Points {
+  for_type = if layer.grain_type == neighbor.grain_type {
+    0
+  } else if layer.grain_type.is_persistent {
+    3
+  } else {
+    1
+  }
+
+  is_coarser = layer.grain_size is some(size)
+    and neighbor.grain_size is some(other)
+    and size - other >= size_jump
+  if is_coarser { for_type + 1 } else { for_type }
+}
+
+// Only the weakest result counts, so that repeating a test doesn't outweigh a worse one. A fracture
+// on an interface counts for both of its layers, and their other signs decide between them.
+fn test_points(layer: Layer, fractures: [Fracture]) -> Points {
+  var most: Points = 0
+  for fracture in fractures {
+    if layer.top <= fracture.depth <= layer.bottom {
+      most = max(most, trigger_points(fracture.trigger))
+    }
+  }
+
+  most
+}
+
+fn trigger_points(trigger: Trigger) -> Points {
+  match trigger {
+    :compression(taps) | :arrested_column(taps) => tap_points(taps)
+    :propagating_column(taps) => tap_points(taps) + 2
+    :rutschblock(1..=3) => 7
+    :rutschblock(4..=5) => 5
+    :rutschblock(_) => 3
+  }
+}
+
+// The first ten taps are from the wrist, the next ten from the elbow and the rest from the
+// shoulder.
+table tap_points(taps: Taps) -> Points {
+  0..=10  => 7
+  11..=20 => 5
+  else    => 3
+}
+
+// ## The three signs, for claims. They say nothing of points.
+
+// A neighbor is at least one step harder.
+pub spec fn has_hardness_jump(layers: [Layer], at: Int) -> Bool {
+  any other in 0..layers.size {
+    are_neighbors(at, other) and layers[other].hardness.thirds() >= layers[at].hardness.thirds() + 3
+  }
+}
+
+// A neighbor's grains are of another type, or at least half a millimeter finer.
+pub spec fn has_grain_change(layers: [Layer], at: Int) -> Bool {
+  any other in 0..layers.size {
+    are_neighbors(at, other)
+      and (layers[other].grain_type != layers[at].grain_type
+        or (layers[at].grain_size is some(size)
+          and layers[other].grain_size is some(finer)
+          and finer + 0.5 <= size))
+  }
+}
+
+pub spec fn has_fracture(layer: Layer, fractures: [Fracture]) -> Bool {
+  any fracture in fractures {
+    layer.top <= fracture.depth and fracture.depth <= layer.bottom
+  }
+}
+
+spec fn are_neighbors(a: Int, b: Int) -> Bool { a == b + 1 or b == a + 1 }
