@@ -32,3 +32,7 @@ SPEC.md leaves these open. Each says what the program does for now.
 ## Other rules
 - A pit may be dated up to 24 hours ahead of the server's clock, to allow for a wrong time zone.
 - A disabled member's pits are kept. Someone who forgets their password needs a new account.
+- A form with a field that we don't know is refused, so that a misspelled `test` isn't lost. So is a
+  fracture that's deeper than its pit. An empty `test` is skipped.
+- A pit's failure layer is worked out each time it's shown, so a change to the points applies to old
+  pits too.

@@ -2,6 +2,7 @@
 import json
 import multipart
 import server/scenarios { Reply, TestClient, anonymous, as_user, kill, start, stored_rows }
+import ./samples { profile_text }
 
 fn with_server(scene: fn()) {
   scenarios.run(main, settings: ["OFFICE_NAME=office", "OFFICE_PASSWORD=office password"], scene)
@@ -28,6 +29,9 @@ data PitForm {
   latitude: Text? = "46.83",
   longitude: Text? = "9.81",
   observed_at: Text? = "2027-03-01T09:30:00+01:00",
+  depth_cm: Text? = "120",
+  tests: List<Text> = ["ECTP14@35", "CTN"],
+  profile: Text? = profile_text("0,15,F,PP,1 15,35,1F,RG,0.3 35,36,F,SH,4 36,120,P,RG,"),
 }
 
 fn PitForm.parts(self) -> List<multipart.Part> {
@@ -36,6 +40,9 @@ fn PitForm.parts(self) -> List<multipart.Part> {
   if @latitude is some(text) { parts.push(:field("latitude", text)) }
   if @longitude is some(text) { parts.push(:field("longitude", text)) }
   if @observed_at is some(text) { parts.push(:field("observed_at", text)) }
+  if @depth_cm is some(text) { parts.push(:field("depth_cm", text)) }
+  for text in @tests { parts.push(:field("test", text)) }
+  if @profile is some(text) { parts.push(:file("profile", "pit.csv", "text/csv", text)) }
   parts
 }
 
@@ -48,14 +55,66 @@ fn send(client: TestClient, form: PitForm = PitForm {}) -> Reply {
   send_parts(client, form.parts())
 }
 
-test "a pit is stored, and survives a crash" with scenarios {
+test "a pit is stored with its failure layer, and survives a crash" with scenarios {
   with_server(() => {
     expect send(anonymous()).status() == 401
-    expect send(log_in("office")).status() == 201
+    ann = new_member("ann")
+    added = send(ann)
+    expect added.status() == 201
+    expect added.text_at("observer") == "ann" and added.text_at("site") == "North Bowl"
+    expect added.json_at("tests") == `["ECTP14@35","CTN"]` and added.int_at("layers.size") == 4
+    expect added.json_at("failure_layer")
+      == `{"number":3,"top_cm":35.0,"bottom_cm":36.0,`
+        + `"hardness":"F","grain_type":"SH","grain_size_mm":4.00,`
+        + `"score":{"hardness":3,"grains":4,"tests":7,"total":14}}`
 
     kill()
     start([])
-    expect stored_rows("pits").size == 1
+    path = "/pits/{added.text_at("id")}"
+    expect log_in("office").get(path).body == added.body
+    expect anonymous().get(path).status() == 401
+    expect ann.get("/pits/unknown").status() == 404
+  })
+}
+
+test "a pit with no sign of weakness is stored with no failure layer" with scenarios {
+  with_server(() => {
+    form = PitForm { profile: profile_text("0,50,P,RG,1 50,120,P,RG,1"), tests: ["", "ECTX"] }
+    expect send(log_in("office"), form).json_at("failure_layer") == "null"
+  })
+}
+
+test "gaps and overlaps are rejected with their depths" with scenarios {
+  with_server(() => {
+    form = PitForm { profile: profile_text("0,20,F,PP,1 22.5,60,P,RG,1 55,130,P,RG,1") }
+    reply = send(log_in("office"), form)
+    expect reply.status() == 422 and reply.text_at("error") == "bad_layers"
+    expect reply.text_at("message")
+      == "no layer covers 20.0 to 22.5 cm; "
+        + "layers overlap from 55.0 to 60.0 cm; the layers reach 130.0 cm, but the pit is 120.0 cm deep"
+    expect reply.json_at("faults")
+      == `[{"kind":"gap","from_cm":20.0,"to_cm":22.5},`
+        + `{"kind":"overlap","from_cm":55.0,"to_cm":60.0},`
+        + `{"kind":"below_pit","from_cm":120.0,"to_cm":130.0}]`
+    expect stored_rows("pits").is_empty()
+  })
+}
+
+test "a profile file that can't be read is rejected with its line" with scenarios {
+  with_server(() => {
+    reply =
+      send(log_in("office"), PitForm { profile: profile_text("0,20,F,PP,1 20,120,hard,RG,1") })
+    expect reply.status() == 422 and reply.text_at("error") == "bad_profile_file"
+    expect reply.text_at("message").starts_with("profile, line 3: hardness must be")
+  })
+}
+
+test "a misspelled field is refused, and not ignored" with scenarios {
+  with_server(() => {
+    form = PitForm {}
+    var parts = form.parts()
+    parts.push(each(:field("tests", "CT3@35"), :file("tests", "tests.txt", "", "CT3@35")))
+    expect send_parts(log_in("office"), parts).text_at("field") == "tests"
   })
 }
 
@@ -71,6 +130,13 @@ test "a bad field is refused by its name" with scenarios {
       ("longitude", PitForm { longitude: "-181" }),
       ("observed_at", PitForm { observed_at: "2027-03-01" }),
       ("observed_at", PitForm { observed_at: "2027-03-02T10:00:00Z" }),
+      ("depth_cm", PitForm { depth_cm: none }),
+      ("depth_cm", PitForm { depth_cm: "0" }),
+      ("test", PitForm { tests: ["CT12@35", "CT12"] }),
+      ("test", PitForm { tests: ["CT12@120.1"] }),
+      ("test", PitForm { tests: List.filled(101, "CTN") }),
+      ("profile", PitForm { profile: none }),
+      ("profile", PitForm { profile: "\n".repeat(500_001) }),
     ]
 
     for (field, form) in cases {

@@ -1,6 +1,9 @@
 // The stored data, and the rules that every change to it has to pass.
+import server/attachments
 import server/saved_state { Tx }
 import server/store
+import ./profile { Profile }
+import ./stability { TestResult }
 
 // The role of the forecast office's own account. Everyone else has role 0.
 pub const office_role = 1
@@ -14,7 +17,15 @@ pub type Longitude = Degrees where -180 <= it <= 180
 // Where and when a pit was dug.
 pub data Visit { site: SiteName, latitude: Latitude, longitude: Longitude, observed_at: Moment }
 
-pub data Pit { observer_id: Text, received_at: Moment, visit: Visit }
+// What the observer found. Its failure layer is worked out when it's read, so it can't be stale.
+pub data Report { visit: Visit, profile: Profile, tests: List<TestResult> }
+
+pub data Pit {
+  observer_id: Text,
+  received_at: Moment,
+  report: Report,
+  profile_file: attachments.File,
+}
 
 // A pit's id comes from `tx.new_id()`, so the table is in order of arrival.
 pub type State { pub pits: store.Table<Text, Pit> = store.Table() }
@@ -24,6 +35,7 @@ pub const database = saved_state.Database<State>.new()
 
 pub State is saved_state.Stored {
   keeps_members = true
+  keeps_files = true
 
   fn rules(before: State, after: State, edit tx: Tx) {
     State { pits } = after  // A new table won't compile until it's listed here.

@@ -1,8 +1,10 @@
 // These tests break each rule in `State.rules` on purpose, since the routes never do.
+import ./samples { layers_in }
 
 fn pit_by(observer_id: Str) -> Pit {
   visit = Visit { site: "Bowl", latitude: 46.8, longitude: 9.8, observed_at: Moment.epoch() }
-  Pit { observer_id, received_at: Moment.epoch(), visit }
+  report = Report { visit, profile: Profile(10, layers_in("0,10,F,PP,1")), tests: [] }
+  Pit { observer_id, received_at: Moment.epoch(), report, profile_file: attachments.fake_file() }
 }
 
 // Returns whether the rules let `user_id` make this edit, when Ann has stored the pit "first".
@@ -22,6 +24,6 @@ test "a pit's observer is the member who sent it" {
 
 test "a stored pit is never edited" {
   expect not is_allowed("ann", state => {
-    _ = state.pits.update("first", pit => { pit.visit.site = "Ridge" })
+    _ = state.pits.update("first", pit => { pit.report.visit.site = "Ridge" })
   })
 }

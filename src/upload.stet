@@ -1,14 +1,80 @@
 // Reads the form that an observer uploads.
 import error
-import multipart { Fields }
+import multipart { Fields, Form }
 import time
 import unicode
-import ./state { Degrees, Latitude, Longitude, SiteName, Visit }
+import ./profile { PitDepth, Profile }
+import ./profile_file
+import ./snow
+import ./stability { TestResult }
+import ./state { Degrees, Latitude, Longitude, Report, SiteName, Visit }
 
 // A wrong time zone can put an honest observer's time this far ahead of the server's.
 const clock_slack = 24h
 
-pub fn read_visit(fields: Fields, now: Moment) -> Visit {
+const max_profile_bytes = 500_000
+const max_tests = 100
+
+const text_fields = ["site", "latitude", "longitude", "observed_at", "depth_cm", "test"]
+const file_fields = ["profile"]
+
+// It borrows its files from the form.
+pub data Upload { report: Report, profile_file: [u8] }
+
+pub fn read(form: Form, now: Moment) -> Upload {
+  refuse_unknown_parts(form)
+  visit = read_visit(form.fields, now)
+  depth = read_field(form.fields, "depth_cm", "must be 0.1 to 10000, to at most 1 place", text => {
+    PitDepth.of(try snow.parse_depth(text))
+  })
+
+  tests = read_tests(form.fields, depth)
+  file = form.file("profile") else fail bad_field("profile", "is needed")
+  if file.content.size > max_profile_bytes {
+    fail bad_field("profile", "may have at most {max_profile_bytes} bytes")
+  }
+
+  layers = profile_file.read_layers(file.content)
+  Upload {
+    report: Report { visit, profile: Profile(depth, layers), tests },
+    profile_file: file.content,
+  }
+}
+
+// If a misspelled `test` were ignored, its fracture would be silently left out of the score.
+fn refuse_unknown_parts(form: Form) {
+  for (name, _) in form.fields.all {
+    if not text_fields.has(name) { fail bad_field(name, "isn't one of this form's text fields") }
+  }
+
+  for file in form.files {
+    name = file.header.field_name
+    if not file_fields.has(name) { fail bad_field(name, "isn't one of this form's file fields") }
+  }
+}
+
+fn read_tests(fields: Fields, pit_depth: PitDepth) -> List<TestResult> {
+  var tests = List<TestResult>()
+  for i, text in fields.get_all("test") {
+    if text.is_blank() { continue }  // A browser sends the inputs that were left empty.
+    if tests.size == max_tests {
+      fail bad_field("test", "may be sent at most {max_tests} times")
+    }
+
+    test = stability.parse(text)
+      else fail bad_field("test", "number {i + 1} must be like CT12@35, ECTP14@35, RB3@40 or ECTX")
+
+    if test is :broke(fracture) and fracture.depth > pit_depth {
+      fail bad_field("test", "a fracture at {fracture.depth} cm is below the pit's {pit_depth} cm")
+    }
+
+    tests.push(test)
+  }
+
+  tests
+}
+
+fn read_visit(fields: Fields, now: Moment) -> Visit {
   site = read_field(fields, "site", "must have 1 to 120 characters", text => SiteName.of(text))
   latitude = read_field(fields, "latitude", "must be -90 to 90, to at most 6 places", text => {
     Latitude.of(try Degrees.read(text))

@@ -1,0 +1,114 @@
+// What clients are sent. These are types of their own, so that a stored row can change without
+// changing the API.
+import format { Flat }
+import json { Json }
+import server/members { Members }
+import ./failure_layer { Finding }
+import ./profile { BadProfile, FaultKind }
+import ./profile_file { BadFile }
+import ./snow { Depth, GrainSize, Layer }
+import ./stability
+import ./state { Latitude, Longitude, Pit }
+
+pub data LayerView {
+  top_cm: Depth,
+  bottom_cm: Depth,
+  hardness: Text,
+  grain_type: Text,
+  grain_size_mm: GrainSize?,
+}
+
+pub LayerView is Json { writes_null = true }
+
+pub data ScoreView { hardness: Int, grains: Int, tests: Int, total: Int }
+
+// `number` counts the layers from the surface, starting at 1.
+pub data FindingView { number: Int, layer: Flat<LayerView>, score: ScoreView }
+
+pub data Summary {
+  id: Text,
+  site: Text,
+  latitude: Latitude,
+  longitude: Longitude,
+  observed_at: Moment,
+  received_at: Moment,
+  observer: Text,
+  depth_cm: Depth,
+  failure_layer: FindingView?,
+}
+
+pub Summary is Json { writes_null = true }
+
+pub data Details { summary: Flat<Summary>, layers: List<LayerView>, tests: List<Text> }
+pub Details is Json
+
+pub fn summary(id: Str, pit: Pit, people: Members) -> Summary {
+  (report, visit) = (pit.report, pit.report.visit)
+  observer = people.get(pit.observer_id) else panic("a member is never removed")
+  finding = failure_layer.find(report.profile, stability.fractures_of(report.tests))
+  Summary {
+    id,
+    site: visit.site,
+    latitude: visit.latitude,
+    longitude: visit.longitude,
+    observed_at: visit.observed_at,
+    received_at: pit.received_at,
+    observer: observer.name,
+    depth_cm: report.profile.depth,
+    failure_layer: finding.map(found => finding_view(found)),
+  }
+}
+
+pub fn details(id: Str, pit: Pit, people: Members) -> Details {
+  Details {
+    summary: Flat(summary(id, pit, people)),
+    layers: pit.report.profile.layers.map(layer => layer_view(layer)),
+    tests: pit.report.tests.map(test => test.code()),
+  }
+}
+
+fn finding_view(found: Finding) -> FindingView {
+  score = found.score
+  FindingView {
+    number: found.at + 1,
+    layer: Flat(layer_view(found.layer)),
+    score: ScoreView {
+      hardness: score.hardness,
+      grains: score.grains,
+      tests: score.tests,
+      total: score.total(),
+    },
+  }
+}
+
+fn layer_view(layer: Layer) -> LayerView {
+  LayerView {
+    top_cm: layer.top,
+    bottom_cm: layer.bottom,
+    hardness: layer.hardness.code(),
+    grain_type: layer.grain_type.code,
+    grain_size_mm: layer.grain_size,
+  }
+}
+
+pub data FaultView { kind: FaultKind, from_cm: Depth, to_cm: Depth }
+
+// It has the same `error` and `message` as the server's other errors.
+pub data Rejection is Json { error: Text, message: Text, faults: List<FaultView>? = none }
+
+pub fn bad_layers(bad: BadProfile) -> Rejection {
+  Rejection {
+    error: "bad_layers",
+    message: bad.faults.map(fault => "{fault}").join("; "),
+    faults: bad.faults.map(fault => FaultView {
+      kind: fault.kind,
+      from_cm: fault.from,
+      to_cm: fault.to,
+    }),
+  }
+}
+
+pub fn bad_file(bad: BadFile) -> Rejection {
+  place = if bad.line is some(line) { "profile, line {line}" } else { "profile" }
+  Rejection { error: "bad_profile_file", message: "{place}: {bad.problem}" }
+}
