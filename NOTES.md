@@ -36,3 +36,4 @@ SPEC.md leaves these open. Each says what the program does for now.
   fracture that's deeper than its pit. An empty `test` is skipped.
 - A pit's failure layer is worked out each time it's shown, so a change to the points applies to old
   pits too.
+- A photo is stored as it was sent, with any record in it of where it was taken.

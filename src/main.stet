@@ -3,6 +3,7 @@
 import cores
 import settings
 import system
+import server/attachments
 import server/auth
 import server/config
 import server/http
@@ -11,6 +12,13 @@ import server/saved_state
 import ./accounts
 import ./pits
 import ./state { database, office_role }
+
+const store_options = saved_state.Options {
+  // A session is a cookie, since a browser can't add a token to an event stream or a picture.
+  members: members.Options { token_transport: :cookie },
+  // Every pit has a file, so these limit a member's pits too.
+  files: attachments.Options { max_bytes_per_owner: 20_000_000_000, max_files_per_owner: 100_000 },
+}
 
 fn add_routes(edit router: http.Router<Text>) {
   accounts.add_routes(edit router)
@@ -31,9 +39,7 @@ fn main() {
   // Check the settings first, since opening the data may upgrade it, and that can't be undone.
   http_config.validate(host)
 
-  // A session is a cookie, since a browser can't add a token to an event stream or a picture.
-  options = saved_state.Options { members: members.Options { token_transport: :cookie } }
-  with saved_state.Store = database.open(options) {
+  with saved_state.Store = database.open(store_options) {
     members.add_admin_from_env("OFFICE_NAME", "OFFICE_PASSWORD", database, office_role)
     cores.each(config.core_count(port), _ => {
       http.serve(

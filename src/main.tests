@@ -1,7 +1,9 @@
 // These tests run the real server on a simulated network, disk and clock.
 import json
 import multipart
-import server/scenarios { Reply, TestClient, anonymous, as_user, kill, start, stored_rows }
+import server/scenarios {
+  Reply, TestClient, anonymous, as_user, kill, power_loss, start, stored_rows,
+}
 import ./samples { profile_text }
 
 fn with_server(scene: fn()) {
@@ -32,7 +34,11 @@ data PitForm {
   depth_cm: Text? = "120",
   tests: List<Text> = ["ECTP14@35", "CTN"],
   profile: Text? = profile_text("0,15,F,PP,1 15,35,1F,RG,0.3 35,36,F,SH,4 36,120,P,RG,"),
+  photos: List<List<u8>> = [],
 }
+
+fn jpeg(name: Str) -> List<u8> { concat([[0xff, 0xd8, 0xff], name]) }
+fn png(name: Str) -> List<u8> { concat([[0x89], "PNG\r\n\u{1a}\n", name]) }
 
 fn PitForm.parts(self) -> List<multipart.Part> {
   var parts = List<multipart.Part>()
@@ -43,6 +49,7 @@ fn PitForm.parts(self) -> List<multipart.Part> {
   if @depth_cm is some(text) { parts.push(:field("depth_cm", text)) }
   for text in @tests { parts.push(:field("test", text)) }
   if @profile is some(text) { parts.push(:file("profile", "pit.csv", "text/csv", text)) }
+  for bytes in @photos { parts.push(:file("photo", "wall.jpg", "image/jpeg", bytes)) }
   parts
 }
 
@@ -74,6 +81,30 @@ test "a pit is stored with its failure layer, and survives a crash" with scenari
     expect log_in("office").get(path).body == added.body
     expect anonymous().get(path).status() == 401
     expect ann.get("/pits/unknown").status() == 404
+  })
+}
+
+test "a pit's files come back as they were sent, after a power failure" with scenarios {
+  with_server(() => {
+    (ann, office) = (new_member("ann"), log_in("office"))
+    form = PitForm { photos: [jpeg("wall"), png("crystals")] }
+    added = send(ann, form)
+
+    power_loss()
+    start([])
+    expect office.get(added.text_at("profile_file")).body == form.profile
+    for at, media_type in ["image/jpeg", "image/png"] {
+      photo = office.get(added.text_at("photos.{at}"))
+      expect photo.bytes() == form.photos[at] and photo.header("content-type") == media_type
+    }
+
+    for path in ["profile_file", "photos.0"] {
+      expect anonymous().get(added.text_at(path)).status() == 401
+    }
+
+    for number in [Int.min_value(), 0, 3] {
+      expect office.get("/pits/{added.text_at("id")}/photos/{number}").status() == 404
+    }
   })
 }
 
@@ -137,6 +168,8 @@ test "a bad field is refused by its name" with scenarios {
       ("test", PitForm { tests: List.filled(101, "CTN") }),
       ("profile", PitForm { profile: none }),
       ("profile", PitForm { profile: "\n".repeat(500_001) }),
+      ("photo", PitForm { photos: [jpeg("wall"), copy "<svg onload='steal()'/>".bytes] }),
+      ("photo", PitForm { photos: List.filled(21, jpeg("wall")) }),
     ]
 
     for (field, form) in cases {

@@ -4,11 +4,12 @@ import json
 import multipart
 import server/attachments
 import server/http { Request, Response, SignedIn }
+import server/saved_state { Tx }
 import server/verbs { Verbs }
 import ./profile { BadProfile }
 import ./profile_file { BadFile }
-import ./state { database, Pit }
-import ./upload
+import ./state { database, Photo, Pit }
+import ./upload { Upload }
 import ./views
 
 const upload_limits = http.Options { max_body: 50_000_000, cpu: 5s }
@@ -16,6 +17,8 @@ const upload_limits = http.Options { max_body: 50_000_000, cpu: 5s }
 pub fn add_routes(edit router: http.Router<Text>) {
   router.with(upload_limits, group => group.write("POST /pits", add_pit))
   router.read("GET /pits/:id", show_pit)
+  router.stream("GET /pits/:id/profile", send_profile_file)
+  router.stream("GET /pits/:id/photos/:number", show_photo)
 }
 
 fn add_pit(caller: SignedIn<Text>, form: multipart.Form) -> Response {
@@ -25,22 +28,15 @@ fn add_pit(caller: SignedIn<Text>, form: multipart.Form) -> Response {
     return http.json(422, json.encode(views.bad_layers(bad)))
   }
 
-  contents = [sent.profile_file]
+  folder = database.upload_folder()
   details = attachments.create_many(
     caller,
     caller.id,
-    database.upload_folder(),
-    contents,
+    folder,
+    contents_of(sent),
     database,
     (state, tx, files) => {
-      id = tx.new_id()
-      pit = Pit {
-        observer_id: tx.user_id,
-        received_at: tx.now,
-        report: sent.report,
-        profile_file: files[0],
-      }
-
+      (id, pit) = (tx.new_id(), new_pit(tx, sent, files))
       state.pits.insert(id, pit)
       views.details(id, pit, tx.members)
     },
@@ -49,8 +45,47 @@ fn add_pit(caller: SignedIn<Text>, form: multipart.Form) -> Response {
   http.json_of(201, details)
 }
 
+fn contents_of(sent: Upload) -> List<[u8]> {
+  var contents: List<[u8]> = [sent.profile_file]
+  for photo in sent.photos { contents.push(photo.content) }
+  contents
+}
+
+// `files` are in the order of `contents_of`.
+fn new_pit(tx: Tx, sent: Upload, files: [attachments.File]) -> Pit {
+  Pit {
+    observer_id: tx.user_id,
+    received_at: tx.now,
+    report: sent.report,
+    profile_file: files[0],
+    photos: List.filled_by(sent.photos.size, at => Photo {
+      file: files[at + 1],
+      format: sent.photos[at].format,
+    }),
+  }
+}
+
 fn show_pit(_: SignedIn<Text>, id: Str) -> views.Details {
   views.details(id, find_pit(id), database.members())
+}
+
+fn send_profile_file(_: SignedIn<Text>, edit out: http.Stream, request: Request, id: Str) {
+  file = find_pit(id).profile_file
+  attachments.send(request, database.upload_folder(), file, "text/csv", "pit-{id}.csv", edit out)
+}
+
+type PhotoNumber = Int where it >= 1
+
+fn show_photo(
+  _: SignedIn<Text>,
+  edit out: http.Stream,
+  request: Request,
+  id: Str,
+  number: PhotoNumber,
+) {
+  pit = find_pit(id)
+  photo = error.found(pit.photos.get(number - 1))
+  attachments.show(request, database.upload_folder(), photo.file, photo.format.media_type, edit out)
 }
 
 fn find_pit(id: Str) -> Pit { error.found(database.state().pits.get(id)) }

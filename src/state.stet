@@ -2,6 +2,7 @@
 import server/attachments
 import server/saved_state { Tx }
 import server/store
+import ./photo
 import ./profile { Profile }
 import ./stability { TestResult }
 
@@ -20,11 +21,15 @@ pub data Visit { site: SiteName, latitude: Latitude, longitude: Longitude, obser
 // What the observer found. Its failure layer is worked out when it's read, so it can't be stale.
 pub data Report { visit: Visit, profile: Profile, tests: List<TestResult> }
 
+pub data Photo { file: attachments.File, format: photo.Format }
+
+// Its files are kept for as long as it is.
 pub data Pit {
   observer_id: Text,
   received_at: Moment,
   report: Report,
   profile_file: attachments.File,
+  photos: List<Photo>,
 }
 
 // A pit's id comes from `tx.new_id()`, so the table is in order of arrival.

@@ -4,7 +4,13 @@ import ./samples { layers_in }
 fn pit_by(observer_id: Str) -> Pit {
   visit = Visit { site: "Bowl", latitude: 46.8, longitude: 9.8, observed_at: Moment.epoch() }
   report = Report { visit, profile: Profile(10, layers_in("0,10,F,PP,1")), tests: [] }
-  Pit { observer_id, received_at: Moment.epoch(), report, profile_file: attachments.fake_file() }
+  Pit {
+    observer_id,
+    received_at: Moment.epoch(),
+    report,
+    profile_file: attachments.fake_file(),
+    photos: [],
+  }
 }
 
 // Returns whether the rules let `user_id` make this edit, when Ann has stored the pit "first".

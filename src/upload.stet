@@ -3,6 +3,7 @@ import error
 import multipart { Fields, Form }
 import time
 import unicode
+import ./photo
 import ./profile { PitDepth, Profile }
 import ./profile_file
 import ./snow
@@ -14,12 +15,14 @@ const clock_slack = 24h
 
 const max_profile_bytes = 500_000
 const max_tests = 100
+const max_photos = 20
 
 const text_fields = ["site", "latitude", "longitude", "observed_at", "depth_cm", "test"]
-const file_fields = ["profile"]
+const file_fields = ["profile", "photo"]
 
 // It borrows its files from the form.
-pub data Upload { report: Report, profile_file: [u8] }
+pub data Upload { report: Report, profile_file: [u8], photos: List<SentPhoto> }
+pub data SentPhoto { content: [u8], format: photo.Format }
 
 pub fn read(form: Form, now: Moment) -> Upload {
   refuse_unknown_parts(form)
@@ -35,10 +38,8 @@ pub fn read(form: Form, now: Moment) -> Upload {
   }
 
   layers = profile_file.read_layers(file.content)
-  Upload {
-    report: Report { visit, profile: Profile(depth, layers), tests },
-    profile_file: file.content,
-  }
+  report = Report { visit, profile: Profile(depth, layers), tests }
+  Upload { report, profile_file: file.content, photos: read_photos(form) }
 }
 
 // If a misspelled `test` were ignored, its fracture would be silently left out of the score.
@@ -72,6 +73,23 @@ fn read_tests(fields: Fields, pit_depth: PitDepth) -> List<TestResult> {
   }
 
   tests
+}
+
+fn read_photos(form: Form) -> List<SentPhoto> {
+  var photos = List<SentPhoto>()
+  for file in form.files {
+    if file.header.field_name != "photo" { continue }
+    if photos.size == max_photos {
+      fail bad_field("photo", "may be sent at most {max_photos} times")
+    }
+
+    format = photo.format_of(file.content)
+      else fail bad_field("photo", "number {photos.size + 1} must be a JPEG, a PNG or a WebP")
+
+    photos.push(SentPhoto { content: file.content, format })
+  }
+
+  photos
 }
 
 fn read_visit(fields: Fields, now: Moment) -> Visit {

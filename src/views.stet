@@ -39,7 +39,15 @@ pub data Summary {
 
 pub Summary is Json { writes_null = true }
 
-pub data Details { summary: Flat<Summary>, layers: List<LayerView>, tests: List<Text> }
+// `profile_file` and `photos` are the paths to fetch them from.
+pub data Details {
+  summary: Flat<Summary>,
+  layers: List<LayerView>,
+  tests: List<Text>,
+  profile_file: Text,
+  photos: List<Text>,
+}
+
 pub Details is Json
 
 pub fn summary(id: Str, pit: Pit, people: Members) -> Summary {
@@ -64,6 +72,8 @@ pub fn details(id: Str, pit: Pit, people: Members) -> Details {
     summary: Flat(summary(id, pit, people)),
     layers: pit.report.profile.layers.map(layer => layer_view(layer)),
     tests: pit.report.tests.map(test => test.code()),
+    profile_file: "/pits/{id}/profile",
+    photos: List.filled_by(pit.photos.size, at => "/pits/{id}/photos/{at + 1}"),
   }
 }
 
