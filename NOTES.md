@@ -37,3 +37,5 @@ SPEC.md leaves these open. Each says what the program does for now.
 - A pit's failure layer is worked out each time it's shown, so a change to the points applies to old
   pits too.
 - A photo is stored as it was sent, with any record in it of where it was taken.
+- An upload is a repeat if the same member has a stored pit with the same fields and files, in the
+  same order. The `idempotency-key` header plays no part in that.

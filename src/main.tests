@@ -1,6 +1,7 @@
 // These tests run the real server on a simulated network, disk and clock.
 import json
 import multipart
+import tasks
 import server/scenarios {
   Reply, TestClient, anonymous, as_user, kill, power_loss, start, stored_rows,
 }
@@ -202,5 +203,50 @@ test "a member can replace the password that the office gave them" with scenario
     expect new_member("ann").put("/me/password", change).status() == 200
     expect anonymous().post("/login", "name=ann&password=ann+password", :form).status() == 401
     expect anonymous().post("/login", "name=ann&password=only+mine+now", :form).status() == 200
+  })
+}
+
+test "a form that's sent again gets the stored pit, and any other makes a new one" with scenarios {
+  with_server(() => {
+    ann = new_member("ann")
+    form = PitForm { photos: [jpeg("wall")] }
+    first = send(ann, form)
+    again = send(ann, form)
+    expect first.status() == 201 and again.status() == 200 and again.body == first.body
+
+    expect send(new_member("bo"), form).status() == 201
+    expect send(ann, PitForm { ..form, tests: ["CT3@35"] }).status() == 201
+    expect send(ann, PitForm { ..form, latitude: "46.84" }).status() == 201
+    expect send(ann, PitForm { ..form, photos: [jpeg("other wall")] }).status() == 201
+  })
+}
+
+test "when a form is sent twice at once, one pit is stored" with scenarios {
+  with_server(() => {
+    ann = new_member("ann")
+    replies = simulate(only: [], () => tasks.map_index(2, _ => send(ann)))
+    expect replies.map(reply => reply.status()).sorted() == [200, 201]
+    expect replies[0].body == replies[1].body
+  })
+}
+
+fn numbered_form(number: Int) -> PitForm {
+  PitForm { site: "Site {number}", photos: [jpeg("wall {number}")] }
+}
+
+test "whatever fails, an acknowledged pit is kept whole, and a retry doesn't store it twice"
+    with scenarios {
+  with_server(() => {
+    ann = new_member("ann")
+    replies = simulate(() => tasks.map_index(2, i => send(ann, numbered_form(i))))
+    for i, reply in replies {
+      form = numbered_form(i)
+      retry = send(ann, form)
+      if reply.end is :status(201) { expect retry.status() == 200 and retry.body == reply.body }
+      expect ann.get(retry.text_at("profile_file")).body == form.profile
+      expect ann.get(retry.text_at("photos.0")).bytes() == form.photos[0]
+    }
+
+    expect stored_rows("pits").size == 2
   })
 }

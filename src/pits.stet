@@ -28,21 +28,19 @@ fn add_pit(caller: SignedIn<Text>, form: multipart.Form) -> Response {
     return http.json(422, json.encode(views.bad_layers(bad)))
   }
 
-  folder = database.upload_folder()
-  details = attachments.create_many(
-    caller,
-    caller.id,
-    folder,
-    contents_of(sent),
-    database,
-    (state, tx, files) => {
-      (id, pit) = (tx.new_id(), new_pit(tx, sent, files))
-      state.pits.insert(id, pit)
-      views.details(id, pit, tx.members)
-    },
-  )
+  (folder, contents) = (database.upload_folder(), contents_of(sent))
+  attachments.create_many(caller, caller.id, folder, contents, database, (state, tx, files) => {
+    pit = new_pit(tx, sent, files)
 
-  http.json_of(201, details)
+    // An observer whose signal dropped can't tell whether their pit arrived, and sends it again.
+    if state.find_upload(pit) is some((id, earlier)) {
+      return http.json_of(200, views.details(id, earlier, tx.members))
+    }
+
+    id = tx.new_id()
+    state.pits.insert(id, pit)
+    http.json_of(201, views.details(id, pit, tx.members))
+  })
 }
 
 fn contents_of(sent: Upload) -> List<[u8]> {

@@ -32,9 +32,37 @@ pub data Pit {
   photos: List<Photo>,
 }
 
+// Whether these came from the same form, sent by the same member.
+fn Pit.is_same_upload(self, other: Pit) -> Bool {
+  @observer_id == other.observer_id
+    and @report == other.report
+    and @profile_file.sha256 == other.profile_file.sha256
+    and @photos.map(it => it.file.sha256) == other.photos.map(it => it.file.sha256)
+}
+
+// Few pits share this, and any that are the same upload do.
+fn Pit.upload_key(self) -> (Text, Moment, Text) {
+  (@observer_id, @report.visit.observed_at, @profile_file.sha256)
+}
+
+pub data PitIndexes { upload: store.Index<(Text, Moment, Text)> }
+
+pub PitIndexes is store.Indexes<Text, Pit> {
+  fn add_keys(edit self, _id: Text, pit: Pit) { @upload.add(pit.upload_key()) }
+}
+
 // A pit's id comes from `tx.new_id()`, so the table is in order of arrival.
-pub type State { pub pits: store.Table<Text, Pit> = store.Table() }
+pub type State { pub pits: store.Table<Text, Pit, store.InMemory, PitIndexes> = store.Table() }
 pub State is store.Tables
+
+// Returns the id and the row of the stored pit that's the same upload as `pit`, if there is one.
+pub fn State.find_upload(self, pit: Pit) -> (Text, Pit)? {
+  for row in @pits.all_with_key(it => it.upload, pit.upload_key()) {
+    if row.value().is_same_upload(pit) { return (row.key(), row.value()) }
+  }
+
+  none
+}
 
 pub const database = saved_state.Database<State>.new()
 
