@@ -2,8 +2,11 @@
 import json
 import multipart
 import tasks
+import server/access_test { Customer }
+import server/request_search
 import server/scenarios {
-  Reply, TestClient, anonymous, as_user, kill, power_loss, start, stored_rows,
+  Reply, TestClient, anonymous, as_user, becomes_true, count_files_containing, kill, power_loss,
+  start, stored_rows,
 }
 import ./samples { profile_text }
 
@@ -55,7 +58,7 @@ fn PitForm.parts(self) -> List<multipart.Part> {
 }
 
 fn send_parts(client: TestClient, parts: [multipart.Part]) -> Reply {
-  form = multipart.encode(parts)
+  form = multipart.encode(parts) catch _ { panic("a part has a name that no form can have") }
   client.with_header("content-type", form.content_type).call_with_bytes("POST", "/pits", form.body)
 }
 
@@ -249,4 +252,49 @@ test "whatever fails, an acknowledged pit is kept whole, and a retry doesn't sto
 
     expect stored_rows("pits").size == 2
   })
+}
+
+test "pits are listed in pages, with the latest to arrive first" with scenarios {
+  with_server(() => {
+    (ann, office) = (new_member("ann"), log_in("office"))
+    for number in 0..3 { expect send(ann, numbered_form(number)).status() == 201 }
+
+    first = office.get("/pits?limit=2")
+    expect first.text_at("pits.0.site") == "Site 2" and first.text_at("pits.1.site") == "Site 1"
+    expect first.int_at("pits.0.failure_layer.number") == 3
+    second = office.get("/pits?limit=2&from={first.text_at("next")}")
+    expect second.text_at("pits.0.site") == "Site 0" and second.json_at("next") == "null"
+    expect anonymous().get("/pits").status() == 401
+  })
+}
+
+test "its observer or the office may withdraw a pit, and its files go too" with scenarios {
+  with_server(() => {
+    (ann, bo) = (new_member("ann"), new_member("bo"))
+    added = send(ann, PitForm { photos: [jpeg("the north wall")] })
+    path = "/pits/{added.text_at("id")}"
+    expect bo.delete(path).status() == 403
+    expect count_files_containing("the north wall") == 1
+
+    expect log_in(each("ann", "office")).delete(path).status() == 204
+    expect ann.get(path).status() == 404 and ann.get(added.text_at("photos.0")).status() == 404
+    expect becomes_true(1m, () => count_files_containing("the north wall") == 0)
+  })
+}
+
+// Everyone works for one range, so the members share all pits.
+fn set_up_members(name: Str) -> Customer {
+  (observer, spare) = (new_member(name), new_member("{name}-spare"))
+  _ = send(observer, PitForm { site: "{name}'s bowl", photos: [jpeg(name)] })
+  Customer { people: [observer, spare], staff: [log_in("office")], staff_only: ["/members/*"] }
+}
+
+test "a stranger sees no pit, and only the office manages members" with scenarios {
+  set_time_limit(5m)
+  access_test.run(with_server, set_up_members, [:shared("/pits/*")])
+}
+
+test "no sequence of requests breaks a rule" (seed: request_search.Seed) with scenarios {
+  set_time_limit(5m)
+  request_search.run(with_server, seed, set_up_members)
 }

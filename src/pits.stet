@@ -16,7 +16,9 @@ const upload_limits = http.Options { max_body: 50_000_000, cpu: 5s }
 
 pub fn add_routes(edit router: http.Router<Text>) {
   router.with(upload_limits, group => group.write("POST /pits", add_pit))
+  router.read("GET /pits", list_pits)
   router.read("GET /pits/:id", show_pit)
+  router.write("DELETE /pits/:id", withdraw_pit)
   router.stream("GET /pits/:id/profile", send_profile_file)
   router.stream("GET /pits/:id/photos/:number", show_photo)
 }
@@ -63,8 +65,25 @@ fn new_pit(tx: Tx, sent: Upload, files: [attachments.File]) -> Pit {
   }
 }
 
+type PageSize = Int where 1 <= it <= 200
+data Wanted is http.Query { from: Text = "", limit: PageSize = 50 }
+
+fn list_pits(_: SignedIn<Text>, request: Request, wanted: Wanted) -> views.Listing {
+  // The members are read last, so that they include each pit's observer.
+  (state, people) = (database.state(), database.members())
+  request.compute(() => views.listing(state, people, wanted.from, wanted.limit))
+}
+
 fn show_pit(_: SignedIn<Text>, id: Str) -> views.Details {
   views.details(id, find_pit(id), database.members())
+}
+
+fn withdraw_pit(caller: SignedIn<Text>, request: Request, id: Str) -> Response {
+  database.write(request, caller, (state, tx) => {
+    if not error.found(state.pits.get(id)).may_be_withdrawn_by(tx) { fail error.forbidden() }
+    state.pits.remove(id)
+    http.empty(204)
+  })
 }
 
 fn send_profile_file(_: SignedIn<Text>, edit out: http.Stream, request: Request, id: Str) {

@@ -32,6 +32,10 @@ pub data Pit {
   photos: List<Photo>,
 }
 
+pub fn Pit.may_be_withdrawn_by(self, tx: Tx) -> Bool {
+  @observer_id == tx.user_id or tx.role >= office_role
+}
+
 // Whether these came from the same form, sent by the same member.
 fn Pit.is_same_upload(self, other: Pit) -> Bool {
   @observer_id == other.observer_id
@@ -74,9 +78,16 @@ pub State is saved_state.Stored {
     State { pits } = after  // A new table won't compile until it's listed here.
 
     by_sender = pits.all_new_values(before.pits, pit => pit.observer_id, id => id == tx.user_id)
-    tx.guard_rule("a pit's observer is the member who sent it", by_sender)
+    kept_by_sender = tx.keeps_rule("a pit's observer is the member who sent it", by_sender)
+    proved require kept_by_sender
 
     never_edited = pits.all_changes(before.pits, (_, was, now) => was is none or now is none)
-    tx.guard_rule("a stored pit is never edited", never_edited)
+    kept_never_edited = tx.keeps_rule("a stored pit is never edited", never_edited)
+    proved require kept_never_edited
+
+    by_owner =
+      pits.all_old_rows(before.pits, pit => pit.observer_id == tx.user_id or tx.role >= office_role)
+    kept_by_owner = tx.keeps_rule("only its observer or the office removes a pit", by_owner)
+    proved require kept_by_owner
   }
 }

@@ -33,3 +33,8 @@ test "a stored pit is never edited" {
     _ = state.pits.update("first", pit => { pit.report.visit.site = "Ridge" })
   })
 }
+
+test "only its observer or the office removes a pit" {
+  expect is_allowed("ann", state => state.pits.remove("first"))
+  expect not is_allowed(each("bo", ""), state => state.pits.remove("first"))
+}

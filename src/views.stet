@@ -8,7 +8,7 @@ import ./profile { BadProfile, FaultKind }
 import ./profile_file { BadFile }
 import ./snow { Depth, GrainSize, Layer }
 import ./stability
-import ./state { Latitude, Longitude, Pit }
+import ./state { Latitude, Longitude, Pit, State }
 
 pub data LayerView {
   top_cm: Depth,
@@ -39,6 +39,10 @@ pub data Summary {
 
 pub Summary is Json { writes_null = true }
 
+// `next` is the cursor for the following page.
+pub data Listing { pits: List<Summary>, next: Text? }
+pub Listing is Json { writes_null = true }
+
 // `profile_file` and `photos` are the paths to fetch them from.
 pub data Details {
   summary: Flat<Summary>,
@@ -50,7 +54,13 @@ pub data Details {
 
 pub Details is Json
 
-pub fn summary(id: Str, pit: Pit, people: Members) -> Summary {
+// The pits that arrived last come first.
+pub fn listing(state: State, people: Members, cursor: Str, limit: Int) -> Listing {
+  page = state.pits.all().reversed().page(cursor, limit, (id, pit) => summary(id, pit, people))
+  Listing { pits: page.items, next: page.next }
+}
+
+fn summary(id: Str, pit: Pit, people: Members) -> Summary {
   (report, visit) = (pit.report, pit.report.visit)
   observer = people.get(pit.observer_id) else panic("a member is never removed")
   finding = failure_layer.find(report.profile, stability.fractures_of(report.tests))
