@@ -10,6 +10,7 @@ import server/http
 import server/members
 import server/saved_state
 import ./accounts
+import ./map
 import ./pits
 import ./state { database, office_role }
 
@@ -23,6 +24,7 @@ const store_options = saved_state.Options {
 fn add_routes(edit router: http.Router<Text>) {
   accounts.add_routes(edit router)
   pits.add_routes(edit router)
+  map.add_routes(edit router)
   router.health("/healthz", () => true)
 }
 

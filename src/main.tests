@@ -291,10 +291,29 @@ fn set_up_members(name: Str) -> Customer {
 
 test "a stranger sees no pit, and only the office manages members" with scenarios {
   set_time_limit(5m)
-  access_test.run(with_server, set_up_members, [:shared("/pits/*")])
+  access_test.run(with_server, set_up_members, [:shared("/pits/*"), :shared("/updates")])
 }
 
 test "no sequence of requests breaks a rule" (seed: request_search.Seed) with scenarios {
   set_time_limit(5m)
   request_search.run(with_server, seed, set_up_members)
+}
+
+test "a listener hears when a pit arrives or is withdrawn, and of nothing else" with scenarios {
+  with_server(() => {
+    ann = new_member("ann")
+    expect anonymous().get("/updates").status() == 401
+    live = log_in("office").stream("/updates")
+    expect live.next(1s).header("event") == "changed"
+
+    id = send(ann).text_at("id")
+    expect live.next(1s).header("event") == "changed"
+
+    expect send(ann).status() == 200 and send(ann, PitForm { depth_cm: "130" }).status() == 422
+    _ = new_member("bo")
+    expect live.next(5s).end is :gave_up
+
+    expect ann.delete("/pits/{id}").status() == 204
+    expect live.next(1s).header("event") == "changed"
+  })
 }

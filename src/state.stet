@@ -56,7 +56,12 @@ pub PitIndexes is store.Indexes<Text, Pit> {
 }
 
 // A pit's id comes from `tx.new_id()`, so the table is in order of arrival.
-pub type State { pub pits: store.Table<Text, Pit, store.InMemory, PitIndexes> = store.Table() }
+pub type State {
+  pub pits: store.Table<Text, Pit, store.InMemory, PitIndexes> = store.Table(),
+  // This rises with each change to the pits, which is how an open map learns of it.
+  pub readonly revision: Int = 0,
+}
+
 pub State is store.Tables
 
 // Returns the id and the row of the stored pit that's the same upload as `pit`, if there is one.
@@ -74,8 +79,13 @@ pub State is saved_state.Stored {
   keeps_members = true
   keeps_files = true
 
+  fn add_to_change(before: State, edit after: State, edit _tx: Tx) {
+    is_unchanged = after.pits.all_changes(before.pits, (_, _, _) => false)
+    if not is_unchanged { after.revision += 1 }
+  }
+
   fn rules(before: State, after: State, edit tx: Tx) {
-    State { pits } = after  // A new table won't compile until it's listed here.
+    State { pits, revision: _ } = after  // A new table won't compile until it's listed here.
 
     by_sender = pits.all_new_values(before.pits, pit => pit.observer_id, id => id == tx.user_id)
     kept_by_sender = tx.keeps_rule("a pit's observer is the member who sent it", by_sender)
