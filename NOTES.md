@@ -39,3 +39,5 @@ SPEC.md leaves these open. Each says what the program does for now.
 - A photo is stored as it was sent, with any record in it of where it was taken.
 - An upload is a repeat if the same member has a stored pit with the same fields and files, in the
   same order. The `idempotency-key` header plays no part in that.
+- The map is scaled to fit the pits that it shows, so one with wrong coordinates shrinks the rest
+  until it's withdrawn. Pits at the same place hide each other on it, but each has a row below.

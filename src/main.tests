@@ -291,7 +291,14 @@ fn set_up_members(name: Str) -> Customer {
 
 test "a stranger sees no pit, and only the office manages members" with scenarios {
   set_time_limit(5m)
-  access_test.run(with_server, set_up_members, [:shared("/pits/*"), :shared("/updates")])
+  access_test.run(with_server, set_up_members, [
+    :shared("/pits/*"),
+    :shared("/updates"),
+    :shared("/map/pits"),
+    :shared("/map.js"),
+    :shared("/map.css"),
+    :shared("/"),
+  ])
 }
 
 test "no sequence of requests breaks a rule" (seed: request_search.Seed) with scenarios {
@@ -315,5 +322,27 @@ test "a listener hears when a pit arrives or is withdrawn, and of nothing else" 
 
     expect ann.delete("/pits/{id}").status() == 204
     expect live.next(1s).header("event") == "changed"
+  })
+}
+
+test "a forecaster logs in on the page, and sees each pit's failure layer" with scenarios {
+  with_server(() => {
+    ann = new_member("ann")
+    expect ann.get("/map/pits").contains("No pits have arrived yet.")
+    added = send(ann, PitForm { site: "<b>Bowl</b>", photos: [jpeg("wall")] })
+    _ = send(ann, PitForm { profile: profile_text("0,120,P,RG,1"), tests: [] })
+
+    var browser = anonymous().with_cookies()
+    expect browser.get("/").contains("Log in") and not browser.get("/").contains("Bowl")
+    expect browser.get("/map/pits").status() == 401
+    expect browser.post("/map/login", "name=office&password=guess").contains("Wrong name")
+
+    map = browser.post("/map/login", "name=office&password=office+password").body
+    expect map.contains("<td>35.0 to 36.0 cm: SH 4 mm, hardness F</td>")
+    expect map.contains("<td>14 (hardness 3, grains 4, tests 7)</td><td>ECTP14@35, CTN</td>")
+    expect map.contains("<td>2027-03-01 08:30</td><td>ann</td>")
+    expect map.contains("<td>None found</td>") and map.contains(added.text_at("photos.0"))
+    expect map.contains("&lt;b&gt;Bowl") and not map.contains("<b>")
+    expect map.contains(browser.get("/map/pits").body)
   })
 }

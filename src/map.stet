@@ -1,10 +1,48 @@
 // The routes for the forecast office's map.
-import server/http { Request, SignedIn }
+import error
+import server/http { Anyone, IfSignedIn, NoLimit, Request, Response, SignedIn }
+import server/members
+import server/page
 import server/updates
 import server/verbs { Verbs }
+import ./map_page
+import ./pits
 import ./state { database }
 
-pub fn add_routes(edit router: http.Router<Text>) { router.stream("GET /updates", watch) }
+const pits_on_map = 200
+
+const script: Literal = embed "map.js"
+const style: Literal = embed "map.css"
+
+pub fn add_routes(edit router: http.Router<Text>) {
+  router.read("GET /", show_map)
+  router.read("GET /map/pits", show_pits)
+  router.read("GET /map.js", (_: Anyone) => http.asset("text/javascript; charset=utf-8", script))
+  router.read("GET /map.css", (_: Anyone) => http.asset("text/css; charset=utf-8", style))
+  router.with(members.slow, group => group.write("POST /map/login", log_in))
+  router.stream("GET /updates", watch)
+}
+
+fn show_map(visitor: IfSignedIn<Text>, request: Request) -> Response {
+  if visitor.caller is none { return page.html(200, map_page.login()) }
+  page.html(200, map_page.whole(pits.latest(request, "", pits_on_map)))
+}
+
+fn show_pits(_: SignedIn<Text>, request: Request) -> Response {
+  page.html(200, map_page.pits(pits.latest(request, "", pits_on_map)))
+}
+
+fn log_in(_: Anyone<NoLimit>, request: Request) -> Response {
+  login = members.login_in(request, "name")
+  members.log_in(
+    request,
+    login,
+    database,
+    (_, _) => http.redirect("/"),
+  ) catch error.Error { status: 401, .. } {
+    page.html(401, map_page.login("Wrong name or password."))
+  }
+}
 
 // Sends `changed` at once too, so a page that reconnects catches up on what it missed.
 fn watch(caller: SignedIn<Text>, edit out: http.Stream, request: Request) {

@@ -69,9 +69,13 @@ type PageSize = Int where 1 <= it <= 200
 data Wanted is http.Query { from: Text = "", limit: PageSize = 50 }
 
 fn list_pits(_: SignedIn<Text>, request: Request, wanted: Wanted) -> views.Listing {
+  latest(request, wanted.from, wanted.limit)
+}
+
+pub fn latest(request: Request, cursor: Str, limit: Int) -> views.Listing {
   // The members are read last, so that they include each pit's observer.
   (state, people) = (database.state(), database.members())
-  request.compute(() => views.listing(state, people, wanted.from, wanted.limit))
+  request.compute(() => views.listing(state, people, cursor, limit))
 }
 
 fn show_pit(_: SignedIn<Text>, id: Str) -> views.Details {

@@ -25,6 +25,7 @@ pub data ScoreView { hardness: Int, grains: Int, tests: Int, total: Int }
 // `number` counts the layers from the surface, starting at 1.
 pub data FindingView { number: Int, layer: Flat<LayerView>, score: ScoreView }
 
+// `profile_file` and `photos` are the paths to fetch them from.
 pub data Summary {
   id: Text,
   site: Text,
@@ -35,6 +36,9 @@ pub data Summary {
   observer: Text,
   depth_cm: Depth,
   failure_layer: FindingView?,
+  tests: List<Text>,
+  profile_file: Text,
+  photos: List<Text>,
 }
 
 pub Summary is Json { writes_null = true }
@@ -43,14 +47,7 @@ pub Summary is Json { writes_null = true }
 pub data Listing { pits: List<Summary>, next: Text? }
 pub Listing is Json { writes_null = true }
 
-// `profile_file` and `photos` are the paths to fetch them from.
-pub data Details {
-  summary: Flat<Summary>,
-  layers: List<LayerView>,
-  tests: List<Text>,
-  profile_file: Text,
-  photos: List<Text>,
-}
+pub data Details { summary: Flat<Summary>, layers: List<LayerView> }
 
 pub Details is Json
 
@@ -74,6 +71,9 @@ fn summary(id: Str, pit: Pit, people: Members) -> Summary {
     observer: observer.name,
     depth_cm: report.profile.depth,
     failure_layer: finding.map(found => finding_view(found)),
+    tests: report.tests.map(test => test.code()),
+    profile_file: "/pits/{id}/profile",
+    photos: List.filled_by(pit.photos.size, at => "/pits/{id}/photos/{at + 1}"),
   }
 }
 
@@ -81,9 +81,6 @@ pub fn details(id: Str, pit: Pit, people: Members) -> Details {
   Details {
     summary: Flat(summary(id, pit, people)),
     layers: pit.report.profile.layers.map(layer => layer_view(layer)),
-    tests: pit.report.tests.map(test => test.code()),
-    profile_file: "/pits/{id}/profile",
-    photos: List.filled_by(pit.photos.size, at => "/pits/{id}/photos/{at + 1}"),
   }
 }
 

@@ -1,0 +1,103 @@
+// The map page's markup.
+import markup
+import time
+import ./plot { Marker }
+import ./views { FindingView, Listing, Summary }
+
+// The colors say which signs a layer has. They aren't a rating of the danger.
+table Category | color: Str | meaning: Str {
+  fractured    | "#b3261e"  | "A test broke the likely layer"
+  structural   | "#a15c00"  | "Chosen by hardness or grains alone"
+  no_sign      | "#55697b"  | "No layer stands out"
+}
+
+fn category_of(pit: Summary) -> Category {
+  found = pit.failure_layer else return :no_sign
+  if found.score.tests > 0 { :fractured } else { :structural }
+}
+
+fn document(body: Html) -> Html {
+  """
+    <!doctype html><html lang="en"><meta charset="utf-8">
+    <meta name="viewport" content="width=device-width, initial-scale=1">
+    <title>Snow pits</title><link rel="stylesheet" href="/map.css">
+    <h1>Snow pits</h1>{body}</html>
+    """
+}
+
+pub fn login(problem: Str = "") -> Html {
+  document("""
+    <form method="post" action="/map/login">
+      <label>Name <input name="name" autocomplete="username" required></label>
+      <label>Password <input name="password" type="password" autocomplete="current-password" required></label>
+      <button>Log in</button><p role="alert">{problem}</p>
+    </form>
+    """)
+}
+
+// map.js replaces what's inside `main`, and writes the status.
+pub fn whole(listing: Listing) -> Html {
+  document("""
+    <p id="status" role="status">Not live yet.</p>
+    <main>{pits(listing)}</main><script src="/map.js"></script>
+    """)
+}
+
+pub fn pits(listing: Listing) -> Html {
+  if listing.pits.is_empty() { return "<p>No pits have arrived yet.</p>" }
+
+  var markers = List<Marker>(), rows = List<Html>(), legend = List<Html>()
+  for at, pit in listing.pits {
+    markers.push(marker(at + 1, pit))
+    rows.push(row(at + 1, pit))
+  }
+
+  for category in Category.all { legend.push("<li>{dot(category)} {category.meaning}</li>") }
+  extent = if listing.next is none { "All pits" } else { "Only the last {listing.pits.size} pits" }
+  """
+    {plot.draw(markers)}<ul class="legend">{legend}</ul>
+    <table><caption>{extent}, with the latest to arrive first</caption>
+    <tr><th>Pit</th><th>Site</th><th>Likely failure layer</th><th>Score</th>
+    <th>Tests</th><th>Dug (UTC)</th><th>Observer</th><th>Files</th></tr>
+    {rows}</table>
+    """
+}
+
+fn marker(number: Int, pit: Summary) -> Marker {
+  title = "{pit.site}: {describe(pit.failure_layer)}"
+  Marker {
+    latitude: pit.latitude,
+    longitude: pit.longitude,
+    number,
+    title,
+    color: category_of(pit).color,
+  }
+}
+
+fn row(number: Int, pit: Summary) -> Html {
+  var links: List<Html> = ["<a href='{pit.profile_file}'>profile</a>"]
+  for at, path in pit.photos { links.push(" <a href='{path}'>photo {at + 1}</a>") }
+  score = pit.failure_layer.map(found => explain_score(found)) else ""
+  dug = "{time.date(pit.observed_at)} {time.time_of_day(pit.observed_at).text().first_bytes(5)}"
+  """
+    <tr id="pit-{number}"><td>{dot(category_of(pit))} {number}</td><td>{pit.site}</td>
+    <td>{describe(pit.failure_layer)}</td><td>{score}</td><td>{pit.tests.join(", ")}</td>
+    <td>{dug}</td><td>{pit.observer}</td><td>{links}</td></tr>
+    """
+}
+
+fn describe(finding: FindingView?) -> Text {
+  found = finding else return "None found"
+  layer = found.layer.value
+  size = layer.grain_size_mm.map(mm => " {mm.text().without_trailing_zeros()} mm") else ""
+  "{layer.top_cm} to {layer.bottom_cm} cm: {layer.grain_type}{size}, hardness {layer.hardness}"
+}
+
+fn explain_score(found: FindingView) -> Text {
+  score = found.score
+  "{score.total} (hardness {score.hardness}, grains {score.grains}, tests {score.tests})"
+}
+
+fn dot(category: Category) -> Html {
+  "<svg class='dot' viewBox='0 0 2 2'><circle cx='1' cy='1' r='1' fill='{category.color}'/></svg>"
+}
