@@ -1,0 +1,98 @@
+// Sends the largest upload that the limits allow to the built server, fills the map with pits of
+// the most layers and tests, and checks that they're on the disk after a kill.
+import exec
+import multipart
+import settings
+import web
+
+const max_layers = 1_000
+const max_tests = 100
+const max_photos = 20
+const pits_on_map = 200
+
+// Twenty of these come to just under the limit on a whole form.
+const photo_bytes = 2_470_000
+
+// Starts the server, and waits until it says that it's ready.
+fn start() -> exec.Child {
+  program = settings.program("PROGRAM") else panic("PROGRAM isn't set")
+  options = exec.Start {
+    output: :pipe,
+    error: :inherit,
+    overrides: exec.any_environment(),
+    env: [
+      exec.Variable { name: "OFFICE_NAME", value: "office" },
+      exec.Variable { name: "OFFICE_PASSWORD", value: "a long password" },
+    ],
+  }
+
+  :started(server) = exec.start(program, options) else panic("the server didn't start")
+  if Exec.stream(server, :output)?.next() is none { panic("the server didn't start") }
+  server
+}
+
+// Hard snow and surface hoar in turn, so that hundreds of layers tie. The notes fill the file.
+fn profile_file(note_bytes: Size) -> Text {
+  var file = "top_cm,bottom_cm,hardness,grain_type,grain_size_mm,notes\n"
+  for at in 0..max_layers {
+    snow = if at % 2 == 0 { "P,RG,0.5" } else { "F,SH,4" }
+    file.add("{at * 10},{at * 10 + 10},{snow},{"n".repeat(note_bytes)}\n")
+  }
+
+  file
+}
+
+fn send_pit(api: web.Client, site: Str, profile: Str, photos: [List<u8>]) -> Text {
+  var parts: List<multipart.Part> = [
+    :field("site", site),
+    :field("latitude", "46.83"),
+    :field("longitude", "9.81"),
+    :field("observed_at", "2020-01-06T10:30:00Z"),
+    :field("depth_cm", "10000"),
+    :file("profile", "pit.csv", "text/csv", profile),
+  ]
+
+  for _ in 0..max_tests { parts.push(:field("test", "ECTP14@9980")) }
+  for photo in photos { parts.push(:file("photo", "wall.jpg", "image/jpeg", photo)) }
+  form = multipart.encode(parts)
+  pit = api.post("/pits", :bytes(form.content_type, form.body)).json()
+  if pit.at("failure_layer").at("number").int() != 998 { panic("the wrong layer was chosen") }
+  pit.at("id").text()
+}
+
+fn main() {
+  url = settings.url("URL") else panic("URL isn't set")
+  var api = web.Client { site: web.site(url), timeout: 60s }, server = start()
+  login = api.post("/login", :json(`{"name":"office","password":"a long password"}`))
+  cookie = login.header("set-cookie") else panic("the login set no cookie")
+  api.auth = web.header_from_secret("cookie", Text(cookie.cut(';').0), url)
+
+  photos =
+    List.filled_by(max_photos, at => concat([[0xff, 0xd8, 0xff], List.filled(photo_bytes, u8(at))]))
+  (long_profile, short_profile) = (profile_file(479), profile_file(0))
+  id = send_pit(api, "Largest", long_profile, photos)
+  for number in 0..pits_on_map { _ = send_pit(api, "Site {number}", short_profile, []) }
+
+  _ = exec.stop(server, :kill, 0s)
+  server = start()
+  if api.get("/pits/{id}/profile").text() != long_profile { panic("the profile file is lost") }
+  for at, photo in photos {
+    if api.get("/pits/{id}/photos/{at + 1}").body != photo { panic("a photo is lost") }
+  }
+
+  if api.get("/pits/{id}").json().at("layers").items().count() != max_layers {
+    panic("layers are lost")
+  }
+
+  if api.get("/pits?limit=200").text().count(`"number":998`) != pits_on_map {
+    panic("pits are lost")
+  }
+
+  map = api.get("/")
+  if map.text().count("<tr id=") != pits_on_map
+      or not map.text().contains("Only the last 200 pits") {
+    panic("the map doesn't have the last 200 pits")
+  }
+
+  if exec.stop(server, :term, 10s) is not :exited(0) { panic("the server didn't stop cleanly") }
+}
