@@ -1,3 +1,99 @@
 # Snow Pit Stability Reader
 
-An HTTP service that stores observers' snow pits, and finds the layer of each that's most likely to fail.
+An HTTP service for an avalanche forecast office. Observers upload snow pits: a profile file, stability
+test results and photos. It finds the layer that's most likely to fail, stores the pit, and shows it on
+a live map. The score ranks the layers of one pit. It doesn't rate a slope's danger.
+
+## Running it
+
+    stet build
+    OFFICE_NAME=office OFFICE_PASSWORD='a long password' tmp/main
+
+The map is then at http://127.0.0.1:8080/. Those two settings make the office's account on the first
+start. `HOST` and `PORT` change the address, and `DATA` the folder for its data, which is data/.
+
+The office adds an observer, who logs in and sends a pit:
+
+    curl -c /tmp/office 127.0.0.1:8080/login --json '{"name": "office", "password": "a long password"}'
+    curl -b /tmp/office 127.0.0.1:8080/members --json '{"name": "ann", "password": "her own password"}'
+    curl -c /tmp/ann 127.0.0.1:8080/login --json '{"name": "ann", "password": "her own password"}'
+    curl -b /tmp/ann 127.0.0.1:8080/pits -F 'site=North Bowl' -F latitude=46.83 -F longitude=9.81 \
+      -F observed_at=2027-01-06T10:30:00+01:00 -F depth_cm=120 -F test=ECTP14@35 -F test=CTN \
+      -F profile=@examples/north-bowl.csv
+
+The reply is the stored pit, which includes:
+
+    "failure_layer":{"number":3,"top_cm":35.0,"bottom_cm":36.0,"hardness":"F","grain_type":"SH","grain_size_mm":4.00,"score":{"hardness":3,"grains":4,"tests":7,"total":14}}
+
+## The upload
+
+Besides `site`, `latitude`, `longitude`, `observed_at` and `depth_cm`, the form has these. It may be 50 MB in all.
+
+- **`profile`:** a CSV file like [examples/north-bowl.csv](examples/north-bowl.csv), of up to 1,000 layers
+  and 500 KB. Depths are measured down from the surface. The rows may be in any order, and other
+  columns are ignored. Hardness is F, 4F, 1F, P, K or I, with an optional + or -. The grain type is PP, MM,
+  DF, RG, FC, DH, SH, MF or IF, and a subclass such as FCxr counts as its class. The size may be empty.
+- **`test`,** up to 100 times: a score and its fracture's depth in cm, as in `CT12@35`, `CTV@35`,
+  `ECTP14@35`, `ECTN20@35` or `RB3@35`. A test with no fracture is `CTN`, `ECTX` or `RB7`.
+- **`photo`,** up to 20 times: a JPEG, PNG or WebP file.
+
+A bad field gets 400, and a bad profile 422. The layers have to cover the pit's depth exactly, so with
+`depth_cm=130` the example gets:
+
+    {"error":"bad_layers","message":"no layer covers 120.0 to 130.0 cm","faults":[{"kind":"gap","from_cm":120.0,"to_cm":130.0}]}
+
+## How the layer is chosen
+
+Each layer gets points for three signs. For each sign, only its worst interface or its worst test counts.
+
+| Sign | Points |
+|-|-|
+| Hardness jump | 1 for each whole step that it's softer than a neighbor, up to 3. A + or - is a third of a step |
+| Grain change | 1 if a neighbor's type differs, or 3 if this layer is also FC, DH or SH. 1 more if its grains are at least 0.5 mm coarser than that neighbor's |
+| Test fracture, in the layer or at its top or bottom | 7 for up to 10 taps or RB1 to RB3, 5 for up to 20 taps, RB4 or RB5, and otherwise 3. 2 more for ECTP |
+
+The highest total wins, and a tie goes to the shallower layer. If no layer has any points, `failure_layer` is null.
+
+## Routes
+
+All need a session's cookie, apart from logging in and `/healthz`.
+
+| Route | What it does |
+|-|-|
+| `GET /` | The map of the last 200 pits to arrive, on a grid of latitude and longitude, or else a login form |
+| `POST /pits` | Stores a pit, with 201. The same upload again gets 200 and the same pit |
+| `GET /pits?limit=50&from=CURSOR` | Lists pits, with the latest to arrive first. `next` is the next page's cursor |
+| `GET /pits/:id` | One pit, with its layers |
+| `GET /pits/:id/profile`, `GET /pits/:id/photos/:number` | Its files, as they were sent. Photos count from 1 |
+| `DELETE /pits/:id` | Withdraws a pit, for its observer or the office. To correct one, withdraw it and send it again |
+| `GET /updates` | Server-sent events: `changed` at once, and whenever the pits change |
+| `POST /login`, `POST /logout` | Begins or ends a session |
+| `PUT /me/password` | Takes `password` and `new_password` |
+| `POST /members`, `POST /members/:name/disable` | For the office: adds a member, or shuts one out |
+
+Each member may store 20 GB, in 100,000 files.
+
+## What's proved, and what's tested
+
+Proved, for any layers and fractures once they've been read from the upload:
+
+- The chosen layer is one of the profile's own, and lies within the pit's recorded depth.
+- No layer scores more than the chosen one, and none that scores the same is shallower.
+- The chosen layer has a hardness jump, a grain change or a test fracture, as the table defines them.
+  A layer is chosen whenever any has one, so a fracture within the pit never goes without a failure layer.
+- An accepted profile has just the layers that were sent, and each depth of the pit is in exactly one.
+- A profile's layers are rejected only with at least one fault, and each fault is really there at the depths that it names.
+
+It's also proved, taking the store's word for its own work, that no route edits a stored pit, stores
+one under another member's name, or removes one for anyone but its observer or the office.
+
+Only tested:
+
+- The number of points for each sign, and the scales of hardness and grain type. The choice is compared with a plain model.
+- That a rejection names *all* of a profile's gaps and overlaps.
+- Reading the form, the file and the test codes, and writing the replies and the map.
+- Who may see pits and manage members.
+- That a pit and its files survive crashes and disk faults, and that a retry doesn't store it twice.
+- Live updates. The map's script is tested against a stand-in for a browser, and the page hasn't been tried in a real one.
+
+NOTES.md has the open questions, which include whether these points are the right ones.
