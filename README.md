@@ -89,7 +89,7 @@ one under another member's name, or removes one for anyone but its observer or t
 
 Only tested:
 
-- The number of points for each sign, and the scales of hardness and grain type. The choice is compared with a plain model.
+- The number of points for each sign, their total, and the scales of hardness and grain type. The choice is compared with a plain model.
 - That a rejection names *all* of a profile's gaps and overlaps.
 - Reading the form, the file and the test codes, and writing the replies and the map.
 - Who may see pits and manage members.

@@ -33,7 +33,7 @@ pub fn find(pit: Profile, fractures: [Fracture]) -> Finding? {
   }
 
   // The harms, whatever the points are: a pit is given no failure layer, though a test broke it or
-  // it has a soft layer on either side of a hard one.
+  // two neighboring layers differ in hardness by a whole step.
   claim if fractures.any(fracture => fracture.depth <= pit.depth) { result is not none }
   claim if result is none {
     every at in 1..pit.layers.size {
@@ -47,6 +47,7 @@ pub fn find(pit: Profile, fractures: [Fracture]) -> Finding? {
         and pit.layers[upper].bottom <= pit.layers[lower].bottom
     }
   } by {
+    // An earlier layer is a shallower one, and none goes deeper than the last.
     profile.layers_descend(pit, upper, lower)
   }
 
@@ -57,6 +58,7 @@ pub fn find(pit: Profile, fractures: [Fracture]) -> Finding? {
       }
     }
   } by {
+    // The layers leave no gap, so a fracture in the pit touches one of them.
     profile.each_depth_has_one_layer(pit, fracture.depth)
   }
 

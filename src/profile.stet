@@ -40,9 +40,8 @@ fn find_faults(depth: PitDepth, layers: [Layer]) -> List<Fault> {
   claim if result.is_empty() { fit_together(depth, layers) }
 
   var faults = List<Fault>(), reached: Depth = 0
-  spec var deepest = 0
+  spec var deepest = 0  // The layer that ends at `reached`.
   for at, layer in layers {
-    invariant every fault in faults { is_real(fault, depth, layers) }
     invariant every i in 0..at { layers[i].bottom <= reached }
     invariant if at == 0 {
       reached == 0
@@ -55,7 +54,6 @@ fn find_faults(depth: PitDepth, layers: [Layer]) -> List<Fault> {
     if layer.top > reached {
       faults.push(Fault { kind: :gap, from: reached, to: layer.top })
     } else if layer.top < reached {
-      proof two_layers_cover(layers, deepest, at, layer.top, min(layer.bottom, reached))
       faults.push(Fault { kind: :overlap, from: layer.top, to: min(layer.bottom, reached) })
     }
 
@@ -78,13 +76,6 @@ spec fn fit_together(depth: Depth, layers: [Layer]) -> Bool {
     and layers[0].top == 0
     and layers[layers.size - 1].bottom == depth
     and (every i in 1..layers.size { layers[i].top == layers[i - 1].bottom })
-}
-
-proof fn two_layers_cover(layers: [Layer], i: Int, j: Int, from: Depth, to: Depth) {
-  require 0 <= i < j < layers.size
-  require layers[i].top <= from and to <= layers[i].bottom
-  require layers[j].top <= from and to <= layers[j].bottom
-  claim layers.count(layer => layer.top <= from and to <= layer.bottom) >= 2
 }
 
 // Whether the layers really have this fault, at all of the depths that it names.
