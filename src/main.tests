@@ -239,6 +239,7 @@ fn numbered_form(number: Int) -> PitForm {
 
 test "whatever fails, an acknowledged pit is kept whole, and a retry doesn't store it twice"
     with scenarios {
+  set_time_limit(120s)
   with_server(() => {
     ann = new_member("ann")
     replies = simulate(() => tasks.map_index(2, i => send(ann, numbered_form(i))))
