@@ -31,6 +31,8 @@ SPEC.md leaves these open. Each says what the program does for now.
 
 ## Other rules
 - A pit may be dated up to 24 hours ahead of the server's clock, to allow for a wrong time zone.
+- A gap between two layers is named even if it's below the pit's recorded depth, since that depth may
+  be what's wrong.
 - A disabled member's pits are kept. Someone who forgets their password needs a new account.
 - A form with a field that we don't know is refused, so that a misspelled `test` isn't lost. So is a
   fracture that's deeper than its pit. An empty `test` is skipped.

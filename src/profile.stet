@@ -25,9 +25,22 @@ pub fn Profile.new(depth: PitDepth, layers: [Layer]) -> Profile {
     bad.faults.size > 0 and every fault in bad.faults { is_real(fault, depth, layers) }
   }
 
+  // The harm: a good pit is turned away. This says nothing of faults, or of what makes one real.
+  claim succeeds == cover_exactly(depth, layers)
+
   sorted = layers.sorted_by(layer => layer.top)
   faults = find_faults(depth, sorted)
-  if not faults.is_empty() { fail BadProfile { faults } }
+  if not faults.is_empty() {
+    proof fault_spoils_cover(faults[0], depth, layers)
+    fail BadProfile { faults }
+  }
+
+  prove every level: Depth {
+    count_at(level, layers) == if level < depth { 1 } else { 0 }
+  } by {
+    count_down_to(sorted, depth, level)
+  }
+
   Profile { depth, layers: sorted }
 }
 
@@ -78,10 +91,24 @@ spec fn fit_together(depth: Depth, layers: [Layer]) -> Bool {
     and (every i in 1..layers.size { layers[i].top == layers[i - 1].bottom })
 }
 
-// Whether the layers really have this fault, at all of the depths that it names.
+// How many layers there are at this level. An interface belongs to the layer below it.
+spec fn count_at(level: Depth, layers: [Layer]) -> Int {
+  layers.count(layer => layer.top <= level < layer.bottom)
+}
+
+// Whether each level of the pit has one layer, and there's none below its floor.
+spec fn cover_exactly(depth: Depth, layers: [Layer]) -> Bool {
+  every level: Depth {
+    count_at(level, layers) == if level < depth { 1 } else { 0 }
+  }
+}
+
+// Whether the layers really have this fault, at all of the depths that it names. Below the pit's
+// floor, a stretch with no layer is only a gap if there's a layer under it.
 spec fn is_real(fault: Fault, depth: Depth, layers: [Layer]) -> Bool {
   fault.from < fault.to and match fault.kind {
-    :gap => every layer in layers { layer.bottom <= fault.from or fault.to <= layer.top }
+    :gap => (every layer in layers { layer.bottom <= fault.from or fault.to <= layer.top })
+      and (fault.to <= depth or any layer in layers { layer.top == fault.to })
     :overlap => layers.count(layer => layer.top <= fault.from and fault.to <= layer.bottom) >= 2
     :below_pit => fault.from == depth and any layer in layers { layer.bottom == fault.to }
   }
@@ -103,6 +130,17 @@ pub proof fn each_depth_has_one_layer(profile: Profile, depth: Depth) {
     == if depth < profile.depth { 1 } else { 0 }
 
   count_down_to(profile.layers, profile.depth, depth)
+}
+
+proof fn fault_spoils_cover(fault: Fault, depth: Depth, layers: [Layer]) {
+  require is_real(fault, depth, layers)
+  claim not cover_exactly(depth, layers)
+
+  if layers.first_where(layer => layer.bottom > depth) is some(deep) {
+    prove count_at(max(deep.top, depth), layers) > 0
+  } else {
+    prove count_at(fault.from, layers) != if fault.from < depth { 1 } else { 0 }
+  }
 }
 
 proof fn count_down_to(layers: [Layer], floor: Depth, depth: Depth) {

@@ -37,6 +37,11 @@ test "layers inside another are overlaps, with no gap between them" {
     == "layers overlap from 10.0 to 20.0 cm; layers overlap from 30.0 to 40.0 cm"
 }
 
+test "below the pit's floor, a gap is named only if there's a layer under it" {
+  expect faults_text(50, [(0, 50), (60, 70)])
+    == "no layer covers 50.0 to 60.0 cm; the layers reach 70.0 cm, but the pit is 50.0 cm deep"
+}
+
 type Mark = Int where 0 <= it <= 8
 data Span { top: Mark, bottom: Mark } where top < bottom
 
