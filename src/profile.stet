@@ -25,6 +25,10 @@ pub fn Profile.new(depth: PitDepth, layers: [Layer]) -> Profile {
     bad.faults.size > 0 and every fault in bad.faults { is_real(fault, depth, layers) }
   }
 
+  claim if fails BadProfile(bad) {
+    every level: Depth { all_are_named_at(level, bad.faults, depth, layers) }
+  }
+
   // The harm: a good pit is turned away. This says nothing of faults, or of what makes one real.
   claim succeeds == cover_exactly(depth, layers)
 
@@ -50,6 +54,7 @@ fn find_faults(depth: PitDepth, layers: [Layer]) -> List<Fault> {
   }
 
   claim every fault in result { is_real(fault, depth, layers) }
+  claim every level: Depth { all_are_named_at(level, result, depth, layers) }
   claim if result.is_empty() { fit_together(depth, layers) }
 
   var faults = List<Fault>(), reached: Depth = 0
@@ -63,6 +68,13 @@ fn find_faults(depth: PitDepth, layers: [Layer]) -> List<Fault> {
     }
 
     invariant if faults.is_empty() and at > 0 { fit_together(reached, layers[..at]) }
+    invariant every level: Depth {
+      if count_at(level, layers[..at]) >= 2 { are_named(faults, :overlap, level) }
+    }
+
+    invariant every level: Depth {
+      if level < reached and count_at(level, layers[..at]) == 0 { are_named(faults, :gap, level) }
+    }
 
     if layer.top > reached {
       faults.push(Fault { kind: :gap, from: reached, to: layer.top })
@@ -112,6 +124,19 @@ spec fn is_real(fault: Fault, depth: Depth, layers: [Layer]) -> Bool {
     :overlap => layers.count(layer => layer.top <= fault.from and fault.to <= layer.bottom) >= 2
     :below_pit => fault.from == depth and any layer in layers { layer.bottom == fault.to }
   }
+}
+
+// Whether the faults name everything that's wrong at this level.
+spec fn all_are_named_at(level: Depth, faults: [Fault], depth: Depth, layers: [Layer]) -> Bool {
+  count = count_at(level, layers)
+  has_snow_below = any layer in layers { level < layer.bottom }
+  (if count >= 2 { are_named(faults, :overlap, level) })
+    and (if count == 0 and (level < depth or has_snow_below) { are_named(faults, :gap, level) })
+    and (if level >= depth and has_snow_below { are_named(faults, :below_pit, level) })
+}
+
+spec fn are_named(faults: [Fault], kind: FaultKind, level: Depth) -> Bool {
+  any fault in faults { fault.kind == kind and fault.from <= level < fault.to }
 }
 
 Fault is Shown {

@@ -114,6 +114,15 @@ pub data FaultView { kind: FaultKind, from_cm: Depth, to_cm: Depth }
 pub data Rejection is Json { error: Text, message: Text, faults: List<FaultView>? = none }
 
 pub fn bad_layers(bad: BadProfile) -> Rejection {
+  // Each fault is passed on, with its own kind and depths.
+  claim result.faults is some(shown)
+    and shown.size == bad.faults.size
+    and every at, fault in bad.faults {
+      shown[at].kind == fault.kind
+        and shown[at].from_cm == fault.from
+        and shown[at].to_cm == fault.to
+    }
+
   Rejection {
     error: "bad_layers",
     message: bad.faults.map(fault => "{fault}").join("; "),
