@@ -8,7 +8,7 @@ import server/saved_state { Tx }
 import server/verbs { Verbs }
 import ./profile { BadProfile }
 import ./profile_file { BadFile }
-import ./state { database, Photo, Pit }
+import ./state { database, Photo, Pit, State }
 import ./upload { Upload }
 import ./views
 
@@ -69,16 +69,26 @@ type PageSize = Int where 1 <= it <= 200
 data Wanted is http.Query { from: Text = "", limit: PageSize = 50 }
 
 fn list_pits(_: SignedIn<Text>, request: Request, wanted: Wanted) -> views.Listing {
+  claim if succeeds { last latest returned listing and result == listing }
+
   latest(request, wanted.from, wanted.limit)
 }
 
 pub fn latest(request: Request, cursor: Str, limit: Int) -> views.Listing {
+  claim if succeeds {
+    last saved_state.Database<State>.state returned state and views.shows_stored_pits(result, state)
+  }
+
   // The members are read last, so that they include each pit's observer.
   (state, people) = (database.state(), database.members())
   request.compute(() => views.listing(state, people, cursor, limit))
 }
 
 fn show_pit(_: SignedIn<Text>, id: Str) -> views.Details {
+  claim if succeeds {
+    last find_pit(id) returned pit and views.shows_pit(result.summary.value, pit)
+  }
+
   views.details(id, find_pit(id), database.members())
 }
 
@@ -109,4 +119,10 @@ fn show_photo(
   attachments.show(request, database.upload_folder(), photo.file, photo.format.media_type, edit out)
 }
 
-fn find_pit(id: Str) -> Pit { error.found(database.state().pits.get(id)) }
+fn find_pit(id: Str) -> Pit {
+  claim if succeeds {
+    last saved_state.Database<State>.state returned state and state.pits.row(id) == result
+  }
+
+  error.found(database.state().pits.get(id))
+}

@@ -26,6 +26,13 @@ pub table Unbroken | code: Str {
 pub type TestResult = broke(Fracture) | held(Unbroken)
 
 pub fn fractures_of(results: [TestResult]) -> List<Fracture> {
+  // No fracture is left out, and none is made up.
+  claim every test in results {
+    if test is :broke(fracture) { result.has(fracture) }
+  }
+
+  claim every fracture in result { results.has(:broke(fracture)) }
+
   results.filter_map(test => if test is :broke(fracture) { some(fracture) } else { none })
 }
 

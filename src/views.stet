@@ -53,11 +53,30 @@ pub Details is Json
 
 // The pits that arrived last come first.
 pub fn listing(state: State, people: Members, cursor: Str, limit: Int) -> Listing {
-  page = state.pits.all().reversed().page(cursor, limit, (id, pit) => summary(id, pit, people))
-  Listing { pits: page.items, next: page.next }
+  claim shows_stored_pits(result, state)
+
+  page = state.pits.all().reversed().page(cursor, limit, (id, _) => Text(id))
+  var pits = List<Summary>()
+  for id in page.items {
+    pit = state.pits.get(id) else panic("the page has only stored pits")
+    pits.push(summary(id, pit, people))
+  }
+
+  Listing { pits, next: page.next }
 }
 
 fn summary(id: Str, pit: Pit, people: Members) -> Summary {
+  claim result.id == id and shows_pit(result, pit)
+
+  // The harm, in terms of the stored tests: one broke the layer that's shown, and the reply hides
+  // it.
+  claim if result.failure_layer is some(shown) {
+    layer = shown.layer.value
+    (shown.score.tests > 0) == any test in pit.report.tests {
+      test is :broke(fracture) and layer.top_cm <= fracture.depth <= layer.bottom_cm
+    }
+  }
+
   (report, visit) = (pit.report, pit.report.visit)
   observer = people.get(pit.observer_id) else panic("a member is never removed")
   finding = failure_layer.find(report.profile, stability.fractures_of(report.tests))
@@ -78,6 +97,16 @@ fn summary(id: Str, pit: Pit, people: Members) -> Summary {
 }
 
 pub fn details(id: Str, pit: Pit, people: Members) -> Details {
+  claim result.summary.value.id == id and shows_pit(result.summary.value, pit)
+  claim result.layers.size == pit.report.profile.layers.size
+    and every at, layer in pit.report.profile.layers { shows_layer(result.layers[at], layer) }
+
+  // SPEC.md's first rule, as a client can check it from the reply alone.
+  claim if result.summary.value.failure_layer is some(shown) {
+    result.layers.get(shown.number - 1) == shown.layer.value
+      and shown.layer.value.bottom_cm <= result.summary.value.depth_cm
+  }
+
   Details {
     summary: Flat(summary(id, pit, people)),
     layers: pit.report.profile.layers.map(layer => layer_view(layer)),
@@ -106,6 +135,45 @@ fn layer_view(layer: Layer) -> LayerView {
     grain_type: layer.grain_type.code,
     grain_size_mm: layer.grain_size,
   }
+}
+
+// This doesn't say which pits are on the page, or in what order.
+pub spec fn shows_stored_pits(listing: Listing, state: State) -> Bool {
+  every shown in listing.pits {
+    state.pits.row(shown.id) is some(pit) and shows_pit(shown, pit)
+  }
+}
+
+// Whether it has the pit's place and depth, and the layer that's chosen from all of its fractures.
+pub spec fn shows_pit(shown: Summary, pit: Pit) -> Bool {
+  report = pit.report
+  chosen = failure_layer.find(report.profile, stability.fractures_of(report.tests))
+  shown.site == report.visit.site
+    and shown.latitude == report.visit.latitude
+    and shown.longitude == report.visit.longitude
+    and shown.depth_cm == report.profile.depth
+    and if chosen is some(found) {
+      shown.failure_layer is some(finding) and shows_finding(finding, found)
+    } else {
+      shown.failure_layer is none
+    }
+}
+
+spec fn shows_finding(shown: FindingView, found: Finding) -> Bool {
+  shown.number == found.at + 1
+    and shows_layer(shown.layer.value, found.layer)
+    and shown.score.hardness == found.score.hardness
+    and shown.score.grains == found.score.grains
+    and shown.score.tests == found.score.tests
+    and shown.score.total == shown.score.hardness + shown.score.grains + shown.score.tests
+}
+
+spec fn shows_layer(shown: LayerView, layer: Layer) -> Bool {
+  shown.top_cm == layer.top
+    and shown.bottom_cm == layer.bottom
+    and shown.hardness == layer.hardness.code()
+    and shown.grain_type == layer.grain_type.code
+    and shown.grain_size_mm == layer.grain_size
 }
 
 pub data FaultView { kind: FaultKind, from_cm: Depth, to_cm: Depth }
