@@ -119,6 +119,13 @@ test "a pit with no sign of weakness is stored with no failure layer" with scena
   })
 }
 
+test "a fracture at the pit's very floor gives it a failure layer" with scenarios {
+  with_server(() => {
+    form = PitForm { profile: profile_text("0,50,P,RG,1 50,120,P,RG,1"), tests: ["RB6@120"] }
+    expect send(log_in("office"), form).int_at("failure_layer.number") == 2
+  })
+}
+
 test "gaps and overlaps are rejected with their depths" with scenarios {
   with_server(() => {
     form = PitForm { profile: profile_text("0,20,F,PP,1 22.5,60,P,RG,1 55,130,P,RG,1") }

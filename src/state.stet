@@ -3,7 +3,7 @@ import server/attachments
 import server/saved_state { Tx }
 import server/store
 import ./photo
-import ./profile { Profile }
+import ./profile { PitDepth, Profile }
 import ./stability { TestResult }
 
 // The role of the forecast office's own account. Everyone else has role 0.
@@ -19,7 +19,31 @@ pub type Longitude = Degrees where -180 <= it <= 180
 pub data Visit { site: SiteName, latitude: Latitude, longitude: Longitude, observed_at: Moment }
 
 // What the observer found. Its failure layer is worked out when it's read, so it can't be stale.
-pub data Report { visit: Visit, profile: Profile, tests: List<TestResult> }
+pub type Report {
+  pub visit: Visit,
+  pub readonly profile: Profile,
+  pub readonly tests: List<TestResult>,
+}
+  // A fracture below the floor would touch no layer, and so count for nothing.
+  claim break_within(@profile.depth, @tests)
+
+pub Report is store.Row
+
+pub fn Report.new(
+  take visit: Visit,
+  take profile: Profile,
+  take tests: List<TestResult>,
+) -> Report {
+  proved require break_within(profile.depth, tests)
+
+  Report { visit, profile, tests }
+}
+
+pub spec fn break_within(depth: PitDepth, tests: [TestResult]) -> Bool {
+  every test in tests {
+    if test is :broke(fracture) { fracture.depth <= depth }
+  }
+}
 
 pub data Photo { file: attachments.File, format: photo.Format }
 

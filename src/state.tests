@@ -3,7 +3,7 @@ import ./samples { layers_in }
 
 fn pit_by(observer_id: Str) -> Pit {
   visit = Visit { site: "Bowl", latitude: 46.8, longitude: 9.8, observed_at: Moment.epoch() }
-  report = Report { visit, profile: Profile(10, layers_in("0,10,F,PP,1")), tests: [] }
+  report = Report(visit, Profile(10, layers_in("0,10,F,PP,1")), [])
   Pit {
     observer_id,
     received_at: Moment.epoch(),

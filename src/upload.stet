@@ -38,7 +38,7 @@ pub fn read(form: Form, now: Moment) -> Upload {
   }
 
   layers = profile_file.read_layers(file.content)
-  report = Report { visit, profile: Profile(depth, layers), tests }
+  report = Report(visit, Profile(depth, layers), tests)
   Upload { report, profile_file: file.content, photos: read_photos(form) }
 }
 
@@ -55,6 +55,8 @@ fn refuse_unknown_parts(form: Form) {
 }
 
 fn read_tests(fields: Fields, pit_depth: PitDepth) -> List<TestResult> {
+  claim if succeeds { state.break_within(pit_depth, result) }
+
   var tests = List<TestResult>()
   for i, text in fields.get_all("test") {
     if text.is_blank() { continue }  // A browser sends the inputs that were left empty.

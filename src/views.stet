@@ -68,8 +68,10 @@ pub fn listing(state: State, people: Members, cursor: Str, limit: Int) -> Listin
 fn summary(id: Str, pit: Pit, people: Members) -> Summary {
   claim result.id == id and shows_pit(result, pit)
 
-  // The harm, in terms of the stored tests: one broke the layer that's shown, and the reply hides
-  // it.
+  // The harm: a test broke the snow, and the reply says that the pit has no failure layer.
+  claim if pit.report.tests.any(test => test is :broke(_)) { result.failure_layer is not none }
+
+  // The layer is shown with points for tests just when a stored test broke it.
   claim if result.failure_layer is some(shown) {
     layer = shown.layer.value
     (shown.score.tests > 0) == any test in pit.report.tests {
