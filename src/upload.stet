@@ -25,6 +25,16 @@ pub data Upload { report: Report, profile_file: [u8], photos: List<SentPhoto> }
 pub data SentPhoto { content: [u8], format: photo.Format }
 
 pub fn read(form: Form, now: Moment) -> Upload {
+  claim if succeeds { are_the_tests_in(form.fields, result.report.tests) }
+
+  // The layers are those of the file that's kept with them.
+  claim if succeeds {
+    form.file("profile") returns some(file)
+      and result.profile_file == file.content
+      and profile_file.read_layers(file.content) returns layers
+      and is_permutation(result.report.profile.layers, layers)
+  }
+
   refuse_unknown_parts(form)
   visit = read_visit(form.fields, now)
   depth = read_field(form.fields, "depth_cm", "must be 0.1 to 10000, to at most 1 place", text => {
@@ -56,6 +66,7 @@ fn refuse_unknown_parts(form: Form) {
 
 fn read_tests(fields: Fields, pit_depth: PitDepth) -> List<TestResult> {
   claim if succeeds { state.break_within(pit_depth, result) }
+  claim if succeeds { are_the_tests_in(fields, result) }
 
   var tests = List<TestResult>()
   for i, text in fields.get_all("test") {
@@ -75,6 +86,17 @@ fn read_tests(fields: Fields, pit_depth: PitDepth) -> List<TestResult> {
   }
 
   tests
+}
+
+// No test that was sent is left out, and none is made up.
+spec fn are_the_tests_in(fields: Fields, tests: [TestResult]) -> Bool {
+  sent = fields.get_all("test")
+  (every text in sent {
+    text.is_blank() or (stability.parse(text) is some(test) and tests.has(test))
+  })
+    and every test in tests {
+      any text in sent { stability.parse(text) == test }
+    }
 }
 
 fn read_photos(form: Form) -> List<SentPhoto> {
