@@ -62,10 +62,22 @@ pub fn Pit.may_be_withdrawn_by(self, tx: Tx) -> Bool {
 
 // Whether these came from the same form, sent by the same member.
 fn Pit.is_same_upload(self, other: Pit) -> Bool {
+  claim result == are_one_upload(self, other)
+
   @observer_id == other.observer_id
     and @report == other.report
     and @profile_file.sha256 == other.profile_file.sha256
     and @photos.map(it => it.file.sha256) == other.photos.map(it => it.file.sha256)
+}
+
+// The same member sent the same fields and files, in the same order. The time of arrival and the
+// place where a file is kept play no part.
+pub spec fn are_one_upload(a: Pit, b: Pit) -> Bool {
+  a.observer_id == b.observer_id
+    and a.report == b.report
+    and a.profile_file.sha256 == b.profile_file.sha256
+    and a.photos.size == b.photos.size
+    and every at in 0..a.photos.size { a.photos[at].file.sha256 == b.photos[at].file.sha256 }
 }
 
 // Few pits share this, and any that are the same upload do.
@@ -90,11 +102,32 @@ pub State is store.Tables
 
 // Returns the id and the row of the stored pit that's the same upload as `pit`, if there is one.
 pub fn State.find_upload(self, pit: Pit) -> (Text, Pit)? {
+  claim if result is some((id, found)) {
+    @pits.row(id) == found and are_one_upload(found, pit)
+  } else {
+    every id: Text {
+      if @pits.row(id) is some(other) { not are_one_upload(other, pit) }
+    }
+  }
+
   for row in @pits.all_with_key(it => it.upload, pit.upload_key()) {
     if row.value().is_same_upload(pit) { return (row.key(), row.value()) }
   }
 
   none
+}
+
+// Whether the same upload as `pit` is stored under any id but this one.
+fn State.has_twin(self, id: Str, pit: Pit) -> Bool {
+  claim result == any other_id: Text {
+    other_id != id and @pits.row(other_id) is some(other) and are_one_upload(other, pit)
+  }
+
+  for row in @pits.all_with_key(it => it.upload, pit.upload_key()) {
+    if row.key() != id and row.value().is_same_upload(pit) { return true }
+  }
+
+  false
 }
 
 pub const database = saved_state.Database<State>.new()
@@ -123,5 +156,12 @@ pub State is saved_state.Stored {
       pits.all_old_rows(before.pits, pit => pit.observer_id == tx.user_id or tx.role >= office_role)
     kept_by_owner = tx.keeps_rule("only its observer or the office removes a pit", by_owner)
     proved require kept_by_owner
+
+    no_twins = pits.all_changes(before.pits, (id, _, now) => {
+      not (now is some(pit) and after.has_twin(id, pit))
+    })
+
+    kept_no_twins = tx.keeps_rule("an upload is stored only once", no_twins)
+    proved require kept_no_twins
   }
 }

@@ -38,3 +38,23 @@ test "only its observer or the office removes a pit" {
   expect is_allowed("ann", state => state.pits.remove("first"))
   expect not is_allowed(each("bo", ""), state => state.pits.remove("first"))
 }
+
+test "an upload is stored only once" {
+  again = Pit { ..pit_by("ann"), received_at: Moment.epoch() + 1h }
+  expect not is_allowed("ann", state => state.pits.insert(each("earlier", "second"), again))
+  expect not is_allowed("bo", state => {
+    state.pits.insert("second", pit_by("bo"))
+    state.pits.insert("third", pit_by("bo"))
+  })
+}
+
+test "a pit that differs in a field or a file is another upload" {
+  var other = pit_by("ann")
+  match each(0..3) {
+    0 => other.report.visit.site = "Ridge"
+    1 => other.profile_file = attachments.fake_file("the same layers, with notes")
+    else => other.photos.push(Photo { file: attachments.fake_file("wall"), format: :jpeg })
+  }
+
+  expect is_allowed("ann", state => state.pits.insert("second", other))
+}
