@@ -142,7 +142,7 @@ pub State is saved_state.Stored {
   }
 
   fn rules(before: State, after: State, edit tx: Tx) {
-    State { pits, revision: _ } = after  // A new table won't compile until it's listed here.
+    State { pits, revision } = after  // A new table won't compile until it's listed here.
 
     by_sender = pits.all_new_values(before.pits, pit => pit.observer_id, id => id == tx.user_id)
     kept_by_sender = tx.keeps_rule("a pit's observer is the member who sent it", by_sender)
@@ -163,5 +163,11 @@ pub State is saved_state.Stored {
 
     kept_no_twins = tx.keeps_rule("an upload is stored only once", no_twins)
     proved require kept_no_twins
+
+    // If it could fall, it might come back to the number that a map last saw.
+    is_announced = revision > before.revision
+      or (revision == before.revision and pits.all_changes(before.pits, (_, _, _) => false))
+    kept_announced = tx.keeps_rule("each change to the pits raises the revision", is_announced)
+    proved require kept_announced
   }
 }

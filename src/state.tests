@@ -58,3 +58,19 @@ test "a pit that differs in a field or a file is another upload" {
 
   expect is_allowed("ann", state => state.pits.insert("second", other))
 }
+
+// `add_to_change` adds 1 after a change to the pits, so this takes 1 away first.
+test "each change to the pits raises the revision" {
+  expect is_allowed("ann", _ => {})
+  expect not is_allowed("ann", state => {
+    state.revision -= 1
+    match each(0..3) {
+      0 => state.pits.remove("first")
+      1 => state.pits.insert("second", Pit {
+        ..pit_by("ann"),
+        profile_file: attachments.fake_file("new"),
+      })
+      else => {}
+    }
+  })
+}
