@@ -8,7 +8,7 @@ import server/saved_state { Tx }
 import server/verbs { Verbs }
 import ./profile { BadProfile }
 import ./profile_file { BadFile }
-import ./state { database, Photo, Pit, State }
+import ./state { are_one_upload, database, Photo, Pit, State }
 import ./upload { Upload }
 import ./views
 
@@ -24,6 +24,15 @@ pub fn add_routes(edit router: http.Router<Text>) {
 }
 
 fn add_pit(caller: SignedIn<Text>, form: multipart.Form) -> Response {
+  // The report that's stored is the one that was read from this form.
+  claim before store_once(_, _, pit) {
+    any upload.read(given, _) returned sent { identical(given, form) and pit.report == sent.report }
+  }
+
+  claim before views.details(id, pit, _) {
+    any store_once returned stored { stored.id == id and stored.pit == pit }
+  }
+
   sent = (upload.read(form, Clock.now()) catch BadFile(bad) {
     return http.json(422, json.encode(views.bad_file(bad)))
   }) catch BadProfile(bad) {
@@ -32,17 +41,29 @@ fn add_pit(caller: SignedIn<Text>, form: multipart.Form) -> Response {
 
   (folder, contents) = (database.upload_folder(), contents_of(sent))
   attachments.create_many(caller, caller.id, folder, contents, database, (state, tx, files) => {
-    pit = new_pit(tx, sent, files)
-
-    // An observer whose signal dropped can't tell whether their pit arrived, and sends it again.
-    if state.find_upload(pit) is some((id, earlier)) {
-      return http.json_of(200, views.details(id, earlier, tx.members))
-    }
-
-    id = tx.new_id()
-    state.pits.insert(id, pit)
-    http.json_of(201, views.details(id, pit, tx.members))
+    stored = store_once(edit state, edit tx, new_pit(tx, sent, files))
+    http.json_of(
+      if stored.is_new { 201 } else { 200 },
+      views.details(stored.id, stored.pit, tx.members),
+    )
   })
+}
+
+data Stored { id: Text, pit: Pit, is_new: Bool }
+
+// An observer whose signal dropped can't tell whether their pit arrived, and sends it again.
+fn store_once(edit state: State, edit tx: Tx, pit: Pit) -> Stored {
+  // The harm: a pit is taken for a repeat of a different one, and is lost.
+  claim state.pits.row(result.id) == result.pit and are_one_upload(result.pit, pit)
+  claim result.is_new == not (old state).pits.has(result.id)
+
+  if state.find_upload(pit) is some((id, earlier)) {
+    return Stored { id, pit: earlier, is_new: false }
+  }
+
+  id = tx.new_id()
+  state.pits.insert(id, pit)
+  Stored { id, pit, is_new: true }
 }
 
 fn contents_of(sent: Upload) -> List<[u8]> {
@@ -53,6 +74,8 @@ fn contents_of(sent: Upload) -> List<[u8]> {
 
 // `files` are in the order of `contents_of`.
 fn new_pit(tx: Tx, sent: Upload, files: [attachments.File]) -> Pit {
+  claim result.report == sent.report
+
   Pit {
     observer_id: tx.user_id,
     received_at: tx.now,
