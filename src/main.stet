@@ -21,7 +21,16 @@ const store_options = saved_state.Options {
   files: attachments.Options { max_bytes_per_owner: 20_000_000_000, max_files_per_owner: 100_000 },
 }
 
+// None of these reads a pit for a stranger. `map.show_map` claims that of "GET /".
+const public_routes: List<Text> = [
+  "POST /login", "POST /map/login", "GET /", "GET /map.js", "GET /map.css", "GET /healthz",
+]
+
 fn add_routes(edit router: http.Router<Text>) {
+  claim before http.Router.adds(_, route, _) {
+    route.entry is :credential | :staff or public_routes.has(route.text)
+  }
+
   accounts.add_routes(edit router)
   pits.add_routes(edit router)
   map.add_routes(edit router)

@@ -8,6 +8,7 @@ import server/scenarios {
   Reply, TestClient, anonymous, as_user, becomes_true, count_files_containing, kill, power_loss,
   start, stored_rows,
 }
+import server/two_worlds
 import ./samples { profile_text }
 
 fn with_server(scene: fn()) {
@@ -307,6 +308,17 @@ test "a stranger sees no pit, and only the office manages members" with scenario
     :shared("/map.css"),
     :shared("/"),
   ])
+}
+
+test "neither a stranger nor a disabled member can tell that a pit was sent" with scenarios {
+  set_time_limit(5m)
+  two_worlds.run(with_server, worlds => {
+    (ann, bo) = (new_member("ann"), new_member("bo"))
+    expect log_in("office").post("/members/bo/disable", "").status() == 204
+    _ = worlds.secretly(owner: ann, outsiders: [bo, anonymous()], () => send(ann, PitForm {
+      photos: [jpeg("wall")],
+    }))
+  })
 }
 
 test "no sequence of requests breaks a rule" (seed: request_search.Seed) with scenarios {

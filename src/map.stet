@@ -24,6 +24,8 @@ pub fn add_routes(edit router: http.Router<Text>) {
 }
 
 fn show_map(visitor: IfSignedIn<Text>, request: Request) -> Response {
+  claim if visitor.caller is none { pits.latest never called }
+
   if visitor.caller is none { return page.html(200, map_page.login()) }
   page.html(200, map_page.whole(pits.latest(request, "", pits_on_map)))
 }
