@@ -6,7 +6,7 @@ import server/access_test { Customer }
 import server/request_search
 import server/scenarios {
   Reply, TestClient, anonymous, as_user, becomes_true, count_files_containing, kill, power_loss,
-  start, stored_rows,
+  start, stored_rows, wait,
 }
 import server/two_worlds
 import ./samples { profile_text }
@@ -214,6 +214,63 @@ test "a member can replace the password that the office gave them" with scenario
     expect new_member("ann").put("/me/password", change).status() == 200
     expect anonymous().post("/login", "name=ann&password=ann+password", :form).status() == 401
     expect anonymous().post("/login", "name=ann&password=only+mine+now", :form).status() == 200
+  })
+}
+
+// A TestClient goes on sending its cookie after it's been cleared, as someone who copied it would.
+test "logging out ends that session for good, and no other" with scenarios {
+  with_server(() => {
+    (laptop, phone) = (new_member("ann"), log_in("ann"))
+    expect laptop.get("/pits").status() == 200
+    expect laptop.post("/logout", "").status() == 204
+    if each(false, true) {
+      power_loss()
+      start([])
+    }
+
+    expect laptop.get("/pits").status() == 401 and send(laptop).status() == 401
+    expect laptop.get("/").contains("Log in")
+    expect send(phone).status() == 201
+  })
+}
+
+type Ending = logout | new_password | disabled
+
+fn end_session(ann: TestClient, ending: Ending) {
+  match ending {
+    :logout => expect ann.post("/logout", "").status() == 204
+    :new_password => {
+      change = `{"password":"ann password","new_password":"only mine now"}`
+      expect log_in("ann").put("/me/password", change).status() == 200
+    }
+    :disabled => expect log_in("office").post("/members/ann/disable", "").status() == 204
+  }
+}
+
+test "when a session ends, so do its live updates" with scenarios {
+  with_server(() => {
+    ann = new_member("ann")
+    live = ann.stream("/updates")
+    expect live.next(1s).header("event") == "changed"
+
+    end_session(ann, each(Ending.all))
+    expect live.next(31s).is_closed()
+    expect ann.get("/updates").status() == 401 and ann.get("/map/pits").status() == 401
+  })
+}
+
+test "an upload isn't stored if its session ends while it's on its way" with scenarios {
+  with_server(() => {
+    (ann, ending) = (new_member("ann"), each(Ending.all))
+    (reply, _) = tasks.all(
+      () => send(ann.with_slow_body(20s)),
+      () => {
+        wait(5s)
+        end_session(ann, ending)
+      },
+    )
+
+    expect reply.status() == 401 and stored_rows("pits").is_empty()
   })
 }
 
