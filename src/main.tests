@@ -423,3 +423,42 @@ test "a forecaster logs in on the page, and sees each pit's failure layer" with 
     expect map.contains(browser.get("/map/pits").body)
   })
 }
+
+// The color of the first circle in this markup.
+fn first_fill(markup: Str) -> Text {
+  rest = markup.replace("'", "\"").cut_text(`fill="`).1 else panic("nothing has a color")
+  Text(rest.cut('"').0)
+}
+
+fn after(markup: Str, start: Str) -> Text {
+  Text(markup.cut_text(start).1 else panic("the page lacks {start}"))
+}
+
+test "a pit's marker and its row have the color that the legend gives its kind" with scenarios {
+  with_server(() => {
+    office = log_in("office")
+    even_snow = profile_text("0,120,P,RG,1")
+    cases = [
+      ("A test broke the likely layer", PitForm { tests: ["CT12@35"] }),
+      ("A test broke the likely layer", PitForm { profile: even_snow, tests: ["RB6@80"] }),
+      ("Chosen by hardness or grains alone", PitForm { tests: ["CTN"] }),
+      ("Chosen by hardness or grains alone", PitForm { tests: ["CT30@80"] }),  // in another layer
+      ("No layer stands out", PitForm { profile: even_snow, tests: ["ECTX"] }),
+    ]
+
+    for at, (_, form) in cases {
+      expect send(office, PitForm { ..form, site: "Site {at}" }).status() == 201
+    }
+
+    map = office.get("/map/pits").body
+    legend = after(map, `<ul class="legend">`).split_text("<li>").list()[1..]
+    expect legend.size == 3
+    for at, (meaning, _) in cases {
+      number = cases.size - at
+      color = first_fill(after(map, "<a href=\"#pit-{number}\"><title>Site {at}:"))
+      expect first_fill(after(map, "<tr id=\"pit-{number}\">")) == color
+      [entry] = legend.filter(entry => first_fill(entry) == color) else panic("not one meaning")
+      expect after(entry, "</svg> ").starts_with("{meaning}</li>")
+    }
+  })
+}
