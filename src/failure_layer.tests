@@ -29,48 +29,135 @@ test "even snow has no failure layer, unless a test breaks it" {
   expect chosen("0,10,1F,RG,1 10,20,1F+,RG,1.2", "CT30@20") == 1
 }
 
-// ## A plain model, written from README.md's table. Each layer is 10 cm thick.
+// ## A plain model, written from README.md's table. Its depths are in millimeters.
 
-type Step = Int where 0 <= it <= 5
-type Tenths = Int where 1 <= it <= 12
-type Crystal = rg | pp | fc | sh
-data Row { step: Step, crystal: Crystal, tenths: Tenths }
+// Each is a third of a step harder than the last.
+const scale = "F- F F+ 4F- 4F 4F+ 1F- 1F 1F+ P- P P+ K- K K+ I- I I+"
+const deepest_pit = 100_000
+
+type Thickness = Int where 1 <= it <= deepest_pit
+type Rank = Int where 0 <= it <= 17
+type Crystal = rg | pp | fc | sh | mm | df | dh | mf | ifil
+
+// With sizes in half millimeters, some neighbors differ by exactly the size that gets a point.
+type Amount = Int where 1 <= it <= 120
+type Grains = hundredths(Amount) | halves(Amount) | empty
+
+data Row { thickness: Thickness, rank: Rank, crystal: Crystal, size: Grains }
+
+fn Row.hundredths(self) -> Int? {
+  match @size {
+    :hundredths(size) => size
+    :halves(size) => size * 50
+    :empty => none
+  }
+}
+
+// The top of each row, and then the pit's floor. Rows are thinned if the pit would be too deep.
+fn edges_of(rows: [Row]) -> List<Int> {
+  var edges: List<Int> = [0]
+  for at, row in rows {
+    edges.push(edges[at] + min(row.thickness, deepest_pit / rows.size))
+  }
+
+  edges
+}
 
 type TapCount = Int where 0 <= it <= 30
-data Break { taps: TapCount, spread: Bool, place: u8 }
+type Load = Int where 1 <= it <= 6
+type Trial = ct(TapCount) | ectp(TapCount) | ectn(TapCount) | rb(Load) | ctn | ectx | rb7
+type Place = just_under_top | middle | just_over_bottom | bottom
+data Break { trial: Trial, row: u16, place: Place }
 
-fn Break.depth(self, rows: [Row]) -> Int { (Int(@place) % (2 * rows.size) + 1) * 5 }
+fn Break.depth(self, edges: [Int]) -> Int {
+  at = Int(@row) % (edges.size - 1)
+  (top, bottom) = (edges[at], edges[at + 1])
+  match @place {
+    :just_under_top => top + 1
+    :middle => (top + bottom + 1) / 2
+    :just_over_bottom => max(bottom - 1, 1)
+    :bottom => bottom
+  }
+}
 
-fn model_points(rows: [Row], at: Int, breaks: [Break]) -> Int {
+fn Break.code(self, edges: [Int]) -> Text {
+  depth = centimeters(@depth(edges))
+  match @trial {
+    :ct(taps) => "CT{taps}@{depth}"
+    :ectp(taps) => "ECTP{taps}@{depth}"
+    :ectn(taps) => "ECTN{taps}@{depth}"
+    :rb(load) => "RB{load}@{depth}"
+    :ctn => "CTN"
+    :ectx => "ECTX"
+    :rb7 => "RB7"
+  }
+}
+
+fn centimeters(millimeters: Int) -> Text { "{millimeters / 10}.{millimeters % 10}" }
+
+fn model_trial_points(trial: Trial) -> Int {
+  match trial {
+    :ct(0..=10) | :ectn(0..=10) | :rb(1..=3) => 7
+    :ct(11..=20) | :ectn(11..=20) | :rb(4..=5) => 5
+    :ct(_) | :ectn(_) | :rb(_) => 3
+    :ectp(0..=10) => 9
+    :ectp(11..=20) => 7
+    :ectp(_) => 5
+    :ctn | :ectx | :rb7 => 0
+  }
+}
+
+// The points for hardness, for grains and for tests.
+fn model_points(rows: [Row], edges: [Int], at: Int, breaks: [Break]) -> (Int, Int, Int) {
   row = rows[at]
   var hardness = 0, grains = 0, tests = 0
   for other in [at - 1, at + 1].filter_map(i => rows.get(i)) {
-    hardness = max(hardness, min(other.step - row.step, 3))
-    var here = if row.tenths >= other.tenths + 5 { 1 } else { 0 }
+    hardness = max(hardness, [3, 6, 9].count(thirds => other.rank >= row.rank + thirds))
+    var here = 0
     if row.crystal != other.crystal {
-      here += if row.crystal is :fc | :sh { 3 } else { 1 }
+      here = if row.crystal is :fc | :dh | :sh { 3 } else { 1 }
+    }
+
+    if row.hundredths() is some(mine) and other.hundredths() is some(theirs) {
+      if mine >= theirs + 50 { here += 1 }
     }
 
     grains = max(grains, here)
   }
 
-  for one in breaks.filter(one => at * 10 <= one.depth(rows) <= at * 10 + 10) {
-    ease = if one.taps <= 10 { 7 } else if one.taps <= 20 { 5 } else { 3 }
-    tests = max(tests, if one.spread { ease + 2 } else { ease })
+  for one in breaks.filter(one => edges[at] <= one.depth(edges) <= edges[at + 1]) {
+    tests = max(tests, model_trial_points(one.trial))
   }
 
-  hardness + grains + tests
+  (hardness, grains, tests)
 }
 
-test "the choice agrees with a plain model" (first: Row, rest: List<Row>, breaks: List<Break>) {
+test "the choice agrees with a plain model" (
+  first: Row,
+  rest: List<Row>,
+  breaks: List<Break>,
+  is_ground_up: Bool,
+) {
   rows = [first] + rest
-  hardness = ["F", "4F", "1F", "P", "K", "I"]
-  lines = List.filled_by(rows.size, at => {
-    "{at * 10},{at * 10 + 10},{hardness[rows[at].step]},{rows[at].crystal},{rows[at].tenths}e-1"
-  })
+  (edges, hardness) = (edges_of(rows), scale.words().list())
+  var lines = List<Text>()
+  for at, row in rows {
+    span = "{centimeters(edges[at])},{centimeters(edges[at + 1])}"
+    size = row.hundredths().map(size => "{size}e-2") else ""
+    lines.push("{span},{hardness[row.rank]},{row.crystal},{size}")
+  }
 
-  codes = breaks.map(one => "{if one.spread { "ECTP" } else { "CT" }}{one.taps}@{one.depth(rows)}")
-  points = List.filled_by(rows.size, at => model_points(rows, at, breaks))
-  expected = points.find_where(mine => mine > 0 and points.all(other => other <= mine))
-  expect chosen(lines.join(" "), codes.join(" ")) == expected
+  if is_ground_up { lines.reverse() }
+  (file, codes) = (lines.join(" "), breaks.map(one => one.code(edges)).join(" "))
+  (layers, fractures) = (layers_in(file).sorted_by(layer => layer.top), fractures_in(codes))
+  var totals = List<Int>()
+  for at in 0..rows.size {
+    points = model_points(rows, edges, at, breaks)
+    score = scoring.score(layers, at, fractures)
+    expect (Int(score.hardness), Int(score.grains), Int(score.tests)) == points
+    totals.push(points.0 + points.1 + points.2)
+  }
+
+  expected = totals.find_where(mine => mine > 0 and totals.all(other => other <= mine))
+  expect chosen(file, codes) == expected
 }
