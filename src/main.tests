@@ -5,8 +5,8 @@ import tasks
 import server/access_test { Customer }
 import server/request_search
 import server/scenarios {
-  Reply, TestClient, anonymous, as_user, becomes_true, count_files_containing, kill, power_loss,
-  start, stored_rows, wait,
+  OpenStream, Reply, TestClient, anonymous, as_user, becomes_true, count_files_containing, kill,
+  power_loss, start, stored_rows, wait,
 }
 import server/two_worlds
 import ./samples { profile_text }
@@ -459,6 +459,109 @@ test "a pit's marker and its row have the color that the legend gives its kind" 
       expect first_fill(after(map, "<tr id=\"pit-{number}\">")) == color
       [entry] = legend.filter(entry => first_fill(entry) == color) else panic("not one meaning")
       expect after(entry, "</svg> ").starts_with("{meaning}</li>")
+    }
+  })
+}
+
+// ## The server against a plain list
+
+type Person = ann | bo | office
+type FormNumber = Int where 0 <= it <= 2
+
+// `withdraw` counts among all the pits that were ever stored, so some are already gone.
+type Action = send(Person, FormNumber) | withdraw(Person, u8) | lose_power
+type Actions = List<Action> where it.size <= 16
+
+data ModelPit { id: Text, observer: Person, number: FormNumber, reply: Text }
+
+// The ids on every page of the list, read two at a time.
+fn listed_ids(client: TestClient) -> List<Text> {
+  var ids = List<Text>(), cursor = ""
+  loop {
+    page = client.get("/pits?limit=2&from={cursor}")
+    for at in 0..page.int_at("pits.size") { ids.push(page.text_at("pits.{at}.id")) }
+    if page.json_at("next") == "null" { return ids }
+    cursor = page.text_at("next")
+  }
+}
+
+fn open_map(client: TestClient) -> OpenStream {
+  live = client.stream("/updates")
+  expect live.next(1s).header("event") == "changed"
+  live
+}
+
+test "the pits, their files and an open map agree with a plain list" (actions: Actions)
+    with scenarios {
+  set_time_limit(5m)
+  with_server(() => {
+    clients = [new_member("ann"), new_member("bo"), log_in("office")]
+    office = clients[2]
+    var model = List<ModelPit>(), all_ids = List<Text>(), live = open_map(office)
+    for action in actions {
+      size_before = model.size
+      match action {
+        :send(person, number) => {
+          reply = send(clients[Int(person)], numbered_form(number))
+          if model.first_where(pit => pit.observer == person and pit.number == number)
+              is some(pit) {
+            expect reply.status() == 200 and reply.body == pit.reply
+          } else {
+            id = reply.text_at("id")
+            expect reply.status() == 201 and not all_ids.has(id)
+            all_ids.push(id)
+            model.insert(0, ModelPit { id, observer: person, number, reply: reply.body })
+          }
+        }
+        :withdraw(person, pick) => if not all_ids.is_empty() {
+          id = all_ids[Int(pick) % all_ids.size]
+          expected = match model.first_where(pit => pit.id == id) {
+            none => 404
+            some(pit) => if person == pit.observer or person == :office { 204 } else { 403 }
+          }
+
+          expect clients[Int(person)].delete("/pits/{id}").status() == expected
+          if expected == 204 { model.retain(pit => pit.id != id) }
+        }
+        :lose_power => {
+          live.close()
+          power_loss()
+          start([])
+          live = open_map(office)
+        }
+      }
+
+      expect live.read_for(2s).size == if model.size == size_before { 0 } else { 1 }
+      expect listed_ids(office) == model.map(pit => pit.id)
+      map = office.get("/map/pits").body
+      expect map.count("<tr id=") == model.size
+      for at, pit in model {
+        expect map.contains(" {at + 1}</td><td>Site {pit.number}</td>")
+        expect office.get("/pits/{pit.id}").body == pit.reply
+        expect office.get("/pits/{pit.id}/photos/1").bytes() == jpeg("wall {pit.number}")
+      }
+    }
+  })
+}
+
+test "a pit that's sent again while it's withdrawn is either gone, or stored anew and whole"
+    with scenarios {
+  with_server(() => {
+    (ann, office, form) = (new_member("ann"), log_in("office"), numbered_form(0))
+    first = send(ann, form)
+    path = "/pits/{first.text_at("id")}"
+    (again, by_ann, by_office) = simulate(only: [], () => {
+      tasks.all(() => send(ann, form), () => ann.delete(path), () => office.delete(path))
+    })
+
+    expect [by_ann.status(), by_office.status()].sorted() == [204, 404]
+    wait(5m)  // for the withdrawn pit's files to be deleted
+    if again.status() == 200 {
+      expect again.body == first.body and listed_ids(ann).is_empty()
+    } else {
+      expect again.status() == 201 and listed_ids(ann) == [again.text_at("id")]
+      expect ann.get(again.text_at("profile_file")).body == form.profile
+      expect ann.get(again.text_at("photos.0")).bytes() == form.photos[0]
     }
   })
 }
