@@ -89,6 +89,19 @@ test "a pit is stored with its failure layer, and survives a crash" with scenari
   })
 }
 
+test "a pit keeps the place and time that were sent, and is stamped when it arrives"
+    with scenarios {
+  with_server(() => {
+    // That's just under 24 hours ahead of the server's clock.
+    observed_at = "2027-03-02T09:59:00+01:00"
+    added =
+      send(log_in("office"), PitForm { latitude: "-43.5", longitude: "170.123456", observed_at })
+    expect added.json_at("latitude") == "-43.500000" and added.json_at("longitude") == "170.123456"
+    expect added.text_at("observed_at") == "2027-03-02T08:59:00.000Z"
+    expect added.is_time_near("received_at", 0s)
+  })
+}
+
 test "a pit's files come back as they were sent, after a power failure" with scenarios {
   with_server(() => {
     (ann, office) = (new_member("ann"), log_in("office"))
@@ -158,6 +171,15 @@ test "a misspelled field is refused, and not ignored" with scenarios {
     var parts = form.parts()
     parts.push(each(:field("tests", "CT3@35"), :file("tests", "tests.txt", "", "CT3@35")))
     expect send_parts(log_in("office"), parts).text_at("field") == "tests"
+  })
+}
+
+test "a second depth or profile is refused, and not ignored" with scenarios {
+  with_server(() => {
+    form = PitForm {}
+    var parts = form.parts()
+    parts.push(each(:field("depth_cm", "130"), :file("profile", "other.csv", "text/csv", "")))
+    expect send_parts(log_in("office"), parts).status() == 400 and stored_rows("pits").is_empty()
   })
 }
 
@@ -460,6 +482,21 @@ test "a pit's marker and its row have the color that the legend gives its kind" 
       [entry] = legend.filter(entry => first_fill(entry) == color) else panic("not one meaning")
       expect after(entry, "</svg> ").starts_with("{meaning}</li>")
     }
+  })
+}
+
+test "a pit's marker is drawn where it was dug, and names its layer" with scenarios {
+  with_server(() => {
+    office = log_in("office")
+    crust = PitForm { profile: profile_text("0,120,K,MFcr,"), tests: ["CT5@9"] }
+    _ = send(office, PitForm { site: "Northwest", latitude: "1", longitude: "-1" })
+    _ = send(office, PitForm { ..crust, site: "Southeast", latitude: "-1", longitude: "1" })
+
+    map = office.get("/map/pits").body
+    northwest = after(map, "<title>Northwest: 35.0 to 36.0 cm: SH 4 mm, hardness F</title>")
+    southeast = after(map, "<title>Southeast: 0.0 to 120.0 cm: MF, hardness K</title>")
+    expect northwest.trim().starts_with(`<circle cx="260" cy="50"`)
+    expect southeast.trim().starts_with(`<circle cx="640" cy="430"`)
   })
 }
 
