@@ -9,6 +9,9 @@ pub data Finding { at: Size, layer: Layer, score: Score }
 
 // Returns none if no layer shows any sign of weakness.
 pub fn find(pit: Profile, fractures: [Fracture]) -> Finding? {
+  // Every pit on the map goes through this, so one that panicked would take the whole map down.
+  claim never panics
+
   claim if result is some(found) {
     found.at < pit.layers.size
       and found.layer == pit.layers[found.at]

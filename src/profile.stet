@@ -31,6 +31,7 @@ pub fn Profile.new(depth: PitDepth, layers: [Layer]) -> Profile {
 
   // The harm: a good pit is turned away. This says nothing of faults, or of what makes one real.
   claim succeeds == cover_exactly(depth, layers)
+  claim never panics
 
   sorted = layers.sorted_by(layer => layer.top)
   faults = find_faults(depth, sorted)
