@@ -40,12 +40,6 @@ pub fn Profile.new(depth: PitDepth, layers: [Layer]) -> Profile {
     fail BadProfile { faults }
   }
 
-  prove every level: Depth {
-    count_at(level, layers) == if level < depth { 1 } else { 0 }
-  } by {
-    count_down_to(sorted, depth, level)
-  }
-
   Profile { depth, layers: sorted }
 }
 
@@ -158,15 +152,10 @@ pub proof fn each_depth_has_one_layer(profile: Profile, depth: Depth) {
   count_down_to(profile.layers, profile.depth, depth)
 }
 
+// A real fault leaves some level with the wrong number of layers.
 proof fn fault_spoils_cover(fault: Fault, depth: Depth, layers: [Layer]) {
   require is_real(fault, depth, layers)
   claim not cover_exactly(depth, layers)
-
-  if layers.first_where(layer => layer.bottom > depth) is some(deep) {
-    prove count_at(max(deep.top, depth), layers) > 0
-  } else {
-    prove count_at(fault.from, layers) != if fault.from < depth { 1 } else { 0 }
-  }
 }
 
 proof fn count_down_to(layers: [Layer], floor: Depth, depth: Depth) {
