@@ -34,8 +34,11 @@ SPEC.md leaves these open. Each says what the program does for now.
 - A gap between two layers is named even if it's below the pit's recorded depth, since that depth may
   be what's wrong.
 - A disabled member's pits are kept. Someone who forgets their password needs a new account.
+- Logging out ends only that session, and a new password ends all of the member's earlier ones. An
+  ended session's live updates stop within 30 seconds, and an upload that it was sending is refused.
 - A form with a field that we don't know is refused, so that a misspelled `test` isn't lost. So is a
-  fracture that's deeper than its pit. An empty `test` is skipped.
+  fracture that's deeper than its pit, or a second value for any field but `test` and `photo`. An
+  empty `test` is skipped.
 - A pit's failure layer is worked out each time it's shown, so a change to the points applies to old
   pits too.
 - A photo is stored as it was sent, with any record in it of where it was taken.

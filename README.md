@@ -75,25 +75,52 @@ Each member may store 20 GB, in 100,000 files.
 
 ## What's proved, and what's tested
 
-Proved, for any layers and fractures once they've been read from the upload:
+Proved of a profile, for any depth and layers:
 
-- The chosen layer is one of the profile's own, and lies within the pit's recorded depth.
-- No layer scores more than the chosen one, and none that scores the same is shallower.
-- The chosen layer has a hardness jump, a grain change or a test fracture, as the table defines them.
-  A layer is chosen whenever any has one, so a fracture within the pit never goes without a failure layer.
-- An accepted profile has just the layers that were sent, and each depth of the pit is in exactly one.
-- A profile's layers are rejected only with at least one fault, and each fault is really there at the depths that it names.
+- It's accepted just when each depth of the pit is in exactly one layer, and no layer goes below the floor.
+  It then has just the layers that were sent.
+- A rejection's `faults` name every gap, every overlap and any snow below the floor, and each is really
+  there at the depths that it names. The wording of its `message` is only tested.
 
-It's also proved, taking the store's word for its own work, that no route edits a stored pit, stores
-one under another member's name, or removes one for anyone but its observer or the office.
+Proved of the failure layer, for any profile and fractures:
+
+- It's one of the profile's own layers, and lies within the pit's recorded depth.
+- No layer scores more, and none that scores the same is shallower.
+- It has a hardness jump, a grain change or a test fracture, as the table defines them. A layer is chosen
+  whenever any has one.
+- Neither checking a profile nor choosing its layer can panic.
+
+Proved on the way from the form to the reply:
+
+- The pit that an upload stores, or is found to repeat, has each of the form's tests and no others, and the
+  layers that were read from its file. What a test's code or a file's row is read as is only tested.
+- A pit, alone or in a list, is shown with the layer that's chosen from all of its stored fractures, with
+  that layer's own depths and score. If a test broke the snow, it's never shown with no failure layer.
+  This stops at the record that's handed on to be written as JSON or drawn on the map.
+
+Proved of every route, taking the store's word for its own work. The store also checks these at each change:
+
+- None edits a stored pit, stores one under another member's name, or removes one for anyone but its
+  observer or the office.
+- None stores an upload that's already stored. Two files count as the same if their SHA-256 hashes are.
+- Each change to the pits raises the revision that an open map waits for, and it never falls. Sending the
+  event is only tested.
+
+It's also proved that every route needs a session, apart from the two logins, `/healthz`, the map's script
+and styles, and `GET /`, which doesn't list the pits for a stranger.
 
 Only tested:
 
-- The number of points for each sign, their total, and the scales of hardness and grain type. The choice is compared with a plain model.
-- That a rejection names *all* of a profile's gaps and overlaps.
-- Reading the form, the file and the test codes, and writing the replies and the map.
-- Who may see pits and manage members.
-- That a pit and its files survive crashes and disk faults, and that a retry doesn't store it twice.
+- The number of points for each sign, and the scales of hardness and grain type. The proofs take those as
+  the code has them. The points and the choice are compared with a plain model, on generated pits with every
+  kind of layer and test.
+- Reading the site, place, time, depth and photos from the form, and that a valid form is accepted.
+- That a pit's files come back as they were sent, and which pits are on each page of the list. The server
+  is compared with a plain list, through uploads, repeats, withdrawals and power failures.
+- That a pit and its files survive crashes and disk faults, and requests that overlap.
+- Who may manage members. That logging out, a new password or being disabled ends a session, and that
+  neither a stranger nor a disabled member can tell from a reply that a pit was sent.
+- Writing the JSON and the map, with each marker's place and color.
 - Live updates. The map's script is tested against a stand-in for a browser, and the page hasn't been tried in a real one.
 
 NOTES.md has the open questions, which include whether these points are the right ones.
