@@ -80,7 +80,7 @@ Proved of a profile, for any depth and layers:
 - It's accepted just when each depth of the pit is in exactly one layer, and no layer goes below the floor.
   It then has just the layers that were sent.
 - A rejection's `faults` name every gap, every overlap and any snow below the floor, and each is really
-  there at the depths that it names. The wording of its `message` is only tested.
+  there at the depths that it names. Its `message`, and that it's sent with 422, are only tested.
 
 Proved of the failure layer, for any profile and fractures:
 
