@@ -230,6 +230,18 @@ test "only the office adds and disables members" with scenarios {
   })
 }
 
+test "the office can disable a member whose name is an email address, or looks like one"
+    with scenarios {
+  with_server(() => {
+    name = each("ann@example.com", "ann@hut", "ann @ hut")
+    ann = new_member(name)
+    expect ann.get("/pits").status() == 200
+
+    expect log_in("office").post("/members/{name.percent_encode()}/disable", "").status() == 204
+    expect ann.get("/pits").status() == 401 and send(ann).status() == 401
+  })
+}
+
 test "a member can replace the password that the office gave them" with scenarios {
   with_server(() => {
     change = `{"password":"ann password","new_password":"only mine now"}`
