@@ -40,7 +40,8 @@ fn add_member(office: Staff<Text>, request: Request, new: NewMember) -> Response
 // The account is kept, so that its pits still show who dug them.
 fn disable_member(office: Staff<Text>, request: Request, name: Str) -> Response {
   database.write(request, office, (_, tx) => {
-    member = error.found(tx.members.by_name(name))
+    // `by_name` would miss a name with an @, which it takes for an unconfirmed email address.
+    member = error.found(tx.members.any_by_name(name))
     members.disable(edit tx, member.id, members.as_staff(office), database)
     http.empty(204)
   })
