@@ -74,3 +74,15 @@ test "each change to the pits raises the revision" {
     }
   })
 }
+
+// ## The search for a repeat, which every other write waits for
+
+test "it doesn't go through a member's pits that differ only in a photo" {
+  var state = State {}, pit = pit_by("ann")
+  for number in 0..100 {
+    pit.photos = [Photo { file: attachments.fake_file("wall {number}"), format: :jpeg }]
+    state.pits.insert("pit {number}", pit)
+  }
+
+  expect state.pits.count_by(it => it.upload, pit.upload_key()) == 1
+}
