@@ -86,3 +86,60 @@ test "it doesn't go through a member's pits that differ only in a photo" {
 
   expect state.pits.count_by(it => it.upload, pit.upload_key()) == 1
 }
+
+// Everything that a member chooses about an upload. Each has few values, so that they often match.
+type Pick = Int where 0 <= it <= 2
+type Picks = List<Pick> where it.size <= 3
+
+data Choices {
+  observer: Pick,
+  site: Pick,
+  latitude: Pick,
+  longitude: Pick,
+  hour: Pick,
+  profile_file: Pick,
+  tests: Picks,
+  photos: Picks,
+}
+
+fn Choices.pit(self, received_at: Moment) -> Pit {
+  visit = Visit {
+    site: ["Bowl", "Bowl 1", "1"][@site],
+    latitude: [Latitude(1), 11, -1][@latitude],
+    longitude: [Longitude(1), 11, -1][@longitude],
+    observed_at: Moment.epoch() + 1h * @hour,
+  }
+
+  tests =
+    @tests.map(pick => stability.parse(["CTN", "CT5@3", "CT5@4"][pick]) else panic("a bad code"))
+  Pit {
+    observer_id: "member {@observer}",
+    received_at,
+    report: Report(visit, Profile(10, layers_in("0,10,F,PP,1")), tests),
+    profile_file: attachments.fake_file("file {@profile_file}"),
+    photos: @photos.map(pick => Photo {
+      file: attachments.fake_file("file {pick}"),
+      format: :jpeg,
+    }),
+  }
+}
+
+test "it reads a stored pit just when that's the same upload" (first: Choices, other: Choices) {
+  second = each(
+    first,
+    other,
+    Choices { ..first, observer: other.observer },
+    Choices { ..first, site: other.site },
+    Choices { ..first, latitude: other.latitude },
+    Choices { ..first, longitude: other.longitude },
+    Choices { ..first, hour: other.hour },
+    Choices { ..first, profile_file: other.profile_file },
+    Choices { ..first, tests: other.tests },
+    Choices { ..first, photos: other.photos },
+  )
+
+  var state = State {}
+  state.pits.insert("first", first.pit(Moment.epoch()))
+  key = second.pit(Moment.epoch() + 1h).upload_key()
+  expect state.pits.count_by(it => it.upload, key) == if first == second { 1 } else { 0 }
+}
