@@ -1,4 +1,6 @@
 // The stored data, and the rules that every change to it has to pass.
+import bytes { Bytes }
+import sha256
 import server/attachments
 import server/saved_state { Tx }
 import server/store
@@ -80,12 +82,19 @@ pub spec fn are_one_upload(a: Pit, b: Pit) -> Bool {
     and every at in 0..a.photos.size { a.photos[at].file.sha256 == b.photos[at].file.sha256 }
 }
 
-// Few pits share this, and any that are the same upload do.
-fn Pit.upload_key(self) -> (Text, Moment, Text) {
-  (@observer_id, @report.visit.observed_at, @profile_file.sha256)
+// All that a member chooses about an upload. `files` are the hashes of the profile file, which
+// stands for the layers and the depth, and then of the photos.
+data Sent is Bytes { observer_id: Text, visit: Visit, tests: List<TestResult>, files: List<Text> }
+
+// Only pits that are the same upload share this. Otherwise a member could store thousands under one
+// key, and every write would wait while an upload was compared with each of them.
+fn Pit.upload_key(self) -> [u8; 32] {
+  files = [@profile_file.sha256] + @photos.map(it => it.file.sha256)
+  sent = Sent { observer_id: @observer_id, visit: @report.visit, tests: @report.tests, files }
+  sha256.sha256(bytes.encode(sent))
 }
 
-pub data PitIndexes { upload: store.Index<(Text, Moment, Text)> }
+pub data PitIndexes { upload: store.Index<[u8; 32]> }
 
 pub PitIndexes is store.Indexes<Text, Pit> {
   fn add_keys(edit self, _id: Text, pit: Pit) { @upload.add(pit.upload_key()) }
