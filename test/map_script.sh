@@ -9,57 +9,115 @@ fi
 node --input-type=module - "$(dirname "$0")/../src/map.js" <<'END'
 import assert from "node:assert";
 import fs from "node:fs";
+import { test } from "node:test";
 import vm from "node:vm";
 
-const status = {}, main = {}, streams = [], requests = [], timers = [];
-let reloads = 0;
+const script = fs.readFileSync(process.argv[2], "utf8");
+const [CONNECTING, OPEN, CLOSED] = [0, 1, 2];
+const settle = () => new Promise(setImmediate);
 
-class EventSource extends EventTarget {
-  static OPEN = 1;
-  static CLOSED = 2;
-  readyState = EventSource.OPEN;
-  constructor() { super(); streams.push(this); }
+// An open map, with its own clock in seconds. The server's markup is just its number of pits.
+class Page {
+  now = 0;
+  pits = 0;
+  reloads = 0;
+  status = {};
+  main = { innerHTML: "0" };
+  streams = [];
+  requests = [];
+  timers = new Set();
+
+  constructor() {
+    const streams = this.streams;
+    vm.runInNewContext(script, {
+      EventSource: class extends EventTarget {
+        static OPEN = OPEN;
+        static CLOSED = CLOSED;
+        readyState = OPEN;
+        constructor() { super(); streams.push(this); }
+      },
+      document: { getElementById: () => this.status, querySelector: () => this.main },
+      fetch: () => this.fetch(),
+      location: { reload: () => this.reloads++ },
+      setTimeout: (action, ms) => this.after(ms / 1000, action),
+    });
+  }
+
+  get shown() { return Number(this.main.innerHTML); }
+  get isLive() { return this.status.textContent === "Live." && this.status.className === ""; }
+  get warns() { return this.status.className === "stale"; }
+
+  after(seconds, action) {
+    const timer = { due: this.now + seconds, action };
+    this.timers.add(timer);
+    return timer;
+  }
+
+  async wait(seconds) {
+    for (const end = this.now + seconds; this.now < end; ) {
+      this.now++;
+      for (const timer of this.timers) {
+        if (timer.due > this.now) continue;
+        this.timers.delete(timer);
+        timer.action();
+        await settle();
+      }
+    }
+  }
+
+  // A request is answered with the pits that there were when it was sent.
+  fetch() {
+    return new Promise((resolve) => this.requests.push({ resolve, pits: this.pits }));
+  }
+
+  async reply(status = 200, request = this.requests.at(-1)) {
+    this.requests = this.requests.filter((other) => other !== request);
+    request.resolve({ status, ok: status === 200, text: async () => `${request.pits}` });
+    await settle();
+  }
+
+  send(name, readyState = OPEN) {
+    this.streams.at(-1).readyState = readyState;
+    this.streams.at(-1).dispatchEvent(new Event(name));
+  }
+
+  addPit() {
+    this.pits++;
+    this.send("changed");
+  }
 }
 
-vm.runInNewContext(fs.readFileSync(process.argv[2], "utf8"), {
-  EventSource,
-  document: { getElementById: () => status, querySelector: () => main },
-  fetch: () => new Promise((resolve) => requests.push(resolve)),
-  location: { reload: () => reloads++ },
-  setTimeout: (action) => timers.push(action),
+test("a late reply doesn't replace a newer one", async () => {
+  const page = new Page();
+  page.addPit();
+  page.addPit();
+  while (page.requests.length > 0) await page.reply();
+  assert(page.shown === 2 && page.isLive);
 });
 
-const send = (name) => streams.at(-1).dispatchEvent(new Event(name));
-async function reply(request, code, body) {
-  request(new Response(body, { status: code }));
-  await new Promise((resolve) => setTimeout(resolve, 100));
-}
+test("a refresh that fails is shown, and tried again", async () => {
+  const page = new Page();
+  page.addPit();
+  await page.reply(503);
+  assert(page.shown === 0 && page.warns);
+  await page.wait(5);
+  await page.reply();
+  assert(page.shown === 1 && page.isLive);
+});
 
-// A late reply doesn't replace a newer one.
-send("changed");
-send("changed");
-await reply(requests.pop(), 200, "two pits");
-await reply(requests.pop(), 200, "one pit");
-assert.deepEqual([main.innerHTML, status.className], ["two pits", ""]);
+test("a stream that's refused is opened again, and the map isn't called live meanwhile", async () => {
+  const page = new Page();
+  page.send("error", CLOSED);
+  await page.reply();
+  assert(page.warns);
+  await page.wait(5);
+  assert.equal(page.streams.length, 2);
+});
 
-// A refresh that fails is shown, and tried again.
-send("changed");
-await reply(requests.pop(), 503, "busy");
-assert.deepEqual([main.innerHTML, status.className], ["two pits", "stale"]);
-timers.pop()();
-await reply(requests.pop(), 200, "three pits");
-assert.deepEqual([main.innerHTML, status.className], ["three pits", ""]);
-
-// A stream that's refused is opened again, and the map isn't called live meanwhile.
-streams[0].readyState = EventSource.CLOSED;
-send("error");
-await reply(requests.pop(), 200, "three pits");
-assert.equal(status.className, "stale");
-timers.pop()();
-assert.equal(streams.length, 2);
-
-// An ended session goes back to the login form.
-send("changed");
-await reply(requests.pop(), 401, "");
-assert.equal(reloads, 1);
+test("an ended session goes back to the login form", async () => {
+  const page = new Page();
+  page.send("changed");
+  await page.reply(401);
+  assert.equal(page.reloads, 1);
+});
 END
