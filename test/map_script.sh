@@ -37,9 +37,11 @@ class Page {
         constructor() { super(); streams.push(this); }
       },
       document: { getElementById: () => this.status, querySelector: () => this.main },
-      fetch: () => this.fetch(),
+      fetch: (_path, options) => this.fetch(options?.signal),
       location: { reload: () => this.reloads++ },
       setTimeout: (action, ms) => this.after(ms / 1000, action),
+      clearTimeout: (timer) => this.timers.delete(timer),
+      AbortSignal: { timeout: (ms) => this.abortAfter(ms / 1000) },
     });
   }
 
@@ -51,6 +53,12 @@ class Page {
     const timer = { due: this.now + seconds, action };
     this.timers.add(timer);
     return timer;
+  }
+
+  abortAfter(seconds) {
+    const controller = new AbortController();
+    this.after(seconds, () => controller.abort());
+    return controller.signal;
   }
 
   async wait(seconds) {
@@ -66,8 +74,15 @@ class Page {
   }
 
   // A request is answered with the pits that there were when it was sent.
-  fetch() {
-    return new Promise((resolve) => this.requests.push({ resolve, pits: this.pits }));
+  fetch(signal) {
+    return new Promise((resolve, reject) => {
+      const request = { resolve, pits: this.pits, sentAt: this.now };
+      this.requests.push(request);
+      signal?.addEventListener("abort", () => {
+        this.requests = this.requests.filter((other) => other !== request);
+        reject(signal.reason);
+      });
+    });
   }
 
   async reply(status = 200, request = this.requests.at(-1)) {
@@ -119,5 +134,39 @@ test("an ended session goes back to the login form", async () => {
   page.send("changed");
   await page.reply(401);
   assert.equal(page.reloads, 1);
+});
+
+test("a refresh that's never answered is shown, and tried again", async () => {
+  const page = new Page();
+  page.send("changed");
+  await page.reply();
+  page.addPit();
+  await page.wait(30);
+  assert(page.warns);
+  await page.wait(5);
+  await page.reply();
+  assert(page.shown === 1 && page.isLive);
+});
+
+test("a pit is shown even if the stream has died without an error", async () => {
+  const page = new Page();
+  page.send("changed");
+  await page.reply();
+  page.pits++;
+  await page.wait(30);
+  while (page.requests.length > 0) await page.reply();
+  assert.equal(page.shown, 1);
+});
+
+test("pits are shown while they arrive faster than the replies", async () => {
+  const page = new Page();
+  for (let second = 0; second < 60; second++) {
+    page.addPit();
+    await page.wait(1);
+    const answered = page.requests.filter((request) => page.now - request.sentAt >= 2);
+    for (const request of answered) await page.reply(200, request);
+  }
+
+  assert(page.shown >= 55);
 });
 END
