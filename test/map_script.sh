@@ -169,4 +169,55 @@ test("pits are shown while they arrive faster than the replies", async () => {
 
   assert(page.shown >= 55);
 });
+
+// Returns a function that draws a number below its limit, and repeats with the seed.
+function drawFrom(seed) {
+  return (limit) => {
+    seed = (Math.imul(seed, 1664525) + 1013904223) >>> 0;
+    return Math.floor((seed / 2 ** 32) * limit);
+  };
+}
+
+// Ten minutes of a bad network, and then two of a good one.
+async function runBadNetwork(seed) {
+  const page = new Page(), draw = drawFrom(seed), pitsAt = [];
+  const [pitOdds, slowest, faultOdds] = [[1, 10, 100], [1, 5, 40], [2, 20]].map((it) => it[draw(it.length)]);
+  let deadStream, shown = 0;
+  for (let second = 0; second < 720; second++) {
+    const isBad = second < 600, stream = page.streams.at(-1);
+    const isHeard = stream.readyState === OPEN && stream !== deadStream;
+    if (isBad && draw(pitOdds) === 0) {
+      page.pits++;
+      if (isHeard) page.send("changed");
+    }
+
+    if (stream.readyState === CONNECTING || !stream.hasBegun) {
+      stream.hasBegun = true;
+      page.send("changed");
+    } else if (isBad && isHeard && draw(20 * faultOdds) === 0) {
+      const fault = [CONNECTING, CLOSED, "silence"][draw(3)];
+      if (fault === "silence") deadStream = stream;
+      else page.send("error", fault);
+    }
+
+    for (const request of page.requests) {
+      request.fate ??= isBad && draw(faultOdds) === 0 ? [503, "lost"][draw(2)] : 200;
+      request.due ??= second + (isBad ? draw(slowest + 1) : 0);
+      if (request.fate !== "lost" && request.due <= second) await page.reply(request.fate, request);
+    }
+
+    pitsAt.push(page.pits);
+    const when = `seed ${seed}, at ${second} s`;
+    assert(page.shown >= shown, `${when}: the map went back`);
+    assert(!page.isLive || page.shown >= (pitsAt[second - 90] ?? 0), `${when}: live, but lacks a pit`);
+    shown = page.shown;
+    await page.wait(1);
+  }
+
+  assert(page.shown === page.pits && page.isLive, `seed ${seed}: the map didn't catch up`);
+}
+
+test("whatever the network does, a live map has each pit within 90 s, and never goes back", async () => {
+  for (let seed = 1; seed <= 300; seed++) await runBadNetwork(Math.imul(seed, 2654435761));
+});
 END
