@@ -27,7 +27,8 @@ SPEC.md leaves these open. Each says what the program does for now.
 5. A profile whose layers overlap or leave a gap is rejected, and I'm told at which depths.
 6. Once I'm told that my pit is stored, it stays as I sent it, with its files, until I or the office
    withdraw it. Sending it again doesn't make a second one.
-7. An open map shows each new pit without my reloading it.
+7. An open map shows each new pit without my reloading it. If it can't, it stops saying "Live."
+   within 90 seconds.
 
 ## Other rules
 - A pit may be dated up to 24 hours ahead of the server's clock, to allow for a wrong time zone.
@@ -44,5 +45,7 @@ SPEC.md leaves these open. Each says what the program does for now.
 - A photo is stored as it was sent, with any record in it of where it was taken.
 - An upload is a repeat if the same member has a stored pit with the same fields and files, in the
   same order. The `idempotency-key` header plays no part in that.
+- An open map also asks for the pits every 30 seconds, in case its stream has died, and waits 30
+  seconds for each reply.
 - The map is scaled to fit the pits that it shows, so one with wrong coordinates shrinks the rest
   until it's withdrawn. Pits at the same place hide each other on it, but each has a row below.

@@ -170,6 +170,23 @@ test("pits are shown while they arrive faster than the replies", async () => {
   assert(page.shown >= 55);
 });
 
+test("a quiet map asks twice a minute, and isn't redrawn", async () => {
+  const page = new Page();
+  for (let pit = 0; pit < 3; pit++) {
+    page.addPit();
+    await page.reply();
+  }
+
+  page.main.innerHTML = "untouched";
+  let asked = 0;
+  for (let second = 0; second < 600; second++) {
+    await page.wait(1);
+    for (; page.requests.length > 0; asked++) await page.reply();
+  }
+
+  assert(asked === 20 && page.main.innerHTML === "untouched" && page.isLive);
+});
+
 // Returns a function that draws a number below its limit, and repeats with the seed.
 function drawFrom(seed) {
   return (limit) => {
