@@ -19,6 +19,15 @@ test "a spreadsheet's export is read, whatever its columns' order and case" {
   expect read_layers(file) == [hoar]
 }
 
+test "other columns are ignored, even if two have the same name" {
+  names = each("notes,notes", "Temp,temp")
+  expect read_layers("{names},{header}-4,-3,35,35.5,F+,SH,4.25\n") == [hoar]
+}
+
+test "a blank row is skipped, however many cells it has" {
+  expect read_layers("{header}35,35.5,F+,SH,4.25\n{each(" ", ",,", ",,,,,,")}\n") == [hoar]
+}
+
 test "any layers read back as they were written" (first: Layer, rest: List<Layer>) {
   layers = [first] + rest
   var file = copy header
