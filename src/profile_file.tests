@@ -39,6 +39,46 @@ test "any layers read back as they were written" (first: Layer, rest: List<Layer
   expect read_layers(file) == layers
 }
 
+// What a spreadsheet may have besides the layers. Names come from a short list, so that they
+// repeat.
+type ExtraName = notes | temperature | blank
+data ExtraColumn { place: u8, name: ExtraName, cell: Text }
+type ExtraColumns = List<ExtraColumn> where it.size <= 95
+type Width = Int where 1 <= it <= 100
+data BlankRow { place: u8, width: Width }
+
+test "other columns and blank rows make no difference" (
+  columns: ExtraColumns,
+  blanks: List<BlankRow>,
+) {
+  plain = "{header}0,35,1F,RG,\n35,35.5,F+,SH,4.25"
+  var rows = csv.rows(plain, ',')
+  for column in columns {
+    name = if column.name is :blank { "" } else { column.name.name }
+    for at, edit row in rows {
+      row.insert(Int(column.place) % (row.size + 1), if at == 0 { Text(name) } else { column.cell })
+    }
+  }
+
+  for blank in blanks {
+    rows.insert(Int(blank.place) % (rows.size + 1), List.filled(blank.width, " "))
+  }
+
+  var file = ""
+  separator = each(csv.Separator(','), ';', '\t')
+  for row in rows { csv.add_exact_row(edit file, row, separator) }
+  expect read_layers(file) == read_layers(plain)
+}
+
+test "a column that's read may be there only once" {
+  name = each("top_cm", "bottom_cm", " Hardness", "grain_type", "GRAIN_SIZE_MM")
+  expect read_layers("{name},{header}1,35,35.5,F+,SH,4.25\n") fails e and e.line == 1
+}
+
+test "a decimal comma isn't taken for the end of a row" {
+  expect read_layers("{header}35,35.5,F+,SH,4,25\n") fails e and e.line == 2
+}
+
 test "a bad row is refused with its line and what's wrong" {
   (row, words) = each(
     ("-1,20,F,PP,1", "top_cm"),
