@@ -5,6 +5,8 @@ import ./snow { Layer }
 pub const max_layers = 1_000
 const max_columns = 100
 
+const columns = ["top_cm", "bottom_cm", "hardness", "grain_type", "grain_size_mm"]
+
 // `line` is none if the problem is with the file as a whole.
 pub data BadFile { line: Int?, problem: Text }
 
@@ -19,22 +21,48 @@ pub fn read_layers(file: [u8]) -> List<Layer> {
   layers
 }
 
+// It has a cell for each of the header's names.
+data Row { names: [Text], cells: [Text], line: Int } where names.size == cells.size
+
+// `csv.named_reader` would refuse a repeated column that we don't read, and a short blank row.
 fn read_rows(text: Str) -> List<Layer> {
-  var rows = csv.named_reader(text, csv.guess_separator(text), max_columns), layers = List<Layer>()
-  rows.rename_columns(name => name.trim().lower_ascii())
-  while rows.next() {
-    if rows.row.all(cell => cell.is_blank()) { continue }  // A spreadsheet may end with such rows.
+  var rows = csv.reader(text, csv.guess_separator(text)), layers = List<Layer>()
+  rows.max_cells = max_columns
+  if not next_filled_row(edit rows) { return layers }
+
+  names = rows.row.map(name => name.trim().lower_ascii())
+  for column in columns {
+    if names.count(name => name == column) > 1 {
+      fail BadFile { line: rows.line, problem: "two columns are named {column}" }
+    }
+  }
+
+  while next_filled_row(edit rows) {
+    if rows.row.size != names.size {
+      problem = "the header has {names.size} cells, but this row has {rows.row.size}"
+      fail BadFile { line: rows.line, problem }
+    }
+
     if layers.size == max_layers {
       fail BadFile { line: none, problem: "it has more than {max_layers} layers" }
     }
 
-    layers.push(read_layer(rows))
+    layers.push(read_layer(Row { names, cells: rows.row, line: rows.line }))
   }
 
   layers
 }
 
-fn read_layer(row: csv.Reader) -> Layer {
+// Skips the blank rows that a spreadsheet may have. Returns false at the end of the file.
+fn next_filled_row(edit rows: csv.Reader) -> Bool {
+  while rows.next() {
+    if not rows.row.all(cell => cell.is_blank()) { return true }
+  }
+
+  false
+}
+
+fn read_layer(row: Row) -> Layer {
   depth_format = "from 0 to 10000, to at most 1 decimal place"
   top = read_cell(row, "top_cm", depth_format, snow.parse_depth)
   bottom = read_cell(row, "bottom_cm", depth_format, snow.parse_depth)
@@ -56,12 +84,12 @@ fn read_layer(row: csv.Reader) -> Layer {
   Layer { top, bottom, hardness, grain_type, grain_size }
 }
 
-fn read_cell<T: Owned>(row: csv.Reader, column: Str, format: Str, parse: fn(Str) -> T?) -> T {
+fn read_cell<T: Owned>(row: Row, column: Str, format: Str, parse: fn(Str) -> T?) -> T {
   parse(cell(row, column))
     else fail BadFile { line: row.line, problem: "{column} must be {format}" }
 }
 
-fn cell(row: csv.Reader, column: Str) -> Text {
-  text = row.get(column) else fail BadFile { line: none, problem: "it has no column {column}" }
-  text.trim()
+fn cell(row: Row, column: Str) -> Text {
+  at = row.names.find(column) else fail BadFile { line: none, problem: "it has no column {column}" }
+  row.cells[at].trim()
 }
