@@ -24,6 +24,18 @@ test "other columns are ignored, even if two have the same name" {
   expect read_layers("{names},{header}-4,-3,35,35.5,F+,SH,4.25\n") == [hoar]
 }
 
+test "the commas in a note of two lines aren't taken for the separator" {
+  note = each(",\n,a", "thin, upright\nsee photo, left")
+  file = "top_cm;;bottom_cm;hardness;grain_type;grain_size_mm\n"
+    + "35;\"{note}\";35.5;F+;SH;4.25\n".repeat(2)
+  expect read_layers(file) == [hoar, hoar]
+}
+
+test "a file with a column missing is told which, whatever its separator" {
+  file = "top_cm,bottom_cm,grain_type\n0,10,PP\n".replace(",", each(";", "\t", "|"))
+  expect read_layers(file) fails BadFile { line: none, problem: "it has no column hardness" }
+}
+
 test "a blank row is skipped, however many cells it has" {
   expect read_layers("{header}35,35.5,F+,SH,4.25\n{each(" ", ",,", ",,,,,,")}\n") == [hoar]
 }
@@ -65,7 +77,7 @@ test "other columns and blank rows make no difference" (
   }
 
   var file = ""
-  separator = each(csv.Separator(','), ';', '\t')
+  separator = each(csv.Separator(','), ';', '\t', '|')
   for row in rows { csv.add_exact_row(edit file, row, separator) }
   expect read_layers(file) == read_layers(plain)
 }
