@@ -30,7 +30,8 @@ The reply is the stored pit, which includes:
 Besides `site`, `latitude`, `longitude`, `observed_at` and `depth_cm`, the form has these. It may be 50 MB in all.
 
 - **`profile`:** a CSV file like [examples/north-bowl.csv](examples/north-bowl.csv), of up to 1,000 layers
-  and 500 KB. Depths are measured down from the surface. The rows may be in any order, and other
+  and 500 KB. It's UTF-8, with decimal points, and up to 100 columns separated by commas, semicolons, tabs
+  or bars. Depths are measured down from the surface. The rows may be in any order, and blank rows and other
   columns are ignored. Hardness is F, 4F, 1F, P, K or I, with an optional + or -. The grain type is PP, MM,
   DF, RG, FC, DH, SH, MF or IF, and a subclass such as FCxr counts as its class. The size may be empty.
 - **`test`,** up to 100 times: a score and its fracture's depth in cm, as in `CT12@35`, `CTV@35`,

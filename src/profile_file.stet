@@ -6,6 +6,7 @@ pub const max_layers = 1_000
 const max_columns = 100
 
 const columns = ["top_cm", "bottom_cm", "hardness", "grain_type", "grain_size_mm"]
+const separators: List<csv.Separator> = [',', ';', '\t', '|']
 
 // `line` is none if the problem is with the file as a whole.
 pub data BadFile { line: Int?, problem: Text }
@@ -26,11 +27,8 @@ data Row { names: [Text], cells: [Text], line: Int } where names.size == cells.s
 
 // `csv.named_reader` would refuse a repeated column that we don't read, and a short blank row.
 fn read_rows(text: Str) -> List<Layer> {
-  var rows = csv.reader(text, csv.guess_separator(text)), layers = List<Layer>()
-  rows.max_cells = max_columns
-  if not next_filled_row(edit rows) { return layers }
-
-  names = rows.row.map(name => name.trim().lower_ascii())
+  var rows = csv.reader(text, separator_of(text)), layers = List<Layer>()
+  names = read_header(edit rows)
   for column in columns {
     if names.count(name => name == column) > 1 {
       fail BadFile { line: rows.line, problem: "two columns are named {column}" }
@@ -51,6 +49,24 @@ fn read_rows(text: Str) -> List<Layer> {
   }
 
   layers
+}
+
+// The header settles it, since notes may be full of other punctuation. If none fits, the file is
+// going to be refused, and a guess helps to say why.
+fn separator_of(text: Str) -> csv.Separator {
+  for separator in separators {
+    var rows = csv.reader(text, separator)
+    names = read_header(edit rows) catch csv.ParseError(_) { continue }
+    if columns.all(column => names.has(column)) { return separator }
+  }
+
+  csv.guess_separator(text)
+}
+
+// Returns the columns' names in lower case. A blank file has none.
+fn read_header(edit rows: csv.Reader) -> List<Text> {
+  rows.max_cells = max_columns
+  if next_filled_row(edit rows) { rows.row.map(name => name.trim().lower_ascii()) } else { [] }
 }
 
 // Skips the blank rows that a spreadsheet may have. Returns false at the end of the file.
