@@ -95,6 +95,8 @@ Proved on the way from the form to the reply:
 
 - The pit that an upload stores, or is found to repeat, has each of the form's tests and no others, and the
   layers that were read from its file. What a test's code or a file's row is read as is only tested.
+- The change that an upload makes leaves every earlier pit as it was. A withdrawal's removes the pit that it
+  names, and no other.
 - A pit, alone or in a list, is shown with the layer that's chosen from all of its stored fractures, with
   that layer's own depths and score. If a test broke the snow, it's never shown with no failure layer.
   This stops at the record that's handed on to be written as JSON or drawn on the map.

@@ -41,6 +41,9 @@ fn add_pit(caller: SignedIn<Text>, form: multipart.Form) -> Response {
 
   (folder, contents) = (database.upload_folder(), contents_of(sent))
   attachments.create_many(caller, caller.id, folder, contents, database, (state, tx, files) => {
+    // The store's rules would let an upload remove its sender's earlier pits.
+    claim keeps_every_pit(old state, state)
+
     stored = store_once(edit state, edit tx, new_pit(tx, sent, files))
     http.json_of(
       if stored.is_new { 201 } else { 200 },
@@ -56,6 +59,7 @@ fn store_once(edit state: State, edit tx: Tx, pit: Pit) -> Stored {
   // The harm: a pit is taken for a repeat of a different one, and is lost.
   claim state.pits.row(result.id) == result.pit and are_one_upload(result.pit, pit)
   claim result.is_new == not (old state).pits.has(result.id)
+  claim keeps_every_pit(old state, state)
 
   if state.find_upload(pit) is some((id, earlier)) {
     return Stored { id, pit: earlier, is_new: false }
@@ -64,6 +68,12 @@ fn store_once(edit state: State, edit tx: Tx, pit: Pit) -> Stored {
   id = tx.new_id()
   state.pits.insert(id, pit)
   Stored { id, pit, is_new: true }
+}
+
+spec fn keeps_every_pit(before: State, after: State) -> Bool {
+  every id: Text {
+    if before.pits.row(id) is some(pit) { after.pits.row(id) == pit }
+  }
 }
 
 fn contents_of(sent: Upload) -> List<[u8]> {
@@ -117,6 +127,13 @@ fn show_pit(_: SignedIn<Text>, id: Str) -> views.Details {
 
 fn withdraw_pit(caller: SignedIn<Text>, request: Request, id: Str) -> Response {
   database.write(request, caller, (state, tx) => {
+    // The store's rules would let the office remove any others along with it.
+    claim every other: Text {
+      if other != id { state.pits.row(other) == (old state).pits.row(other) }
+    }
+
+    claim if succeeds { state.pits.row(id) is none }
+
     if not error.found(state.pits.get(id)).may_be_withdrawn_by(tx) { fail error.forbidden() }
     state.pits.remove(id)
     http.empty(204)
