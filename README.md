@@ -110,7 +110,7 @@ Proved of every route, taking the store's word for its own work. The store also 
   event is only tested.
 
 It's also proved that every route needs a session, apart from the two logins, `/healthz`, the map's script
-and styles, and `GET /`, which doesn't list the pits for a stranger.
+and styles, and `GET /`, which reads no stored data for a stranger's page.
 
 Only tested:
 

@@ -3,6 +3,7 @@ import error
 import server/http { Anyone, IfSignedIn, NoLimit, Request, Response, SignedIn }
 import server/members
 import server/page
+import server/saved_state
 import server/updates
 import server/verbs { Verbs }
 import ./map_page
@@ -25,6 +26,9 @@ pub fn add_routes(edit router: http.Router<Text>) {
 
 fn show_map(visitor: IfSignedIn<Text>, request: Request) -> Response {
   claim if visitor.caller is none { pits.latest never called }
+
+  // Nor are the pits read in any other way, even to count them.
+  claim never uses saved_state.Store except [pits.latest]
 
   if visitor.caller is none { return page.html(200, map_page.login()) }
   page.html(200, map_page.whole(pits.latest(request, "", pits_on_map)))
