@@ -17,6 +17,18 @@ SPEC.md leaves these open. Each says what the program does for now.
    read.
 6. **Who may use the service?** Only people whom the forecast office has added, since a made-up pit
    could mislead a forecast. Each of them sees every pit.
+7. **Should a fracture count for a layer that it just misses?** It counts only for the layers that it
+   touches. With surface hoar at 35 to 36 cm, `ECTP14@35` chooses the hoar, but `ECTP14@34.9` can
+   choose the slab above. The alternative is to allow a centimeter or two.
+8. **May the top layer be chosen with no fracture in it?** It may, so hoar on the surface, with no
+   slab over it, can outscore a buried layer that a test broke. It could be left out instead.
+9. **Which pits belong on the map?** The last 200 to arrive, with the latest on top. So an old pit
+   that's sent late can cover today's, or push it off. It could go by when they were dug.
+10. **Should a member's layers have a quota?** Only their files do, and the layers are kept in memory.
+    One member's pits of 1,000 layers can take 3.6 GB, and once memory is full everyone's uploads get
+    507 until pits are withdrawn. The alternatives are a quota, or a lower limit on a pit's layers.
+11. **Who may shut out an office account?** Nobody. Starting with a new `OFFICE_NAME` adds another, but
+    the old one goes on working. The newer one could be allowed to disable it.
 
 ## What must always hold
 1. The layer that I'm shown is one of the profile's own, and lies within the pit's recorded depth.
@@ -35,6 +47,7 @@ SPEC.md leaves these open. Each says what the program does for now.
 - A gap between two layers is named even if it's below the pit's recorded depth, since that depth may
   be what's wrong.
 - A disabled member's pits are kept. Someone who forgets their password needs a new account.
+- A session lasts 30 days, and an open map then goes back to the login form.
 - Logging out ends only that session, and a new password ends all of the member's earlier ones. An
   ended session's live updates stop within 30 seconds, and an upload that it was sending is refused.
 - A form with a field that we don't know is refused, so that a misspelled `test` isn't lost. So is a
@@ -42,6 +55,8 @@ SPEC.md leaves these open. Each says what the program does for now.
   empty `test` is skipped.
 - A pit's failure layer is worked out each time it's shown, so a change to the points applies to old
   pits too.
+- Uploads that are on their way share a quarter of the server's memory. One that can't get room
+  within 30 seconds gets 503.
 - A photo is stored as it was sent, with any record in it of where it was taken.
 - An upload is a repeat if the same member has a stored pit with the same fields and files, in the
   same order. The `idempotency-key` header plays no part in that.

@@ -81,7 +81,8 @@ Proved of a profile, for any depth and layers:
 - It's accepted just when each depth of the pit is in exactly one layer, and no layer goes below the floor.
   It then has just the layers that were sent.
 - A rejection's `faults` name every gap, every overlap and any snow below the floor, and each is really
-  there at the depths that it names. Its `message`, and that it's sent with 422, are only tested.
+  there at the depths that it names. Its `message`, and that the route sends that rejection with 422, are
+  only tested.
 
 Proved of the failure layer, for any profile and fractures:
 
@@ -120,10 +121,12 @@ Only tested:
 - Reading the site, place, time, depth and photos from the form, and that a valid form is accepted.
 - That a pit's files come back as they were sent, and which pits are on each page of the list. The server
   is compared with a plain list, through uploads, repeats, withdrawals and power failures.
+- That the search for a repeat reads no other stored pit, so that uploads don't slow down as pits pile up.
 - That a pit and its files survive crashes and disk faults, and requests that overlap.
 - Who may manage members. That logging out, a new password or being disabled ends a session, and that
   neither a stranger nor a disabled member can tell from a reply that a pit was sent.
 - Writing the JSON and the map, with each marker's place and color.
-- Live updates. The map's script is tested against a stand-in for a browser, and the page hasn't been tried in a real one.
+- Live updates. The map's script is tested against a stand-in for a browser, on networks that delay and lose
+  requests and streams. The page hasn't been tried in a real browser.
 
 NOTES.md has the open questions, which include whether these points are the right ones.
