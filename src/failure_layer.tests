@@ -1,11 +1,19 @@
 import ./profile { PitDepth }
 import ./samples { fractures_in, layers_in }
 
-// The position of the layer that's chosen.
-fn chosen(rows: Str, tests: Str = "") -> Int? {
+fn find_in(rows: Str, tests: Str) -> Finding? {
   layers = layers_in(rows)
   depth = layers.map(layer => layer.bottom).max() else panic("a file has layers")
-  find(Profile(PitDepth(depth), layers), fractures_in(tests))?.at
+  find(Profile(PitDepth(depth), layers), fractures_in(tests))
+}
+
+// The position of the layer that's chosen.
+fn chosen(rows: Str, tests: Str = "") -> Int? { find_in(rows, tests)?.at }
+
+// The chosen layer's number, which counts from 1, and its points for hardness, grains and tests.
+fn verdict(rows: Str, tests: Str = "") -> Text {
+  found = find_in(rows, tests) else return "no layer"
+  "layer {found.at + 1}: {found.score.hardness} + {found.score.grains} + {found.score.tests}"
 }
 
 // New snow, a slab, buried surface hoar, old snow, and depth hoar on the ground.
@@ -27,6 +35,20 @@ test "even snow has no failure layer, unless a test breaks it" {
   expect chosen("0,10,F,SH,5") is none
   expect chosen("0,10,1F,RG,1 10,20,1F+,RG,1.2", "CTN") is none
   expect chosen("0,10,1F,RG,1 10,20,1F+,RG,1.2", "CT30@20") == 1
+}
+
+test "a fracture counts for buried hoar that it misses by 2 cm or less" {
+  buried_hoar = "0,35,1F,RG,0.3 35,36,F,SH,4 36,120,P,RG,0.5"
+  expect verdict(buried_hoar, each("ECTP8@34.9", "ECTP8@33", "ECTP8@38")) == "layer 2: 3 + 4 + 9"
+  expect verdict(buried_hoar, "ECTP8@32.9") == "layer 1: 0 + 1 + 9"
+  expect verdict(buried_hoar, "ECTP8@38.1") == "layer 3: 0 + 1 + 9"
+}
+
+test "a near miss counts for nothing in even snow" {
+  even_snow = "0,20,P,RG,0.5 20,40,P,RG,0.5 40,60,P,RG,0.5"
+  expect verdict(even_snow, "CT5@21") == "layer 2: 0 + 0 + 7"
+  expect verdict(even_snow, "CT5@41") == "layer 3: 0 + 0 + 7"
+  expect verdict(even_snow) == "no layer"
 }
 
 // ## A plain model, written from README.md's table. Its depths are in millimeters.

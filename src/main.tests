@@ -475,6 +475,7 @@ test "a pit's marker and its row have the color that the legend gives its kind" 
     cases = [
       ("A test broke the likely layer", PitForm { tests: ["CT12@35"] }),
       ("A test broke the likely layer", PitForm { profile: even_snow, tests: ["RB6@80"] }),
+      ("A test broke the likely layer", PitForm { tests: ["CT30@33"] }),  // a near miss
       ("Chosen by hardness or grains alone", PitForm { tests: ["CTN"] }),
       ("Chosen by hardness or grains alone", PitForm { tests: ["CT30@80"] }),  // in another layer
       ("No layer stands out", PitForm { profile: even_snow, tests: ["ECTX"] }),
