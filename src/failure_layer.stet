@@ -97,5 +97,5 @@ spec fn shows_a_sign(layers: [Layer], at: Int, fractures: [Fracture]) -> Bool {
   0 <= at < layers.size
     and (has_hardness_jump(layers, at)
       or has_grain_change(layers, at)
-      or has_fracture(layers[at], fractures))
+      or has_fracture(layers, at, fractures))
 }

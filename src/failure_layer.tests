@@ -88,7 +88,10 @@ fn edges_of(rows: [Row]) -> List<Int> {
 type TapCount = Int where 0 <= it <= 30
 type Load = Int where 1 <= it <= 6
 type Trial = ct(TapCount) | ectp(TapCount) | ectn(TapCount) | rb(Load) | ctn | ectx | rb7
-type Place = just_under_top | middle | just_over_bottom | bottom
+
+// A near miss ends at 20 mm, so the last two places are on either side of that limit.
+type Miss = Int where 19 <= it <= 21
+type Place = just_under_top | middle | just_over_bottom | bottom | above(Miss) | below(Miss)
 data Break { trial: Trial, row: u16, place: Place }
 
 fn Break.depth(self, edges: [Int]) -> Int {
@@ -99,6 +102,8 @@ fn Break.depth(self, edges: [Int]) -> Int {
     :middle => (top + bottom + 1) / 2
     :just_over_bottom => max(bottom - 1, 1)
     :bottom => bottom
+    :above(miss) => max(top - miss, 1)
+    :below(miss) => min(bottom + miss, edges[edges.size - 1])
   }
 }
 
@@ -147,8 +152,11 @@ fn model_points(rows: [Row], edges: [Int], at: Int, breaks: [Break]) -> (Int, In
     grains = max(grains, here)
   }
 
-  for one in breaks.filter(one => edges[at] <= one.depth(edges) <= edges[at + 1]) {
-    tests = max(tests, model_trial_points(one.trial))
+  for one in breaks {
+    miss = max(edges[at] - one.depth(edges), one.depth(edges) - edges[at + 1])
+    if miss <= 0 or (miss <= 20 and hardness + grains > 0) {
+      tests = max(tests, model_trial_points(one.trial))
+    }
   }
 
   (hardness, grains, tests)

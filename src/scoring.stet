@@ -11,7 +11,21 @@ pub fn score(layers: [Layer], at: Int, fractures: [Fracture]) -> Score {
   require 0 <= at < layers.size
   claim (result.hardness > 0) == has_hardness_jump(layers, at)
   claim (result.grains > 0) == has_grain_change(layers, at)
-  claim (result.tests > 0) == has_fracture(layers[at], fractures)
+  claim (result.tests > 0) == has_fracture(layers, at, fractures)
+
+  // The worst fracture that counts gives its points in full, whether it touches the layer or not.
+  claim every fracture in fractures {
+    if counts_for(fracture, layers, at) { result.tests >= trigger_points(fracture.trigger) }
+  }
+
+  claim result.tests == 0 or any fracture in fractures {
+    counts_for(fracture, layers, at) and result.tests == trigger_points(fracture.trigger)
+  }
+
+  // The harm: a layer that nothing sets apart is given points for a fracture in another.
+  claim if result.tests > 0 and not has_hardness_jump(layers, at) and not has_grain_change(layers, at) {
+    any fracture in fractures { layers[at].top <= fracture.depth <= layers[at].bottom }
+  }
 
   // The surface and the pit's floor aren't interfaces. There a layer stands in for its missing
   // neighbor, and so shows no change.
@@ -98,10 +112,16 @@ pub spec fn has_grain_change(layers: [Layer], at: Int) -> Bool {
   }
 }
 
-pub spec fn has_fracture(layer: Layer, fractures: [Fracture]) -> Bool {
-  any fracture in fractures {
-    layer.top <= fracture.depth and fracture.depth <= layer.bottom
-  }
+pub spec fn has_fracture(layers: [Layer], at: Int, fractures: [Fracture]) -> Bool {
+  any fracture in fractures { counts_for(fracture, layers, at) }
+}
+
+// It touches the layer, or misses by 2 cm or less one that has another sign of its own.
+spec fn counts_for(fracture: Fracture, layers: [Layer], at: Int) -> Bool {
+  0 <= at < layers.size
+    and (layers[at].top <= fracture.depth <= layers[at].bottom
+      or (layers[at].top - 2.0 <= fracture.depth <= layers[at].bottom + 2.0
+        and (has_hardness_jump(layers, at) or has_grain_change(layers, at))))
 }
 
 spec fn are_neighbors(a: Int, b: Int) -> Bool { a == b + 1 or b == a + 1 }

@@ -71,11 +71,13 @@ fn summary(id: Str, pit: Pit, people: Members) -> Summary {
   // The harm: a test broke the snow, and the reply says that the pit has no failure layer.
   claim if pit.report.tests.any(test => test is :broke(_)) { result.failure_layer is not none }
 
-  // The layer is shown with points for tests just when a stored test broke it.
+  // The layer is shown with points for tests just when a stored test broke it. If it's shown with
+  // other points too, the fracture may be up to 2 cm away.
   claim if result.failure_layer is some(shown) {
     layer = shown.layer.value
+    miss: Depth = if shown.score.hardness > 0 or shown.score.grains > 0 { 2.0 } else { 0 }
     (shown.score.tests > 0) == any test in pit.report.tests {
-      test is :broke(fracture) and layer.top_cm <= fracture.depth <= layer.bottom_cm
+      test is :broke(fracture) and layer.top_cm - miss <= fracture.depth <= layer.bottom_cm + miss
     }
   }
 
