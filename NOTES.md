@@ -17,9 +17,6 @@ SPEC.md leaves these open. Each says what the program does for now.
    read.
 6. **Who may use the service?** Only people whom the forecast office has added, since a made-up pit
    could mislead a forecast. Each of them sees every pit.
-7. **Should a fracture count for a layer that it just misses?** It counts only for the layers that it
-   touches. With surface hoar at 35 to 36 cm, `ECTP14@35` chooses the hoar, but `ECTP14@34.9` can
-   choose the slab above. The alternative is to allow a centimeter or two.
 8. **May the top layer be chosen with no fracture in it?** It may, so hoar on the surface, with no
    slab over it, can outscore a buried layer that a test broke. It could be left out instead.
 9. **Which pits belong on the map?** The last 200 to arrive, with the latest on top. So an old pit
@@ -41,6 +38,7 @@ SPEC.md leaves these open. Each says what the program does for now.
    withdraw it. Sending it again doesn't make a second one.
 7. An open map shows each new pit without my reloading it. If it can't, it stops saying "Live."
    within 90 seconds.
+8. A near miss never gives points to a layer that has no hardness jump and no grain change.
 
 ## Other rules
 - A pit may be dated up to 24 hours ahead of the server's clock, to allow for a wrong time zone.

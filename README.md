@@ -51,7 +51,12 @@ Each layer gets points for three signs. For each sign, only its worst interface 
 |-|-|
 | Hardness jump | 1 for each whole step that it's softer than a neighbor, up to 3. A + or - is a third of a step |
 | Grain change | 1 if a neighbor's type differs, or 3 if this layer is also FC, DH or SH. 1 more if its grains are at least 0.5 mm coarser than that neighbor's |
-| Test fracture, in the layer or at its top or bottom | 7 for up to 10 taps or RB1 to RB3, 5 for up to 20 taps, RB4 or RB5, and otherwise 3. 2 more for ECTP |
+| Test fracture | 7 for up to 10 taps or RB1 to RB3, 5 for up to 20 taps, RB4 or RB5, and otherwise 3. 2 more for ECTP |
+
+A fracture counts for every layer that it touches, even at the top or bottom. It also counts, with the same
+points, for a layer that it misses by 2.0 cm or less, if that layer has a hardness jump or a grain change of
+its own. Either way, the map marks the layer as one that a test broke. So of two thin layers close together,
+the one that broke may lose.
 
 The highest total wins, and a tie goes to the shallower layer. If no layer has any points, `failure_layer` is null.
 

@@ -51,6 +51,11 @@ test "a near miss counts for nothing in even snow" {
   expect verdict(even_snow) == "no layer"
 }
 
+test "of two thin layers close together, the one that broke may lose" {
+  facets_over_hoar = "0,34,1F,RG,0.3 34,35,4F,FC,1 35,36,F,SH,4 36,120,P,RG,0.5"
+  expect verdict(facets_over_hoar, "CT5@34.5") == "layer 3: 3 + 4 + 7"
+}
+
 // ## A plain model, written from README.md's table. Its depths are in millimeters.
 
 // Each is a third of a step harder than the last.

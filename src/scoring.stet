@@ -1,11 +1,14 @@
 // Scores a layer by the signs that it may fail. README.md has the same points as a table.
-import ./snow { Layer, Millimeters, thirds_per_step }
+import ./snow { Depth, Layer, Millimeters, thirds_per_step }
 import ./stability { Fracture, Taps, Trigger }
 
 pub type Points = Int where 0 <= it <= 9
 pub data Score { hardness: Points, grains: Points, tests: Points }
 
 pub fn Score.total(self) -> Int { @hardness + @grains + @tests }
+
+// Nobody measures a fracture finely, so one counts for a weak layer that it misses by this much.
+const near_miss: Depth = 2.0
 
 pub fn score(layers: [Layer], at: Int, fractures: [Fracture]) -> Score {
   require 0 <= at < layers.size
@@ -23,7 +26,9 @@ pub fn score(layers: [Layer], at: Int, fractures: [Fracture]) -> Score {
   }
 
   // The harm: a layer that nothing sets apart is given points for a fracture in another.
-  claim if result.tests > 0 and not has_hardness_jump(layers, at) and not has_grain_change(layers, at) {
+  claim if result.tests > 0
+      and not has_hardness_jump(layers, at)
+      and not has_grain_change(layers, at) {
     any fracture in fractures { layers[at].top <= fracture.depth <= layers[at].bottom }
   }
 
@@ -32,11 +37,10 @@ pub fn score(layers: [Layer], at: Int, fractures: [Fracture]) -> Score {
   layer = layers[at]
   above = if at > 0 { layers[at - 1] } else { layer }
   below = if at + 1 < layers.size { layers[at + 1] } else { layer }
-  Score {
-    hardness: max(hardness_points(layer, above), hardness_points(layer, below)),
-    grains: max(grain_points(layer, above), grain_points(layer, below)),
-    tests: test_points(layer, fractures),
-  }
+  hardness = max(hardness_points(layer, above), hardness_points(layer, below))
+  grains = max(grain_points(layer, above), grain_points(layer, below))
+  reach: Depth = if hardness > 0 or grains > 0 { near_miss } else { 0 }
+  Score { hardness, grains, tests: test_points(layer, reach, fractures) }
 }
 
 // A point for each whole step that the layer is softer by, up to three.
@@ -62,11 +66,11 @@ fn grain_points(layer: Layer, neighbor: Layer) -> Points {
 }
 
 // Only the weakest result counts, so that repeating a test doesn't outweigh a worse one. A fracture
-// on an interface counts for both of its layers, and their other signs decide between them.
-fn test_points(layer: Layer, fractures: [Fracture]) -> Points {
+// counts for every layer within `reach` of it, and their other signs decide between them.
+fn test_points(layer: Layer, reach: Depth, fractures: [Fracture]) -> Points {
   var most: Points = 0
   for fracture in fractures {
-    if layer.top <= fracture.depth <= layer.bottom {
+    if layer.top - reach <= fracture.depth <= layer.bottom + reach {
       most = max(most, trigger_points(fracture.trigger))
     }
   }
