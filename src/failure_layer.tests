@@ -56,6 +56,19 @@ test "of two thin layers close together, the one that broke may lose" {
   expect verdict(facets_over_hoar, "CT5@34.5") == "layer 3: 3 + 4 + 7"
 }
 
+test "hoar on the surface doesn't beat buried facets, unless a fracture counts for it" {
+  hoar_over_facets = "0,1,F,SH,6 1,40,P,RG,0.3 40,45,1F,FC,0.5 45,120,P,RG,0.5"
+  expect verdict(hoar_over_facets, "CT25@40") == "layer 3: 1 + 3 + 3"
+  expect verdict(hoar_over_facets) == "layer 3: 1 + 3 + 0"
+  expect verdict(hoar_over_facets, each("CT5@1", "CT5@3")) == "layer 1: 3 + 4 + 7"
+}
+
+test "hoar on the surface is chosen if nothing else stands out" {
+  hoar_over_even_snow = "0,1,F,SH,6 1,120,P,RG,0.3"
+  expect verdict(hoar_over_even_snow) == "layer 1: 1 + 1 + 0"
+  expect verdict(hoar_over_even_snow, "CT25@60") == "layer 2: 0 + 1 + 3"
+}
+
 // ## A plain model, written from README.md's table. Its depths are in millimeters.
 
 // Each is a third of a step harder than the last.

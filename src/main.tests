@@ -140,6 +140,16 @@ test "a fracture at the pit's very floor gives it a failure layer" with scenario
   })
 }
 
+test "the reply and the map show the points that an unbroken top layer is held to" with scenarios {
+  with_server(() => {
+    office = log_in("office")
+    form = PitForm { profile: profile_text("0,1,F,SH,6 1,120,P,RG,0.3"), tests: [] }
+    expect send(office, form).json_at("failure_layer.score")
+      == `{"hardness":1,"grains":1,"tests":0,"total":2}`
+    expect office.get("/").contains("<td>2 (hardness 1, grains 1, tests 0)</td>")
+  })
+}
+
 test "gaps and overlaps are rejected with their depths" with scenarios {
   with_server(() => {
     form = PitForm { profile: profile_text("0,20,F,PP,1 22.5,60,P,RG,1 55,130,P,RG,1") }
