@@ -44,6 +44,12 @@ pub fn find(pit: Profile, fractures: [Fracture]) -> Finding? {
     }
   }
 
+  // Or a test broke the snow further down, and the top layer is chosen.
+  claim if result is some(found) and found.at == 0 {
+    has_fracture(pit.layers, 0, fractures)
+      or every fracture in fractures { fracture.depth > pit.depth }
+  }
+
   prove every upper in 0..pit.layers.size {
     every lower in upper..pit.layers.size {
       pit.layers[upper].top <= pit.layers[lower].top

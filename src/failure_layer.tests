@@ -177,6 +177,7 @@ fn model_points(rows: [Row], edges: [Int], at: Int, breaks: [Break]) -> (Int, In
     }
   }
 
+  if at == 0 and tests == 0 { return (min(hardness, 1), min(grains, 1), 0) }
   (hardness, grains, tests)
 }
 

@@ -71,6 +71,11 @@ fn summary(id: Str, pit: Pit, people: Members) -> Summary {
   // The harm: a test broke the snow, and the reply says that the pit has no failure layer.
   claim if pit.report.tests.any(test => test is :broke(_)) { result.failure_layer is not none }
 
+  // Or it shows the top layer, with no fracture that counts for it.
+  claim if pit.report.tests.any(test => test is :broke(_)) and result.failure_layer is some(shown) {
+    shown.layer.value.top_cm > 0 or shown.score.tests > 0
+  }
+
   // The layer is shown with points for tests just when a stored test broke it. If it's shown with
   // other points too, the fracture may be up to 2 cm away.
   claim if result.failure_layer is some(shown) {
