@@ -17,8 +17,6 @@ SPEC.md leaves these open. Each says what the program does for now.
    read.
 6. **Who may use the service?** Only people whom the forecast office has added, since a made-up pit
    could mislead a forecast. Each of them sees every pit.
-8. **May the top layer be chosen with no fracture in it?** It may, so hoar on the surface, with no
-   slab over it, can outscore a buried layer that a test broke. It could be left out instead.
 9. **Which pits belong on the map?** The last 200 to arrive, with the latest on top. So an old pit
    that's sent late can cover today's, or push it off. It could go by when they were dug.
 10. **Should a member's layers have a quota?** Only their files do, and the layers are kept in memory.
@@ -39,6 +37,7 @@ SPEC.md leaves these open. Each says what the program does for now.
 7. An open map shows each new pit without my reloading it. If it can't, it stops saying "Live."
    within 90 seconds.
 8. A near miss never gives points to a layer that has no hardness jump and no grain change.
+9. If a test broke the snow, I'm never shown the top layer unless a fracture counts for it.
 
 ## Other rules
 - A pit may be dated up to 24 hours ahead of the server's clock, to allow for a wrong time zone.

@@ -58,6 +58,9 @@ points, for a layer that it misses by 2.0 cm or less, if that layer has a hardne
 its own. Either way, the map marks the layer as one that a test broke. So of two thin layers close together,
 the one that broke may lose.
 
+The top layer has no slab on it, so unless a fracture counts for it, its hardness and its grains score at
+most 1 point each.
+
 The highest total wins, and a tie goes to the shallower layer. If no layer has any points, `failure_layer` is null.
 
 ## Routes

@@ -40,7 +40,14 @@ pub fn score(layers: [Layer], at: Int, fractures: [Fracture]) -> Score {
   hardness = max(hardness_points(layer, above), hardness_points(layer, below))
   grains = max(grain_points(layer, above), grain_points(layer, below))
   reach: Depth = if hardness > 0 or grains > 0 { near_miss } else { 0 }
-  Score { hardness, grains, tests: test_points(layer, reach, fractures) }
+  tests = test_points(layer, reach, fractures)
+
+  // The top layer has no slab on it. Its two points at most are fewer than any fracture gives.
+  if at == 0 and tests == 0 {
+    return Score { hardness: min(hardness, 1), grains: min(grains, 1), tests }
+  }
+
+  Score { hardness, grains, tests }
 }
 
 // A point for each whole step that the layer is softer by, up to three.

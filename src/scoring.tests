@@ -9,7 +9,9 @@ test "the softer layer gets a point for each whole step, up to three" {
   (harder, points) =
     each(("F", 0), ("4F-", 0), ("4F", 1), ("1F-", 1), ("1F", 2), ("P", 3), ("I", 3))
   expect scores("0,10,{harder},RG,1 10,20,F,RG,1").map(it => it.hardness) == [0, points]
-  expect scores("0,10,F,RG,1 10,20,{harder},RG,1").map(it => it.hardness) == [points, 0]
+  soft_on_top = "0,10,F,RG,1 10,20,{harder},RG,1"
+  expect scores(soft_on_top, "CT5@5").map(it => it.hardness) == [points, 0]
+  expect scores(soft_on_top).map(it => it.hardness) == [min(points, 1), 0]
 }
 
 test "only the sharper of a layer's two interfaces counts" {
