@@ -523,6 +523,59 @@ test "a pit's marker is drawn where it was dug, and names its layer" with scenar
   })
 }
 
+// ## Which pits are on the map
+
+// The sites in the map's table, from its first row. Their markers have to be drawn in the opposite
+// order, so that the first is on top.
+fn sites_on_map(client: TestClient, path: Str = "/map/pits") -> List<Text> {
+  map = after(client.get(path).body, "<svg")
+  rows = map.split_text("<tr id=").list()[1..].map(row => Text(after(row, "</td><td>").cut('<').0))
+  markers = map.split_text("<title>").list()[1..].map(marker => Text(marker.cut(':').0))
+  expect markers == rows.reversed()
+  rows
+}
+
+// From "Old {first}" down to "Old {last}".
+fn old_sites(first: Int, last: Int) -> List<Text> {
+  List.filled_by(first - last + 1, at => "Old {first - at}")
+}
+
+test "last winter's pits don't push today's off the map" with scenarios {
+  set_time_limit(120s)
+  with_server(() => {
+    ann = new_member("ann")
+    today = send(ann, PitForm { site: "Today", observed_at: "2027-01-06T10:00:00Z" })
+    for number in 1..=200 {
+      _ = send(ann, PitForm { site: "Old {number}", observed_at: "2026-02-01T10:00:00Z" })
+    }
+
+    for is_restarted in [false, true] {
+      if is_restarted { start([]) }
+      for path in ["/", "/map/pits"] {
+        expect sites_on_map(ann, path) == ["Today"] + old_sites(200, 2)
+      }
+
+      expect ann.get("/pits").text_at("pits.0.site") == "Old 200"
+    }
+
+    order = "with the latest first. Of two dug at the same moment, the later to arrive is first."
+    expect ann.get("/").contains("<caption>Only the last 200 pits to be dug, {order}</caption>")
+
+    expect ann.delete("/pits/{today.text_at("id")}").status() == 204
+    expect sites_on_map(ann) == old_sites(200, 1)
+    expect ann.get("/").contains("<caption>All pits, by when they were dug, {order}</caption>")
+  })
+}
+
+test "the map goes by the moment that a pit was dug, whatever its time zone" with scenarios {
+  with_server(() => {
+    ann = new_member("ann")
+    _ = send(ann, PitForm { site: "A", observed_at: "2027-01-06T09:30:00Z" })
+    _ = send(ann, PitForm { site: "B", observed_at: "2027-01-06T10:00:00+01:00" })
+    expect sites_on_map(ann) == ["A", "B"]
+  })
+}
+
 // ## The server against a plain list
 
 type Person = ann | bo | office
