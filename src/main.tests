@@ -1,6 +1,7 @@
 // These tests run the real server on a simulated network, disk and clock.
 import json
 import multipart
+import random
 import tasks
 import server/access_test { Customer }
 import server/request_search
@@ -573,6 +574,44 @@ test "the map goes by the moment that a pit was dug, whatever its time zone" wit
     _ = send(ann, PitForm { site: "A", observed_at: "2027-01-06T09:30:00Z" })
     _ = send(ann, PitForm { site: "B", observed_at: "2027-01-06T10:00:00+01:00" })
     expect sites_on_map(ann) == ["A", "B"]
+  })
+}
+
+// Each time comes with its rank. Two are one moment, and one is a microsecond after them.
+const dig_times: List<(Text, Int)> = [
+  ("0001-01-01T00:00:00Z", 0),
+  ("1969-12-31T23:59:59Z", 1),
+  ("2026-02-01T10:00:00Z", 2),
+  ("2027-01-06T10:00:00+01:00", 3),
+  ("2027-01-06T09:00:00Z", 3),
+  ("2027-01-06T09:00:00.000001Z", 4),
+  ("2027-01-05T23:30:00-10:00", 5),
+  ("2027-03-02T08:00:00Z", 6),  // ahead of the server's clock
+]
+
+data DugPit { id: Text, site: Text, rank: Int }
+
+// Generated lists are too short to fill the map, so this draws a long run from a seed.
+test "as pits come and go, the map holds the 200 that were dug last" with scenarios {
+  set_time_limit(120s)
+  with_server(() => {
+    office = log_in("office")
+    var rng = random.new(each(1, 2)), model = List<DugPit>(), live = open_map(office)
+    for step in 0..320 {
+      if step >= 190 and rng.below(5) < 2 {
+        expect office.delete("/pits/{model.remove(rng.below(model.size)).id}").status() == 204
+      } else {
+        (site, (observed_at, rank)) = ("Site {step}", dig_times[rng.below(dig_times.size)])
+        id = send(office, PitForm { site, observed_at }).text_at("id")
+        model.insert(model.count(pit => pit.rank > rank), DugPit { id, site, rank })
+      }
+
+      expect live.next(2s).header("event") == "changed"
+      expect sites_on_map(office) == model.first_items(200).map(pit => pit.site)
+      expect office.get("/map/pits").body.contains("<caption>All pits") == (model.size <= 200)
+    }
+
+    expect model.size > 200
   })
 }
 
