@@ -17,8 +17,6 @@ SPEC.md leaves these open. Each says what the program does for now.
    read.
 6. **Who may use the service?** Only people whom the forecast office has added, since a made-up pit
    could mislead a forecast. Each of them sees every pit.
-9. **Which pits belong on the map?** The last 200 to arrive, with the latest on top. So an old pit
-   that's sent late can cover today's, or push it off. It could go by when they were dug.
 10. **Should a member's layers have a quota?** Only their files do, and the layers are kept in memory.
     One member's pits of 1,000 layers can take 3.6 GB, and once memory is full everyone's uploads get
     507 until pits are withdrawn. The alternatives are a quota, or a lower limit on a pit's layers.
@@ -34,10 +32,11 @@ SPEC.md leaves these open. Each says what the program does for now.
 5. A profile whose layers overlap or leave a gap is rejected, and I'm told at which depths.
 6. Once I'm told that my pit is stored, it stays as I sent it, with its files, until I or the office
    withdraw it. Sending it again doesn't make a second one.
-7. An open map shows each new pit without my reloading it. If it can't, it stops saying "Live."
-   within 90 seconds.
+7. An open map shows each new pit that's among the 200 dug last, without my reloading it. If it
+   can't, it stops saying "Live." within 90 seconds.
 8. A near miss never gives points to a layer that has no hardness jump and no grain change.
 9. If a test broke the snow, I'm never shown the top layer unless a fracture counts for it.
+10. No pit is left off the map in favor of one that was dug before it.
 
 ## Other rules
 - A pit may be dated up to 24 hours ahead of the server's clock, to allow for a wrong time zone.

@@ -69,7 +69,7 @@ All need a session's cookie, apart from logging in and `/healthz`.
 
 | Route | What it does |
 |-|-|
-| `GET /` | The map of the last 200 pits to arrive, on a grid of latitude and longitude, or else a login form |
+| `GET /` | The map of the 200 pits that were dug last, on a grid of latitude and longitude, or else a login form |
 | `POST /pits` | Stores a pit, with 201. The same upload again gets 200 and the same pit |
 | `GET /pits?limit=50&from=CURSOR` | Lists pits, with the latest to arrive first. `next` is the next page's cursor |
 | `GET /pits/:id` | One pit, with its layers |
@@ -79,6 +79,9 @@ All need a session's cookie, apart from logging in and `/healthz`.
 | `POST /login`, `POST /logout` | Begins or ends a session |
 | `PUT /me/password` | Takes `password` and `new_password` |
 | `POST /members`, `POST /members/:name/disable` | For the office: adds a member, or shuts one out |
+
+The map and its table go by `observed_at`, with the latest first and drawn on top. Of two dug at the same
+moment, the later to arrive comes first.
 
 Each member may store 20 GB, in 100,000 files.
 

@@ -25,17 +25,17 @@ pub fn add_routes(edit router: http.Router<Text>) {
 }
 
 fn show_map(visitor: IfSignedIn<Text>, request: Request) -> Response {
-  claim if visitor.caller is none { pits.latest never called }
+  claim if visitor.caller is none { pits.last_dug never called }
 
   // Nor are the pits read in any other way, even to count them.
-  claim never uses saved_state.Store except [pits.latest]
+  claim never uses saved_state.Store except [pits.last_dug]
 
   if visitor.caller is none { return page.html(200, map_page.login()) }
-  page.html(200, map_page.whole(pits.latest(request, "", pits_on_map)))
+  page.html(200, map_page.whole(pits.last_dug(request, pits_on_map)))
 }
 
 fn show_pits(_: SignedIn<Text>, request: Request) -> Response {
-  page.html(200, map_page.pits(pits.latest(request, "", pits_on_map)))
+  page.html(200, map_page.pits(pits.last_dug(request, pits_on_map)))
 }
 
 fn log_in(_: Anyone<NoLimit>, request: Request) -> Response {

@@ -2,7 +2,7 @@
 import markup
 import time
 import ./plot { Marker }
-import ./views { FindingView, Listing, Summary }
+import ./views { FindingView, LastDug, Summary }
 
 // The colors say which signs a layer has. They aren't a rating of the danger.
 table Category | color: Str | meaning: Str {
@@ -36,27 +36,33 @@ pub fn login(problem: Str = "") -> Html {
 }
 
 // map.js replaces what's inside `main`, and writes the status.
-pub fn whole(listing: Listing) -> Html {
+pub fn whole(shown: LastDug) -> Html {
   document("""
     <p id="status" role="status">Not live yet.</p>
-    <main>{pits(listing)}</main><script src="/map.js"></script>
+    <main>{pits(shown)}</main><script src="/map.js"></script>
     """)
 }
 
-pub fn pits(listing: Listing) -> Html {
-  if listing.pits.is_empty() { return "<p>No pits have arrived yet.</p>" }
+pub fn pits(shown: LastDug) -> Html {
+  if shown.pits.is_empty() { return "<p>No pits have arrived yet.</p>" }
 
   var markers = List<Marker>(), rows = List<Html>(), legend = List<Html>()
-  for at, pit in listing.pits {
+  for at, pit in shown.pits {
     markers.push(marker(at + 1, pit))
     rows.push(row(at + 1, pit))
   }
 
   for category in Category.all { legend.push("<li>{dot(category)} {category.meaning}</li>") }
-  extent = if listing.next is none { "All pits" } else { "Only the last {listing.pits.size} pits" }
+  extent = if shown.is_all {
+    "All pits, by when they were dug"
+  } else {
+    "Only the last {shown.pits.size} pits to be dug"
+  }
+
+  order = "with the latest first. Of two dug at the same moment, the later to arrive is first."
   """
     {plot.draw(markers)}<ul class="legend">{legend}</ul>
-    <table><caption>{extent}, with the latest to arrive first</caption>
+    <table><caption>{extent}, {order}</caption>
     <tr><th>Pit</th><th>Site</th><th>Likely failure layer</th><th>Score</th>
     <th>Tests</th><th>Dug (UTC)</th><th>Observer</th><th>Files</th></tr>
     {rows}</table>

@@ -102,19 +102,24 @@ type PageSize = Int where 1 <= it <= 200
 data Wanted is http.Query { from: Text = "", limit: PageSize = 50 }
 
 fn list_pits(_: SignedIn<Text>, request: Request, wanted: Wanted) -> views.Listing {
-  claim if succeeds { last latest returned listing and result == listing }
-
-  latest(request, wanted.from, wanted.limit)
-}
-
-pub fn latest(request: Request, cursor: Str, limit: Int) -> views.Listing {
   claim if succeeds {
-    last saved_state.Database<State>.state returned state and views.shows_stored_pits(result, state)
+    last saved_state.Database<State>.state returned state
+      and views.shows_stored_pits(result.pits, state)
   }
 
   // The members are read last, so that they include each pit's observer.
   (state, people) = (database.state(), database.members())
-  request.compute(() => views.listing(state, people, cursor, limit))
+  request.compute(() => views.listing(state, people, wanted.from, wanted.limit))
+}
+
+pub fn last_dug(request: Request, limit: Size) -> views.LastDug {
+  claim if succeeds {
+    last saved_state.Database<State>.state returned state
+      and views.shows_last_dug(result.pits, state, limit)
+  }
+
+  (state, people) = (database.state(), database.members())  // in that order, as in `list_pits`
+  request.compute(() => views.last_dug(state, people, limit))
 }
 
 fn show_pit(_: SignedIn<Text>, id: Str) -> views.Details {

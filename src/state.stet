@@ -94,10 +94,13 @@ fn Pit.upload_key(self) -> [u8; 32] {
   sha256.sha256(bytes.encode(sent))
 }
 
-pub data PitIndexes { upload: store.Index<[u8; 32]> }
+pub data PitIndexes { upload: store.Index<[u8; 32]>, dug: store.Index<Moment> }
 
 pub PitIndexes is store.Indexes<Text, Pit> {
-  fn add_keys(edit self, _id: Text, pit: Pit) { @upload.add(pit.upload_key()) }
+  fn add_keys(edit self, _id: Text, pit: Pit) {
+    @upload.add(pit.upload_key())
+    @dug.add(pit.report.visit.observed_at)
+  }
 }
 
 // A pit's id comes from `tx.new_id()`, so the table is in order of arrival.

@@ -47,22 +47,41 @@ pub Summary is Json { writes_null = true }
 pub data Listing { pits: List<Summary>, next: Text? }
 pub Listing is Json { writes_null = true }
 
+// What the map shows. `is_all` is false if some pits were left out.
+pub data LastDug { pits: List<Summary>, is_all: Bool }
+
 pub data Details { summary: Flat<Summary>, layers: List<LayerView> }
 
 pub Details is Json
 
 // The pits that arrived last come first.
 pub fn listing(state: State, people: Members, cursor: Str, limit: Int) -> Listing {
-  claim shows_stored_pits(result, state)
+  claim shows_stored_pits(result.pits, state)
 
   page = state.pits.all().reversed().page(cursor, limit, (id, _) => Text(id))
+  Listing { pits: summaries(state, people, page.items), next: page.next }
+}
+
+// The latest comes first, and of two that were dug at the same moment, the later to arrive. Only
+// those pits are read, however many are stored.
+pub fn last_dug(state: State, people: Members, limit: Size) -> LastDug {
+  claim shows_last_dug(result.pits, state, limit)
+
+  ids = state.pits.all_by(it => it.dug).reversed().limit(limit).keys()
+  LastDug { pits: summaries(state, people, ids), is_all: state.pits.size() <= limit }
+}
+
+fn summaries(state: State, people: Members, ids: [Text]) -> List<Summary> {
+  claim shows_stored_pits(result, state)
+  claim result.size == ids.size and every at, id in ids { result[at].id == id }
+
   var pits = List<Summary>()
-  for id in page.items {
-    pit = state.pits.get(id) else panic("the page has only stored pits")
+  for id in ids {
+    pit = state.pits.get(id) else panic("the ids are those of stored pits")
     pits.push(summary(id, pit, people))
   }
 
-  Listing { pits, next: page.next }
+  pits
 }
 
 fn summary(id: Str, pit: Pit, people: Members) -> Summary {
@@ -147,19 +166,34 @@ fn layer_view(layer: Layer) -> LayerView {
 }
 
 // This doesn't say which pits are on the page, or in what order.
-pub spec fn shows_stored_pits(listing: Listing, state: State) -> Bool {
-  every shown in listing.pits {
+pub spec fn shows_stored_pits(pits: [Summary], state: State) -> Bool {
+  every shown in pits {
     state.pits.row(shown.id) is some(pit) and shows_pit(shown, pit)
   }
 }
 
-// Whether it has the pit's place and depth, and the layer that's chosen from all of its fractures.
+// They're in order, and no pit is left out while there's room, or for one that was dug before it.
+pub spec fn shows_last_dug(pits: [Summary], state: State, limit: Int) -> Bool {
+  shows_stored_pits(pits, state)
+    and pits.size <= limit
+    and (every at in 1..pits.size { pits[at - 1].observed_at >= pits[at].observed_at })
+    and every id: Text {
+      if state.pits.row(id) is some(pit) and not pits.any(shown => shown.id == id) {
+        pits.size == limit
+          and every shown in pits { shown.observed_at >= pit.report.visit.observed_at }
+      }
+    }
+}
+
+// Whether it has the pit's place, time and depth, and the layer that's chosen from all of its
+// fractures.
 pub spec fn shows_pit(shown: Summary, pit: Pit) -> Bool {
   report = pit.report
   chosen = failure_layer.find(report.profile, stability.fractures_of(report.tests))
   shown.site == report.visit.site
     and shown.latitude == report.visit.latitude
     and shown.longitude == report.visit.longitude
+    and shown.observed_at == report.visit.observed_at
     and shown.depth_cm == report.profile.depth
     and if chosen is some(found) {
       shown.failure_layer is some(finding) and shows_finding(finding, found)
