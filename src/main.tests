@@ -16,10 +16,11 @@ fn with_server(scene: fn()) {
   scenarios.run(main, settings: ["OFFICE_NAME=office", "OFFICE_PASSWORD=office password"], scene)
 }
 
-fn log_in(name: Str) -> TestClient {
-  as_user(name)
-    .with_login(anonymous().post("/login", "name={name}&password={name}+password", :form))
+fn try_login(name: Str) -> Reply {
+  anonymous().post("/login", "name={name}&password={name}+password", :form)
 }
+
+fn log_in(name: Str) -> TestClient { as_user(name).with_login(try_login(name)) }
 
 fn add_member(by: TestClient, name: Str) -> Reply {
   by.post("/members", json.object().put("name", name).put("password", "{name} password").finish())
@@ -250,6 +251,29 @@ test "the office can disable a member whose name is an email address, or looks l
 
     expect log_in("office").post("/members/{name.percent_encode()}/disable", "").status() == 204
     expect ann.get("/pits").status() == 401 and send(ann).status() == 401
+  })
+}
+
+fn restart_with_office(name: Str) {
+  start(["OFFICE_NAME={name}", "OFFICE_PASSWORD={name} password"])
+}
+
+fn disable(by: TestClient, name: Str) -> Int { by.post("/members/{name}/disable", "").status() }
+
+test "a new office account shuts out the old one for good" with scenarios {
+  with_server(() => {
+    office = log_in("office")
+    restart_with_office("office2")
+    office2 = log_in("office2")
+    expect disable(office, "office2") == 403 and disable(office2, "office2") == 403
+    expect disable(office2, "office") == 204
+    expect office.get("/pits").status() == 401
+
+    restart_with_office(each("office", "OFFICE"))
+    expect try_login("office").status() == 403
+    expect try_login("OFFICE").status() == 401  // The password in the settings isn't taken either.
+    expect add_member(office, "eve").status() == 401
+    expect add_member(office2, "ann").status() == 201
   })
 }
 
