@@ -7,7 +7,7 @@ import server/access_test { Customer }
 import server/request_search
 import server/scenarios {
   OpenStream, Reply, TestClient, anonymous, as_user, becomes_true, count_files_containing, kill,
-  power_loss, start, stored_rows, wait,
+  move_clock, power_loss, start, stored_rows, wait,
 }
 import server/two_worlds
 import ./samples { profile_text }
@@ -717,6 +717,88 @@ test "the pits, their files and an open map agree with a plain list" (actions: A
         expect office.get("/pits/{pit.id}/photos/1").bytes() == jpeg("wall {pit.number}")
       }
     }
+  })
+}
+
+// Any of these may be made an office account or a plain member. `office` is always the first made.
+type Login = office | hq | ann | zed
+
+type AccountAction =
+  | restart(office: Login, sets_clock_back: Bool)
+  | add(by: u8, name: Login)
+  | disable(by: u8, whom: u8)
+
+type AccountActions = List<AccountAction> where it.size <= 16
+
+data ModelAccount { name: Text, client: TestClient, is_office: Bool, is_disabled: Bool = false }
+
+fn model_account(name: Str, is_office: Bool) -> ModelAccount {
+  ModelAccount { name, client: log_in(name), is_office }
+}
+
+// The status with which this account is refused the office's routes, if it is.
+fn ModelAccount.refusal(self) -> Int? {
+  if @is_disabled { 401 } else if not @is_office { 403 } else { none }
+}
+
+test "who may disable whom agrees with a plain list of accounts" (actions: AccountActions)
+    with scenarios {
+  set_time_limit(5m)
+  with_server(() => {
+    var model: List<ModelAccount> = [model_account("office", true)]  // in the order they were made
+    for action in actions {
+      match action {
+        :restart(login, sets_clock_back) => {
+          if sets_clock_back { move_clock(-48h) }
+          restart_with_office(login.name)
+          if not model.any(it => it.name == login.name) {
+            model.push(model_account(login.name, true))
+          }
+        }
+        :add(by, login) => {
+          caller = model[Int(by) % model.size]
+          expected = caller.refusal()
+            else if model.any(it => it.name == login.name) { 409 } else { 201 }
+          expect add_member(caller.client, login.name).status() == expected
+          if expected == 201 { model.push(model_account(login.name, false)) }
+        }
+        :disable(by, whom) => {
+          (from, to) = (Int(by) % model.size, Int(whom) % model.size)
+          expected = model[from].refusal()
+            else if model[to].is_office and to >= from { 403 } else { 204 }
+          expect disable(model[from].client, model[to].name) == expected
+          if expected == 204 { model[to].is_disabled = true }
+        }
+      }
+
+      for account in model {
+        expect account.client.get("/pits").status() == if account.is_disabled { 401 } else { 200 }
+      }
+    }
+
+    for account in model {
+      expect try_login(account.name).status() == if account.is_disabled { 403 } else { 200 }
+    }
+  })
+}
+
+test "office accounts that disable each other at once leave the newest at work" with scenarios {
+  with_server(() => {
+    restart_with_office("office2")
+    restart_with_office("office3")
+    (first, second, third) = (log_in("office"), log_in("office2"), log_in("office3"))
+    (up, down, middle) = simulate(only: [], () => {
+      tasks.all(
+        () => disable(second, "office3"),
+        () => disable(third, "office2"),
+        () => disable(second, "office"),
+      )
+    })
+
+    // The second is refused with 401 once it's disabled, or with 403 if its request had begun.
+    expect down == 204 and up is 401 | 403 and middle is 204 | 401 | 403
+    expect first.get("/pits").status() == if middle == 204 { 401 } else { 200 }
+    expect second.get("/pits").status() == 401 and add_member(third, "ann").status() == 201
   })
 }
 
