@@ -20,8 +20,6 @@ SPEC.md leaves these open. Each says what the program does for now.
 10. **Should a member's layers have a quota?** Only their files do, and the layers are kept in memory.
     One member's pits of 1,000 layers can take 3.6 GB, and once memory is full everyone's uploads get
     507 until pits are withdrawn. The alternatives are a quota, or a lower limit on a pit's layers.
-11. **Who may shut out an office account?** Nobody. Starting with a new `OFFICE_NAME` adds another, but
-    the old one goes on working. The newer one could be allowed to disable it.
 
 ## What must always hold
 1. The layer that I'm shown is one of the profile's own, and lies within the pit's recorded depth.

@@ -25,6 +25,20 @@ The reply is the stored pit, which includes:
 
     "failure_layer":{"number":3,"top_cm":35.0,"bottom_cm":36.0,"hardness":"F","grain_type":"SH","grain_size_mm":4.00,"score":{"hardness":3,"grains":4,"tests":7,"total":14}}
 
+### If the office's password is stolen
+
+1. Restart with a new `OFFICE_NAME` and `OFFICE_PASSWORD`. The name has to be one that no account has, or
+   nothing is added.
+2. Log in as the new account, and disable the old one:
+
+       curl -c /tmp/office 127.0.0.1:8080/login --json '{"name": "office2", "password": "a new password"}'
+       curl -b /tmp/office -X POST 127.0.0.1:8080/members/office/disable
+
+3. Disable any members whom the thief added, and withdraw any made-up pits. Step 2 doesn't undo those.
+
+The old account's sessions end, and it stays disabled through restarts, whatever `OFFICE_NAME` says. An
+office account may disable one that was made before it. Disabling itself or a later one gets 403.
+
 ## The upload
 
 Besides `site`, `latitude`, `longitude`, `observed_at` and `depth_cm`, the form has these. It may be 50 MB in all.

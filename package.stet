@@ -8,3 +8,5 @@ limits src/main.stet
   may edit ($DATA or data) including $MORE_DATA
   // A change that called this would be left out of the proofs of the store's rules.
   nobody may use saved_state.Tx.skip_proof
+  // It covers every account, and is only for an office account to disable an older one.
+  only src/accounts may use members.allowed_by_app

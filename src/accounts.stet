@@ -3,9 +3,9 @@ import error
 import json { Json }
 import server/account { Password }
 import server/http { Anyone, NoLimit, Request, Response, SignedIn, Staff }
-import server/members
+import server/members { Members }
 import server/verbs { Verbs }
-import ./state { database }
+import ./state { database, office_role }
 
 pub fn add_routes(edit router: http.Router<Text>) {
   router.write("POST /logout", log_out)
@@ -42,9 +42,20 @@ fn disable_member(office: Staff<Text>, request: Request, name: Str) -> Response 
   database.write(request, office, (_, tx) => {
     // `by_name` would miss a name with an @, which it takes for an unconfirmed email address.
     member = error.found(tx.members.any_by_name(name))
-    members.disable(edit tx, member.id, members.as_staff(office), database)
+
+    // `as_staff` refuses every office account, since they all have the same role.
+    is_older_office =
+      member.role == office_role and was_made_before(tx.members, member.id, tx.user_id)
+    permission = if is_older_office { members.allowed_by_app() } else { members.as_staff(office) }
+    members.disable(edit tx, member.id, permission, database)
     http.empty(204)
   })
+}
+
+fn was_made_before(people: Members, id: Str, other_id: Str) -> Bool {
+  in_order = people.list().items
+  in_order.find_where(it => it.id == id) is some(at)
+    and in_order[at + 1..].any(it => it.id == other_id)
 }
 
 data PasswordChange is Json { password: Password, new_password: Password }
