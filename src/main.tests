@@ -493,6 +493,31 @@ test "a forecaster logs in on the page, and sees each pit's failure layer" with 
   })
 }
 
+fn is_login_form(reply: Reply, problem: Str) -> Bool {
+  reply.header("content-type").starts_with("text/html")
+    and reply.body.contains(`<form method="post" action="/map/login">`)
+    and reply.body.contains("<p role=\"alert\">{problem}</p>")
+    and not reply.contains("set-cookie")
+}
+
+test "a disabled member who logs in on the page is told so, on the form" with scenarios {
+  with_server(() => {
+    _ = new_member("ann")
+    expect disable(log_in("office"), "ann") == 204
+
+    var browser = anonymous().with_cookies()
+    right = browser.post("/map/login", "name=ann&password=ann+password")
+    expect right.status() == 403 and is_login_form(right, "This account is disabled.")
+    expect browser.get("/map/pits").status() == 401
+
+    wrong = browser.post("/map/login", "name=ann&password=guess")
+    expect wrong.status() == 401 and is_login_form(wrong, "Wrong name or password.")
+
+    by_api = try_login("ann")
+    expect by_api.status() == 403 and by_api.text_at("error") == "shut_out"
+  })
+}
+
 // The color of the first circle in this markup.
 fn first_fill(markup: Str) -> Text {
   rest = markup.replace("'", "\"").cut_text(`fill="`).1 else panic("nothing has a color")
