@@ -518,6 +518,48 @@ test "a disabled member who logs in on the page is told so, on the form" with sc
   })
 }
 
+test "a name that nobody could have gets the form too" with scenarios {
+  with_server(() => {
+    reply =
+      anonymous().post("/map/login", "name={each("+", "a".repeat(1_025))}&password=guess", :form)
+    expect reply.status() == 400 and is_login_form(reply, "Wrong name or password.")
+  })
+}
+
+// What someone may type in one of the form's fields.
+type Typed = right | spaces | long_paste | other(Text)
+
+fn Typed.in_form(self, right: Str) -> Text {
+  match self {
+    :right => right.percent_encode()
+    :spaces => "++"
+    :long_paste => "a".repeat(5_000)
+    :other(text) => text.percent_encode()
+  }
+}
+
+test "whatever is typed, the page logs in or gives the form, with the status that the API gives" (
+  name: Typed,
+  password: Typed,
+  is_disabled: Bool,
+) with scenarios {
+  set_time_limit(120s)
+  with_server(() => {
+    _ = new_member("ann")
+    if is_disabled { expect disable(log_in("office"), "ann") == 204 }
+
+    form = "name={name.in_form("ann")}&password={password.in_form("ann password")}"
+    status = anonymous().post("/login", form, :form).status()
+    reply = anonymous().post("/map/login", form, :form)
+    if status == 200 {
+      expect reply.status() == 303 and reply.contains("set-cookie")
+    } else {
+      problem = if status == 403 { "This account is disabled." } else { "Wrong name or password." }
+      expect reply.status() == status and is_login_form(reply, problem)
+    }
+  })
+}
+
 // The color of the first circle in this markup.
 fn first_fill(markup: Str) -> Text {
   rest = markup.replace("'", "\"").cut_text(`fill="`).1 else panic("nothing has a color")
