@@ -41,6 +41,8 @@ SPEC.md leaves these open. Each says what the program does for now.
 - A gap between two layers is named even if it's below the pit's recorded depth, since that depth may
   be what's wrong.
 - A disabled member's pits are kept. Someone who forgets their password needs a new account.
+- The page's login form tells a disabled member so, with 403, but only if their password is right. A
+  name that nobody could have, such as a space, gets the form with 400 and "Wrong name or password."
 - A session lasts 30 days, and an open map then goes back to the login form.
 - Logging out ends only that session, and a new password ends all of the member's earlier ones. An
   ended session's live updates stop within 30 seconds, and an upload that it was sending is refused.

@@ -1,5 +1,4 @@
 // The routes for the forecast office's map.
-import error
 import server/http { Anyone, IfSignedIn, NoLimit, Request, Response, SignedIn }
 import server/members
 import server/page
@@ -39,14 +38,21 @@ fn show_pits(_: SignedIn<Text>, request: Request) -> Response {
 }
 
 fn log_in(_: Anyone<NoLimit>, request: Request) -> Response {
-  login = members.login_in(request, "name")
   members.log_in(
     request,
-    login,
+    members.login_in(request, "name"),
     database,
     (_, _) => http.redirect("/"),
-  ) catch error.Error { status: 401, .. } {
-    page.html(401, map_page.login("Wrong name or password."))
+  ) catch e {
+    problem = if e.server_kind() is :shut_out {
+      "This account is disabled."
+    } else if e.status is 400 | 401 {
+      "Wrong name or password."  // 400 is for a name that nobody could have, such as a space.
+    } else {
+      fail e
+    }
+
+    page.html(e.status, map_page.login(problem))
   }
 }
 
