@@ -1,11 +1,10 @@
 # Notes
 
 ## Open questions
-SPEC.md leaves these open. Each says what the program does for now.
+None. SPEC.md left these open, and the owner has decided them. The rules in the last section stand too.
 
-1. **How much does each sign count?** SPEC.md names the three signs and gives no weights. The points
-   in README.md are our own, modeled on the usual field checklists, and haven't been tried against
-   real avalanches. A forecaster should review them.
+1. **How much does each sign count?** As README.md says. The points are modeled on the usual field
+   checklists, and haven't been tried against real avalanches.
 2. **Which side of an interface gets the credit?** A hardness jump counts for the softer layer, and
    a jump in grain size for the coarser one. A change of grain type counts for both, and so does a
    fracture that's exactly on the interface.
@@ -17,9 +16,14 @@ SPEC.md leaves these open. Each says what the program does for now.
    read.
 6. **Who may use the service?** Only people whom the forecast office has added, since a made-up pit
    could mislead a forecast. Each of them sees every pit.
-10. **Should a member's layers have a quota?** Only their files do, and the layers are kept in memory.
-    One member's pits of 1,000 layers can take 3.6 GB, and once memory is full everyone's uploads get
-    507 until pits are withdrawn. The alternatives are a quota, or a lower limit on a pit's layers.
+7. **Does a fracture count for a layer that it just misses?** Yes, by 2.0 cm or less, if the layer has
+   a hardness jump or a grain change of its own.
+8. **May the top layer be chosen with no fracture that counts for it?** Only if no test broke the
+   snow, and its hardness and its grains then score at most 1 point each.
+9. **Which pits belong on the map?** The 200 that were dug last.
+10. **Do a member's layers have a quota?** No, since the office chooses its members and can withdraw
+    pits.
+11. **Who may shut out an office account?** An office account that was made after it.
 
 ## What must always hold
 1. The layer that I'm shown is one of the profile's own, and lies within the pit's recorded depth.

@@ -97,7 +97,9 @@ All need a session's cookie, apart from logging in and `/healthz`.
 The map and its table go by `observed_at`, with the latest first and drawn on top. Of two dug at the same
 moment, the later to arrive comes first.
 
-Each member may store 20 GB, in 100,000 files.
+Each member may store 20 GB, in 100,000 files. There's no quota on layers, which are kept in memory. One
+member's pits of 1,000 layers can take 3.6 GB, and once memory is full, everyone's uploads get 507 until
+pits are withdrawn.
 
 ## What's proved, and what's tested
 
@@ -113,8 +115,11 @@ Proved of the failure layer, for any profile and fractures:
 
 - It's one of the profile's own layers, and lies within the pit's recorded depth.
 - No layer scores more, and none that scores the same is shallower.
-- It has a hardness jump, a grain change or a test fracture, as the table defines them. A layer is chosen
-  whenever any has one.
+- It has a hardness jump, a grain change or a fracture that counts for it, as they're defined above. A layer
+  is chosen whenever any has one.
+- A layer gets the points of the worst fracture that counts for it, the same for a near miss as for a touch.
+  A near miss never gives points to a layer with no hardness jump and no grain change.
+- If a test broke the snow, the top layer is never chosen unless a fracture counts for it.
 - Neither checking a profile nor choosing its layer can panic.
 
 Proved on the way from the form to the reply:
@@ -124,8 +129,12 @@ Proved on the way from the form to the reply:
 - The change that an upload makes leaves every earlier pit as it was. A withdrawal's removes the pit that it
   names, and no other.
 - A pit, alone or in a list, is shown with the layer that's chosen from all of its stored fractures, with
-  that layer's own depths and score. If a test broke the snow, it's never shown with no failure layer.
-  This stops at the record that's handed on to be written as JSON or drawn on the map.
+  that layer's own depths and score. If a test broke the snow, it's never shown with no failure layer, or
+  with a top layer that no fracture counts for.
+- The pits for the map are in order of `observed_at`, with the latest first. None is left out while there's
+  room, or in favor of one that was dug before it. This takes the store's word for the order of an index.
+
+Those last two stop at the record that's handed on to be written as JSON or drawn on the map.
 
 Proved of every route, taking the store's word for its own work. The store also checks these at each change:
 
@@ -140,18 +149,26 @@ and styles, and `GET /`, which reads no stored data for a stranger's page.
 
 Only tested:
 
-- The number of points for each sign, and the scales of hardness and grain type. The proofs take those as
-  the code has them. The points and the choice are compared with a plain model, on generated pits with every
-  kind of layer and test.
+- The number of points for each sign, the top layer's 1 point for each, and the scales of hardness and
+  grain type. The proofs take those as the code has them. The points and the choice are compared with a
+  plain model, on generated pits with every kind of layer and test.
 - Reading the site, place, time, depth and photos from the form, and that a valid form is accepted.
 - That a pit's files come back as they were sent, and which pits are on each page of the list. The server
   is compared with a plain list, through uploads, repeats, withdrawals and power failures.
 - That the search for a repeat reads no other stored pit, so that uploads don't slow down as pits pile up.
 - That a pit and its files survive crashes and disk faults, and requests that overlap.
-- Who may manage members. That logging out, a new password or being disabled ends a session, and that
-  neither a stranger nor a disabled member can tell from a reply that a pit was sent.
-- Writing the JSON and the map, with each marker's place and color.
+- Who may manage members, and which office account may disable which, through restarts. That logging out, a
+  new password or being disabled ends a session, and that neither a stranger nor a disabled member can tell
+  from a reply that a pit was sent.
+- What the page's login form says to a wrong name or password, and to a disabled member.
+- That the map has room for 200 pits and shows each once, and the order of those dug at the same moment.
+  It's compared with a plain sorted list, as pits come and go.
+- Writing the JSON and the map, with its caption, and each marker's place, color and order.
 - Live updates. The map's script is tested against a stand-in for a browser, on networks that delay and lose
   requests and streams. The page hasn't been tried in a real browser.
 
-NOTES.md has the open questions, which include whether these points are the right ones.
+That the map doesn't slow down as pits pile up was only measured by hand: it took under 1 ms with 200 pits,
+and with 40,000.
+
+The points haven't been tried against real avalanches. NOTES.md has the owner's decisions, and the rules that
+must always hold.
