@@ -277,6 +277,16 @@ test "a new office account shuts out the old one for good" with scenarios {
   })
 }
 
+test "an office account is the later one even if the clock was behind when it was made"
+    with scenarios {
+  with_server(() => {
+    move_clock(-48h)
+    restart_with_office("office2")
+    expect disable(log_in("office"), "office2") == 403
+    expect disable(log_in("office2"), "office") == 204
+  })
+}
+
 test "a member can replace the password that the office gave them" with scenarios {
   with_server(() => {
     change = `{"password":"ann password","new_password":"only mine now"}`
