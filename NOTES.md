@@ -47,6 +47,8 @@ None. SPEC.md left these open, and the owner has decided them. The rules in the 
 - A disabled member's pits are kept. Someone who forgets their password needs a new account.
 - The page's login form tells a disabled member so, with 403, but only if their password is right. A
   name that nobody could have, such as a space, gets the form with 400 and "Wrong name or password."
+- Office accounts go by the order in which they were made, whatever the clock said. Those from before
+  that order was stored come first, and only among themselves go by the clock.
 - A session lasts 30 days, and an open map then goes back to the login form.
 - Logging out ends only that session, and a new password ends all of the member's earlier ones. An
   ended session's live updates stop within 30 seconds, and an upload that it was sending is refused.

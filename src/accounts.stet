@@ -5,7 +5,7 @@ import server/account { Password }
 import server/http { Anyone, NoLimit, Request, Response, SignedIn, Staff }
 import server/members { Members }
 import server/verbs { Verbs }
-import ./state { database, office_role }
+import ./state { database, office_role, State }
 
 pub fn add_routes(edit router: http.Router<Text>) {
   router.write("POST /logout", log_out)
@@ -39,23 +39,25 @@ fn add_member(office: Staff<Text>, request: Request, new: NewMember) -> Response
 
 // The account is kept, so that its pits still show who dug them.
 fn disable_member(office: Staff<Text>, request: Request, name: Str) -> Response {
-  database.write(request, office, (_, tx) => {
+  database.write(request, office, (state, tx) => {
     // `by_name` would miss a name with an @, which it takes for an unconfirmed email address.
     member = error.found(tx.members.any_by_name(name))
 
     // `as_staff` refuses every office account, since they all have the same role.
     is_older_office =
-      member.role == office_role and was_made_before(tx.members, member.id, tx.user_id)
+      member.role == office_role and was_made_before(state, tx.members, member.id, tx.user_id)
     permission = if is_older_office { members.allowed_by_app() } else { members.as_staff(office) }
     members.disable(edit tx, member.id, permission, database)
     http.empty(204)
   })
 }
 
-fn was_made_before(people: Members, id: Str, other_id: Str) -> Bool {
-  in_order = people.list().items
-  in_order.find_where(it => it.id == id) is some(at)
-    and in_order[at + 1..].any(it => it.id == other_id)
+// Compares two office accounts. The order of `people` goes by the clock, which may have been wrong,
+// so it only decides between those that are older than `state.office_ids`.
+fn was_made_before(state: State, people: Members, id: Str, other_id: Str) -> Bool {
+  unrecorded = people.list().items.map(it => it.id).filter(it => not state.office_ids.has(it))
+  in_order = unrecorded + state.office_ids
+  in_order.find(id) is some(at) and in_order[at + 1..].has(other_id)
 }
 
 data PasswordChange is Json { password: Password, new_password: Password }

@@ -51,7 +51,14 @@ fn main() {
   http_config.validate(host)
 
   with saved_state.Store = database.open(store_options) {
-    members.add_admin_from_env("OFFICE_NAME", "OFFICE_PASSWORD", database, office_role)
+    members.add_admin_from_env_with(
+      "OFFICE_NAME",
+      "OFFICE_PASSWORD",
+      database,
+      office_role,
+      (draft, office) => { draft.state.add_office(office.id) },
+    )
+
     cores.each(config.core_count(port), _ => {
       http.serve(
         host,

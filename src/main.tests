@@ -287,6 +287,37 @@ test "an office account is the later one even if the clock was behind when it wa
   })
 }
 
+// First adds the office account in UNRECORDED_NAME, as builds did before `State.office_ids`.
+fn main_with_older_data() -> u8 {
+  {
+    with saved_state.Store = database.open(store_options) {
+      members.add_admin_from_env("UNRECORDED_NAME", "UNRECORDED_PASSWORD", database, office_role)
+    }
+  } catch _ {
+    return 1
+  }
+
+  main()
+}
+
+test "office accounts in older data keep their order, and come before a new one" with scenarios {
+  scenarios.run(
+    main_with_older_data,
+    settings: ["UNRECORDED_NAME=zed", "UNRECORDED_PASSWORD=zed password"],
+    () => {
+      wait(1s)
+      start(["UNRECORDED_NAME=ann", "UNRECORDED_PASSWORD=ann password"])
+      move_clock(-48h)
+      restart_with_office("office")
+
+      (zed, ann, office) = (log_in("zed"), log_in("ann"), log_in("office"))
+      expect disable(zed, "ann") == 403 and disable(ann, "ann") == 403
+      expect disable(zed, "office") == 403 and disable(ann, "office") == 403
+      expect disable(ann, "zed") == 204 and disable(office, "ann") == 204
+    },
+  )
+}
+
 test "a member can replace the password that the office gave them" with scenarios {
   with_server(() => {
     change = `{"password":"ann password","new_password":"only mine now"}`

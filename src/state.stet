@@ -108,9 +108,13 @@ pub type State {
   pub pits: store.Table<Text, Pit, store.InMemory, PitIndexes> = store.Table(),
   // This rises with each change to the pits, which is how an open map learns of it.
   pub readonly revision: Int = 0,
+  // The office's accounts, in the order that they were made. It lacks any from before it was kept.
+  pub readonly office_ids: List<Text> = [],
 }
 
 pub State is store.Tables
+
+pub fn State.add_office(edit self, id: Str) { @office_ids.push(id) }
 
 // Returns the id and the row of the stored pit that's the same upload as `pit`, if there is one.
 pub fn State.find_upload(self, pit: Pit) -> (Text, Pit)? {
@@ -154,7 +158,8 @@ pub State is saved_state.Stored {
   }
 
   fn rules(before: State, after: State, edit tx: Tx) {
-    State { pits, revision } = after  // A new table won't compile until it's listed here.
+    // A new table won't compile until it's listed here.
+    State { pits, revision, office_ids: _ } = after
 
     by_sender = pits.all_new_values(before.pits, pit => pit.observer_id, id => id == tx.user_id)
     kept_by_sender = tx.keeps_rule("a pit's observer is the member who sent it", by_sender)
