@@ -709,6 +709,18 @@ test "the map goes by the moment that a pit was dug, whatever its time zone" wit
   })
 }
 
+test "of two pits dug at one moment, the later to arrive is first, even if the clock went back"
+    with scenarios {
+  with_server(() => {
+    observed_at = "2027-01-06T09:30:00Z"
+    _ = send(log_in("office"), PitForm { site: "A", observed_at })
+    move_clock(-48h)
+    start([])
+    _ = send(log_in("office"), PitForm { site: "B", observed_at })
+    expect sites_on_map(log_in("office")) == ["B", "A"]
+  })
+}
+
 // Each time comes with its rank. Two are one moment, and one is a microsecond after them.
 const dig_times: List<(Text, Int)> = [
   ("0001-01-01T00:00:00Z", 0),
