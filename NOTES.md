@@ -1,7 +1,12 @@
 # Notes
 
 ## Open questions
-None. SPEC.md left these open, and the owner has decided them. The rules in the last section stand too.
+1. **May an `area` cross the 180th meridian?** For now, no. One whose west is east of its east is
+   taken for a backwards range, and gets 400.
+2. **Should a filter's address survive logging in?** For now, it doesn't. The login form leads to the
+   unfiltered map, as it always has, so a link has to be opened again.
+
+SPEC.md left the following open, and the owner has decided them.
 
 1. **How much does each sign count?** As README.md says. The points are modeled on the usual field
    checklists, and haven't been tried against real avalanches.
@@ -20,7 +25,7 @@ None. SPEC.md left these open, and the owner has decided them. The rules in the 
    a hardness jump or a grain change of its own.
 8. **May the top layer be chosen with no fracture that counts for it?** Only if no test broke the
    snow, and its hardness and its grains then score at most 1 point each.
-9. **Which pits belong on the map?** The 200 that were dug last.
+9. **Which pits belong on the map?** Of those that match its filter, the 200 that were dug last.
 10. **Do a member's layers have a quota?** No, since the office chooses its members and can withdraw
     pits.
 11. **Who may shut out an office account?** An office account that was made after it.
@@ -34,11 +39,14 @@ None. SPEC.md left these open, and the owner has decided them. The rules in the 
 5. A profile whose layers overlap or leave a gap is rejected, and I'm told at which depths.
 6. Once I'm told that my pit is stored, it stays as I sent it, with its files, until I or the office
    withdraw it. Sending it again doesn't make a second one.
-7. An open map shows each new pit that's among the 200 dug last, without my reloading it. If it
-   can't, it stops saying "Live." within 90 seconds.
+7. An open map shows each new pit that's among the 200 matches dug last, and keeps its summary up to
+   date, without my reloading it. If it can't, it stops saying "Live." within 90 seconds.
 8. A near miss never gives points to a layer that has no hardness jump and no grain change.
 9. If a test broke the snow, I'm never shown the top layer unless a fracture counts for it.
-10. No pit is left off the map in favor of one that was dug before it.
+10. I'm never shown a pit that doesn't match my filter, and no match is left off the map while
+    there's room, or in favor of one that was dug before it.
+11. The summary counts each matching pit exactly once, in its own cell or as unplaced, even beyond the
+    map's 200, and counts no other.
 
 ## Other rules
 - A pit may be dated up to 24 hours ahead of the server's clock, to allow for a wrong time zone.
@@ -66,3 +74,11 @@ None. SPEC.md left these open, and the owner has decided them. The rules in the 
   seconds for each reply.
 - The map is scaled to fit the pits that it shows, so one with wrong coordinates shrinks the rest
   until it's withdrawn. Pits at the same place hide each other on it, but each has a row below.
+- A range whose ends are equal isn't backwards. With `since` equal to `before`, nothing matches.
+- A filter's elevations and degrees have the same limits as an upload's, and an elevation has no sign.
+  `grain_type` takes no subclass, such as FCxr.
+- Spaces around a value, or around an item of a list, are ignored. An empty item is a bad value.
+- A parameter that's repeated or unknown gets 400 even if it's empty. `bands` is unknown to `GET /pits`,
+  and `limit` and `from` to the others. `bands` alone isn't a filter.
+- The page for a bad value isn't live, and a stranger gets the login form whatever the address has.
+- An ECTN counts as `broke`. The unplaced counts have no link, and show their zeros.
