@@ -38,6 +38,8 @@ data PitForm {
   latitude: Text? = "46.83",
   longitude: Text? = "9.81",
   observed_at: Text? = "2027-03-01T09:30:00+01:00",
+  elevation_m: Text? = none,
+  aspect: Text? = none,
   depth_cm: Text? = "120",
   tests: List<Text> = ["ECTP14@35", "CTN"],
   profile: Text? = profile_text("0,15,F,PP,1 15,35,1F,RG,0.3 35,36,F,SH,4 36,120,P,RG,"),
@@ -53,6 +55,8 @@ fn PitForm.parts(self) -> List<multipart.Part> {
   if @latitude is some(text) { parts.push(:field("latitude", text)) }
   if @longitude is some(text) { parts.push(:field("longitude", text)) }
   if @observed_at is some(text) { parts.push(:field("observed_at", text)) }
+  if @elevation_m is some(text) { parts.push(:field("elevation_m", text)) }
+  if @aspect is some(text) { parts.push(:field("aspect", text)) }
   if @depth_cm is some(text) { parts.push(:field("depth_cm", text)) }
   for text in @tests { parts.push(:field("test", text)) }
   if @profile is some(text) { parts.push(:file("profile", "pit.csv", "text/csv", text)) }
@@ -207,6 +211,9 @@ test "a bad field is refused by its name" with scenarios {
       ("longitude", PitForm { longitude: "-181" }),
       ("observed_at", PitForm { observed_at: "2027-03-01" }),
       ("observed_at", PitForm { observed_at: "2027-03-02T10:00:00Z" }),
+      ("elevation_m", PitForm { elevation_m: "9001" }),
+      ("elevation_m", PitForm { elevation_m: "2499.5" }),
+      ("aspect", PitForm { aspect: "NNE" }),
       ("depth_cm", PitForm { depth_cm: none }),
       ("depth_cm", PitForm { depth_cm: "0" }),
       ("test", PitForm { tests: ["CT12@35", "CT12"] }),
@@ -941,5 +948,88 @@ test "a pit that's sent again while it's withdrawn is either gone, or stored ane
       expect ann.get(again.text_at("profile_file")).body == form.profile
       expect ann.get(again.text_at("photos.0")).bytes() == form.photos[0]
     }
+  })
+}
+
+// ## Elevation and aspect
+
+fn hoar_pit(site: Str, tests: Str, observed_at: Str, elevation_m: Str, aspect: Str) -> PitForm {
+  PitForm {
+    site,
+    latitude: "46.8",
+    longitude: "9.8",
+    observed_at,
+    elevation_m,
+    aspect,
+    tests: tests.words().map(code => Text(code)),
+    profile: profile_text("0,35,1F,RG,0.3 35,36,F,SH,4 36,120,P,RG,0.5"),
+  }
+}
+
+const storm = profile_text("0,8,F,PP,2 8,50,P,RG,0.3 50,55,1F,FC,0.7 55,120,P,RG,0.5")
+const plain = profile_text("0,120,P,RG,0.5")
+
+const pit_a = hoar_pit("A", "ECTP14@35 ECTP16@35", "2027-01-05T10:00:00Z", "2500", "N")
+
+const pit_b = PitForm {
+  ..hoar_pit("B", "CT3@5 ECTP22@50", "2027-01-06T00:30:00+01:00", "2499", "ne"),
+  profile: storm,
+}
+
+const pit_c = PitForm {
+  ..hoar_pit("C", "ECTX", "2027-01-06T00:00:00Z", "2000", "NE"),
+  profile: plain,
+  latitude: "47",
+  longitude: "10",
+}
+
+const pit_d = hoar_pit("D", "CT12@35", "2027-01-04T10:00:00Z", "", "N")
+const pit_e = hoar_pit("E", "", "2026-12-01T10:00:00Z", "1999", "FLAT")
+
+test "a pit's elevation and aspect are in its reply and on the map" with scenarios {
+  with_server(() => {
+    ann = new_member("ann")
+    (b, d, e) = (send(ann, pit_b), send(ann, pit_d), send(ann, pit_e))
+    expect b.body.contains(`"elevation_m":2499,"aspect":"NE"`)
+    expect d.body.contains(`"elevation_m":null,"aspect":"N"`)
+    expect e.body.contains(`"elevation_m":1999,"aspect":"flat"`)
+
+    map = ann.get("/").body
+    expect map.contains("<th>Site</th><th>Elevation</th><th>Aspect</th>")
+    expect after(map, "<td>B</td>").trim().starts_with("<td>2499 m</td><td>NE</td>")
+    expect after(map, "<td>D</td>").trim().starts_with("<td></td><td>N</td>")
+  })
+}
+
+test "uploads that differ in elevation or aspect are different pits" with scenarios {
+  with_server(() => {
+    ann = new_member("ann")
+    first = send(ann, pit_b)
+    again = send(ann, PitForm { ..pit_b, aspect: "NE" })
+    expect again.status() == 200 and again.body == first.body
+
+    expect send(ann, PitForm { ..pit_b, elevation_m: "2498" }).status() == 201
+    expect send(ann, PitForm { ..pit_b, aspect: "E" }).status() == 201
+    expect send(ann, PitForm { ..pit_b, aspect: "" }).status() == 201
+  })
+}
+
+// The last build without elevations and aspects wrote this, in a scene where the office sent it
+// `old_pit`.
+const old_journal: [u8] = embed "testdata/before_elevations.journal"
+const old_pit = PitForm { observed_at: "2027-01-06T10:00:00Z" }
+
+fn with_old_data(scene: fn()) {
+  scenarios.run(main, files: [("data/state.1", old_journal)], scene)
+}
+
+test "a pit from before elevations and aspects has neither, and isn't stored again" with scenarios {
+  with_old_data(() => {
+    office = log_in("office")
+    stored = office.get("/pits/{office.get("/pits").text_at("pits.0.id")}")
+    expect stored.body.contains(`"elevation_m":null,"aspect":null`)
+
+    again = send(office, each(old_pit, PitForm { ..old_pit, elevation_m: "", aspect: "" }))
+    expect again.status() == 200 and again.body == stored.body
   })
 }

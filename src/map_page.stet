@@ -63,8 +63,8 @@ pub fn pits(shown: LastDug) -> Html {
   """
     {plot.draw(markers)}<ul class="legend">{legend}</ul>
     <table><caption>{extent}, {order}</caption>
-    <tr><th>Pit</th><th>Site</th><th>Likely failure layer</th><th>Score</th>
-    <th>Tests</th><th>Dug (UTC)</th><th>Observer</th><th>Files</th></tr>
+    <tr><th>Pit</th><th>Site</th><th>Elevation</th><th>Aspect</th>
+    <th>Likely failure layer</th><th>Score</th><th>Tests</th><th>Dug (UTC)</th><th>Observer</th><th>Files</th></tr>
     {rows}</table>
     """
 }
@@ -83,10 +83,12 @@ fn marker(number: Int, pit: Summary) -> Marker {
 fn row(number: Int, pit: Summary) -> Html {
   var links: List<Html> = ["<a href='{pit.profile_file}'>profile</a>"]
   for at, path in pit.photos { links.push(" <a href='{path}'>photo {at + 1}</a>") }
+  elevation = pit.elevation_m.map(meters => "{meters} m") else ""
   score = pit.failure_layer.map(found => explain_score(found)) else ""
   dug = "{time.date(pit.observed_at)} {time.time_of_day(pit.observed_at).text().first_bytes(5)}"
   """
     <tr id="pit-{number}"><td>{dot(category_of(pit))} {number}</td><td>{pit.site}</td>
+    <td>{elevation}</td><td>{pit.aspect else ""}</td>
     <td>{describe(pit.failure_layer)}</td><td>{score}</td><td>{pit.tests.join(", ")}</td>
     <td>{dug}</td><td>{pit.observer}</td><td>{links}</td></tr>
     """

@@ -7,6 +7,7 @@ import server/store
 import ./photo
 import ./profile { PitDepth, Profile }
 import ./stability { TestResult }
+import ./terrain { Aspect, Elevation }
 
 // The role of the forecast office's own account. Everyone else has role 0.
 pub const office_role = 1
@@ -18,7 +19,14 @@ pub type Latitude = Degrees where -90 <= it <= 90
 pub type Longitude = Degrees where -180 <= it <= 180
 
 // Where and when a pit was dug.
-pub data Visit { site: SiteName, latitude: Latitude, longitude: Longitude, observed_at: Moment }
+pub data Visit {
+  site: SiteName,
+  latitude: Latitude,
+  longitude: Longitude,
+  observed_at: Moment,
+  elevation: Elevation? = none,
+  aspect: Aspect? = none,
+}
 
 // What the observer found. Its failure layer is worked out when it's read, so it can't be stale.
 pub type Report {

@@ -97,6 +97,8 @@ data Choices {
   latitude: Pick,
   longitude: Pick,
   hour: Pick,
+  elevation: Pick?,
+  aspect: Pick?,
   profile_file: Pick,
   tests: Picks,
   photos: Picks,
@@ -108,6 +110,8 @@ fn Choices.pit(self, received_at: Moment) -> Pit {
     latitude: [Latitude(1), 11, -1][@latitude],
     longitude: [Longitude(1), 11, -1][@longitude],
     observed_at: Moment.epoch() + 1h * @hour,
+    elevation: @elevation,
+    aspect: @aspect.map(pick => Aspect.all[pick]),
   }
 
   tests =
@@ -133,6 +137,8 @@ test "it reads a stored pit just when that's the same upload" (first: Choices, o
     Choices { ..first, latitude: other.latitude },
     Choices { ..first, longitude: other.longitude },
     Choices { ..first, hour: other.hour },
+    Choices { ..first, elevation: other.elevation },
+    Choices { ..first, aspect: other.aspect },
     Choices { ..first, profile_file: other.profile_file },
     Choices { ..first, tests: other.tests },
     Choices { ..first, photos: other.photos },

@@ -9,6 +9,7 @@ import ./profile_file
 import ./snow
 import ./stability { TestResult }
 import ./state { Degrees, Latitude, Longitude, Report, SiteName, Visit }
+import ./terrain
 
 // A wrong time zone can put an honest observer's time this far ahead of the server's.
 const clock_slack = 24h
@@ -17,7 +18,10 @@ const max_profile_bytes = 500_000
 const max_tests = 100
 const max_photos = 20
 
-const text_fields = ["site", "latitude", "longitude", "observed_at", "depth_cm", "test"]
+const text_fields = [
+  "site", "latitude", "longitude", "observed_at", "elevation_m", "aspect", "depth_cm", "test",
+]
+
 const file_fields = ["profile", "photo"]
 
 // It borrows its files from the form.
@@ -134,13 +138,31 @@ fn read_visit(fields: Fields, now: Moment) -> Visit {
   )
 
   if observed_at > now + clock_slack { fail bad_field("observed_at", "is in the future") }
-  Visit { site, latitude, longitude, observed_at }
+
+  elevation = read_optional(
+    fields,
+    "elevation_m",
+    "must be a whole number from 0 to 9000",
+    text => { terrain.parse_elevation(text) },
+  )
+
+  aspect = read_optional(fields, "aspect", "must be N, NE, E, SE, S, SW, W, NW or flat", text => {
+    terrain.parse_aspect(text)
+  })
+
+  Visit { site, latitude, longitude, observed_at, elevation, aspect }
 }
 
 // Reads a required field. `need` tells the observer what it takes, if `parse` returns none.
 fn read_field<T: Owned>(fields: Fields, name: Str, need: Literal, parse: fn(Str) -> T?) -> T {
   text = fields.get(name) else fail bad_field(name, "is needed")
   parse(unicode.trim(text)) else fail bad_field(name, "{need}")
+}
+
+// Returns none if the field is left out or empty.
+fn read_optional<T: Owned>(fields: Fields, name: Str, need: Literal, parse: fn(Str) -> T?) -> T? {
+  if unicode.trim(try fields.get(name)).is_empty() { return none }
+  read_field(fields, name, need, parse)
 }
 
 fn bad_field(name: Str, take reason: error.Sentence) -> error.Error {

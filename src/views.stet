@@ -9,6 +9,7 @@ import ./profile_file { BadFile }
 import ./snow { Depth, GrainSize, Layer }
 import ./stability
 import ./state { Latitude, Longitude, Pit, State }
+import ./terrain { Elevation }
 
 pub data LayerView {
   top_cm: Depth,
@@ -31,6 +32,8 @@ pub data Summary {
   site: Text,
   latitude: Latitude,
   longitude: Longitude,
+  elevation_m: Elevation?,
+  aspect: Text?,
   observed_at: Moment,
   received_at: Moment,
   observer: Text,
@@ -113,6 +116,8 @@ fn summary(id: Str, pit: Pit, people: Members) -> Summary {
     site: visit.site,
     latitude: visit.latitude,
     longitude: visit.longitude,
+    elevation_m: visit.elevation,
+    aspect: visit.aspect.map(aspect => Text(aspect.code)),
     observed_at: visit.observed_at,
     received_at: pit.received_at,
     observer: observer.name,
@@ -193,6 +198,8 @@ pub spec fn shows_pit(shown: Summary, pit: Pit) -> Bool {
   shown.site == report.visit.site
     and shown.latitude == report.visit.latitude
     and shown.longitude == report.visit.longitude
+    and shown.elevation_m == report.visit.elevation
+    and shown.aspect == report.visit.aspect?.code
     and shown.observed_at == report.visit.observed_at
     and shown.depth_cm == report.profile.depth
     and if chosen is some(found) {
