@@ -1033,3 +1033,64 @@ test "a pit from before elevations and aspects has neither, and isn't stored aga
     expect again.status() == 200 and again.body == stored.body
   })
 }
+
+// ## Filters
+
+// Returns the member who sent them.
+fn send_five_pits() -> TestClient {
+  ann = new_member("ann")
+  for form in [pit_a, pit_b, pit_c, pit_d, pit_e] { expect send(ann, form).status() == 201 }
+  ann
+}
+
+fn sites_in(page: Reply) -> List<Text> {
+  List.filled_by(page.int_at("pits.size"), at => page.text_at("pits.{at}.site"))
+}
+
+test "the list has just the pits that match every filter" with scenarios {
+  with_server(() => {
+    ann = send_five_pits()
+    cases = [
+      ("since=2027-01-05&before=2027-01-06", "B A"),
+      ("since=2027-01-06", "C"),
+      ("min_elevation_m=2000&max_elevation_m=2499", "C B"),
+      ("aspect=n,flat&since=", "E D A"),
+      ("aspect=N&min_elevation_m=0", "A"),
+      ("area=46.9,9.9,47,10", "C"),
+      ("grain_type=SH,fc", "E D A"),
+    ]
+
+    for (filter, sites) in cases {
+      expect sites_in(ann.get("/pits?{filter}")).join(" ") == sites
+    }
+  })
+}
+
+test "the list pages through the matches" with scenarios {
+  with_server(() => {
+    ann = send_five_pits()
+    first = ann.get("/pits?aspect=NE&limit=1")
+    second = ann.get("/pits?aspect=NE&limit=1&from={first.text_at("next")}")
+    expect sites_in(first) == ["C"] and sites_in(second) == ["B"]
+    expect second.json_at("next") == "null"
+  })
+}
+
+test "the list refuses a bad filter, and names the parameter" with scenarios {
+  with_server(() => {
+    office = log_in("office")
+    cases = [
+      ("aspet=N", "aspet"),
+      ("aspect=N&aspect=S", "aspect"),
+      ("since=2027-02-30", "since"),
+      ("since=2027-01-06&before=2027-01-05", "before"),
+      ("area=47,9,46,10", "area"),
+      ("bands=2000", "bands"),
+    ]
+
+    for (filter, name) in cases {
+      reply = office.get("/pits?{filter}")
+      expect reply.status() == 400 and reply.text_at("field") == name
+    }
+  })
+}

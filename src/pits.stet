@@ -8,6 +8,7 @@ import server/saved_state { Tx }
 import server/verbs { Verbs }
 import ./profile { BadProfile }
 import ./profile_file { BadFile }
+import ./query { Query }
 import ./state { are_one_upload, database, Photo, Pit, State }
 import ./upload { Upload }
 import ./views
@@ -104,12 +105,15 @@ data Wanted is http.Query { from: Text = "", limit: PageSize = 50 }
 fn list_pits(_: SignedIn<Text>, request: Request, wanted: Wanted) -> views.Listing {
   claim if succeeds {
     last saved_state.Database<State>.state returned state
-      and views.shows_stored_pits(result.pits, state)
+      and last Query.filter returned filter
+      and views.shows_matches(result.pits, state, filter)
   }
+
+  filter = Query(request.target()).filter(["from", "limit"])
 
   // The members are read last, so that they include each pit's observer.
   (state, people) = (database.state(), database.members())
-  request.compute(() => views.listing(state, people, wanted.from, wanted.limit))
+  request.compute(() => views.listing(state, people, filter, wanted.from, wanted.limit))
 }
 
 pub fn last_dug(request: Request, limit: Size) -> views.LastDug {

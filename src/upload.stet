@@ -165,6 +165,6 @@ fn read_optional<T: Owned>(fields: Fields, name: Str, need: Literal, parse: fn(S
   read_field(fields, name, need, parse)
 }
 
-fn bad_field(name: Str, take reason: error.Sentence) -> error.Error {
+pub fn bad_field(name: Str, take reason: error.Sentence) -> error.Error {
   error.with_field(error.bad_request(reason, code: "bad_field"), name)
 }

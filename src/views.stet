@@ -4,6 +4,7 @@ import format { Flat }
 import json { Json }
 import server/members { Members }
 import ./failure_layer { Finding }
+import ./filter { Filter, is_match }
 import ./profile { BadProfile, FaultKind }
 import ./profile_file { BadFile }
 import ./snow { Depth, GrainSize, Layer }
@@ -57,11 +58,14 @@ pub data Details { summary: Flat<Summary>, layers: List<LayerView> }
 
 pub Details is Json
 
-// The pits that arrived last come first.
-pub fn listing(state: State, people: Members, cursor: Str, limit: Int) -> Listing {
-  claim shows_stored_pits(result.pits, state)
+// The matches that arrived last come first.
+pub fn listing(state: State, people: Members, filter: Filter, cursor: Str, limit: Int) -> Listing {
+  claim shows_matches(result.pits, state, filter)
 
-  page = state.pits.all().reversed().page(cursor, limit, (id, _) => Text(id))
+  page = state.pits.all().reversed().page<Text>(cursor, limit, (id, pit) => {
+    if filter.matches(pit.report) { Text(id) } else { none }
+  })
+
   Listing { pits: summaries(state, people, page.items), next: page.next }
 }
 
@@ -174,6 +178,13 @@ fn layer_view(layer: Layer) -> LayerView {
 pub spec fn shows_stored_pits(pits: [Summary], state: State) -> Bool {
   every shown in pits {
     state.pits.row(shown.id) is some(pit) and shows_pit(shown, pit)
+  }
+}
+
+// Each is a stored pit that matches the filter.
+pub spec fn shows_matches(pits: [Summary], state: State, filter: Filter) -> Bool {
+  shows_stored_pits(pits, state) and every shown in pits {
+    state.pits.row(shown.id) is some(pit) and is_match(filter, pit.report)
   }
 }
 

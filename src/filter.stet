@@ -1,0 +1,70 @@
+// Which pits a forecaster wants to see.
+import ./failure_layer
+import ./snow { GrainType }
+import ./stability
+import ./state { Latitude, Longitude, Report }
+import ./terrain { Aspect, Elevation }
+
+pub data Area { south: Latitude, west: Longitude, north: Latitude, east: Longitude }
+
+// A part that's none or empty wasn't given, and lets every pit through.
+pub data Filter {
+  since: Moment? = none,
+  before: Moment? = none,
+  min_elevation: Elevation? = none,
+  max_elevation: Elevation? = none,
+  aspects: List<Aspect> = [],
+  grain_types: List<GrainType> = [],
+  area: Area? = none,
+}
+
+pub fn Filter.matches(self, report: Report) -> Bool {
+  claim result == is_match(self, report)
+
+  visit = report.visit
+  if @since is some(since) and visit.observed_at < since { return false }
+  if @before is some(before) and visit.observed_at >= before { return false }
+  if @min_elevation is some(lowest) and (visit.elevation else return false) < lowest {
+    return false
+  }
+
+  if @max_elevation is some(highest) and (visit.elevation else return false) > highest {
+    return false
+  }
+
+  if not @aspects.is_empty() and not @aspects.has(visit.aspect else return false) { return false }
+  if @area is some(area) and not area.has(visit.latitude, visit.longitude) { return false }
+
+  // This comes last, since choosing the layer takes the longest.
+  @grain_types.is_empty() or @grain_types.has(failing_grains(report) else return false)
+}
+
+fn Area.has(self, latitude: Latitude, longitude: Longitude) -> Bool {
+  @south <= latitude <= @north and @west <= longitude <= @east
+}
+
+// The grain type of the pit's failure layer, if it has one.
+pub fn failing_grains(report: Report) -> GrainType? {
+  failure_layer.find(report.profile, stability.fractures_of(report.tests))?.layer.grain_type
+}
+
+// It has to match every part that's given, and a pit that lacks a value matches no filter on it.
+pub spec fn is_match(filter: Filter, report: Report) -> Bool {
+  visit = report.visit
+  (if filter.since is some(since) { since <= visit.observed_at })
+    and (if filter.before is some(before) { visit.observed_at < before })
+    and (if filter.min_elevation is some(lowest) {
+      visit.elevation is some(elevation) and lowest <= elevation
+    })
+    and (if filter.max_elevation is some(highest) {
+      visit.elevation is some(elevation) and elevation <= highest
+    })
+    and (if filter.aspects.size > 0 { visit.aspect is some(aspect) and filter.aspects.has(aspect) })
+    and (if filter.grain_types.size > 0 {
+      failure_layer.find(report.profile, stability.fractures_of(report.tests)) is some(found)
+        and filter.grain_types.has(found.layer.grain_type)
+    })
+    and (if filter.area is some(area) {
+      area.south <= visit.latitude <= area.north and area.west <= visit.longitude <= area.east
+    })
+}

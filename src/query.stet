@@ -1,0 +1,107 @@
+// Reads a filter from a request's address. An `http.Query` record would ignore a misspelled
+// parameter, and the forecaster would then take all pits for the matches.
+import error
+import time
+import unicode
+import url
+import ./filter { Area, Filter }
+import ./snow { GrainType }
+import ./state { Degrees, Latitude, Longitude }
+import ./terrain
+import ./upload { bad_field }
+
+// A filter's parameters. `need` says what one takes.
+pub table Field   | need: Literal {
+  since           | "must be like 2027-01-06 or 2027-01-06T10:30:00+01:00"
+  before          | "must be like 2027-01-06 or 2027-01-06T10:30:00+01:00"
+  min_elevation_m | "must be a whole number from 0 to 9000"
+  max_elevation_m | "must be a whole number from 0 to 9000"
+  aspect          | "must be one or more of N, NE, E, SE, S, SW, W, NW and flat, separated by commas"
+  grain_type      | "must be one or more of PP, MM, DF, RG, FC, DH, SH, MF and IF, separated by commas"
+  area            | "must be south,west,north,east in degrees, to at most 6 places"
+}
+
+// The parameters as they were sent.
+pub type Query { params: List<url.Param> }
+
+// `target` is a path, and perhaps a query string.
+pub fn Query.new(target: Str) -> Query {
+  Query { params: url.parse_query(target.cut('?').1 else "") }
+}
+
+// Returns "" if the parameter wasn't sent.
+pub fn Query.typed(self, name: Str) -> Str {
+  (@params.first_where(param => param.name == name) else return "").value
+}
+
+// `other_names` are the route's parameters that aren't part of the filter.
+pub fn Query.filter(self, other_names: [Str]) -> Filter {
+  for at, param in @params {
+    if Field.from_name(param.name) is none and not other_names.has(param.name) {
+      fail bad_field(param.name, "isn't one of this address's parameters")
+    }
+
+    if @params[..at].any(earlier => earlier.name == param.name) {
+      fail bad_field(param.name, "may be sent only once")
+    }
+  }
+
+  wanted = Filter {
+    since: @read(:since, parse_moment),
+    before: @read(:before, parse_moment),
+    min_elevation: @read(:min_elevation_m, terrain.parse_elevation),
+    max_elevation: @read(:max_elevation_m, terrain.parse_elevation),
+    aspects: @read(:aspect, text => parse_list(text, terrain.parse_aspect)) else [],
+    grain_types: @read(:grain_type, text => parse_list(text, parse_grain_class)) else [],
+    area: @read(:area, parse_area),
+  }
+
+  refuse_backwards_ranges(wanted)
+  wanted
+}
+
+fn refuse_backwards_ranges(wanted: Filter) {
+  if wanted.since is some(since) and wanted.before is some(before) and before < since {
+    fail bad_field("before", "can't be earlier than since")
+  }
+
+  if wanted.min_elevation is some(low) and wanted.max_elevation is some(high) and high < low {
+    fail bad_field("max_elevation_m", "can't be less than min_elevation_m")
+  }
+
+  if wanted.area is some(area) and (area.north < area.south or area.east < area.west) {
+    fail bad_field("area", "its north can't be less than its south, or its east than its west")
+  }
+}
+
+// Returns none if the parameter is left out or empty.
+fn Query.read<T: Owned>(self, field: Field, parse: fn(Str) -> T?) -> T? {
+  text = unicode.trim(@typed(field.name))
+  if text.is_empty() { return none }
+  parse(text) else fail bad_field(field.name, "{field.need}")
+}
+
+fn parse_list<T: Owned>(text: Str, parse_item: fn(Str) -> T?) -> List<T>? {
+  var items = List<T>()
+  for item in text.split(',') { items.push(try parse_item(unicode.trim(item))) }
+  items
+}
+
+fn parse_moment(text: Str) -> Moment? {
+  time.Date.parse(text)?.start_of_day() else time.parse(text)
+}
+
+// A subclass is refused, since only a layer's class is stored, and FCxr would match any FC.
+fn parse_grain_class(text: Str) -> GrainType? {
+  GrainType.all.first_where(grain_type => text.equals_no_case_ascii(grain_type.code))
+}
+
+fn parse_area(text: Str) -> Area? {
+  [south, west, north, east] = (try parse_list(text, item => Degrees.read(item))) else return none
+  Area {
+    south: try Latitude.of(south),
+    west: try Longitude.of(west),
+    north: try Latitude.of(north),
+    east: try Longitude.of(east),
+  }
+}
