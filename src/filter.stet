@@ -2,7 +2,7 @@
 import ./failure_layer
 import ./snow { GrainType }
 import ./stability
-import ./state { Latitude, Longitude, Report }
+import ./state { Latitude, Longitude, Report, State }
 import ./terrain { Aspect, Elevation }
 
 pub data Area { south: Latitude, west: Longitude, north: Latitude, east: Longitude }
@@ -16,6 +16,27 @@ pub data Filter {
   aspects: List<Aspect> = [],
   grain_types: List<GrainType> = [],
   area: Area? = none,
+}
+
+pub fn Filter.is_empty(self) -> Bool { self == Filter {} }
+
+// Returns the ids of the matches that were dug last, up to `limit`. The latest comes first, and of
+// two that were dug at the same moment, the later to arrive.
+pub fn Filter.last_dug(self, state: State, limit: Int) -> List<Text> {
+  // Pits outside the dates are never reached, and with no filter, nor are those past the limit.
+  var walk = state.pits.all_by(it => it.dug).before(@before)
+  if @since is some(since) { walk = walk.from(since) }
+  walk = walk.reversed()
+  if @is_empty() { return walk.limit(limit).keys() }
+
+  // A proof knows the order of `keys`, but not that of a loop over the walk itself.
+  var ids = List<Text>()
+  for id in walk.keys() {
+    if ids.size >= limit { break }
+    if state.pits.read(id, pit => @matches(pit.report)) == true { ids.push(id) }
+  }
+
+  ids
 }
 
 pub fn Filter.matches(self, report: Report) -> Bool {

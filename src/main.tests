@@ -675,9 +675,9 @@ fn sites_on_map(client: TestClient, path: Str = "/map/pits") -> List<Text> {
   rows
 }
 
-// From "Old {first}" down to "Old {last}".
-fn old_sites(first: Int, last: Int) -> List<Text> {
-  List.filled_by(first - last + 1, at => "Old {first - at}")
+// From "{name} {first}" down to "{name} {last}".
+fn numbered_sites(name: Str, first: Int, last: Int) -> List<Text> {
+  List.filled_by(first - last + 1, at => "{name} {first - at}")
 }
 
 test "last winter's pits don't push today's off the map" with scenarios {
@@ -692,7 +692,7 @@ test "last winter's pits don't push today's off the map" with scenarios {
     for is_restarted in [false, true] {
       if is_restarted { start([]) }
       for path in ["/", "/map/pits"] {
-        expect sites_on_map(ann, path) == ["Today"] + old_sites(200, 2)
+        expect sites_on_map(ann, path) == ["Today"] + numbered_sites("Old", 200, 2)
       }
 
       expect ann.get("/pits").text_at("pits.0.site") == "Old 200"
@@ -702,7 +702,7 @@ test "last winter's pits don't push today's off the map" with scenarios {
     expect ann.get("/").contains("<caption>Only the last 200 pits to be dug, {order}</caption>")
 
     expect ann.delete("/pits/{today.text_at("id")}").status() == 204
-    expect sites_on_map(ann) == old_sites(200, 1)
+    expect sites_on_map(ann) == numbered_sites("Old", 200, 1)
     expect ann.get("/").contains("<caption>All pits, by when they were dug, {order}</caption>")
   })
 }
@@ -1091,6 +1091,45 @@ test "the list refuses a bad filter, and names the parameter" with scenarios {
     for (filter, name) in cases {
       reply = office.get("/pits?{filter}")
       expect reply.status() == 400 and reply.text_at("field") == name
+    }
+  })
+}
+
+test "the map has just the matches, and its caption gives the filter" with scenarios {
+  with_server(() => {
+    (ann, path) = (send_five_pits(), each("/", "/map/pits"))
+    expect sites_on_map(ann, "{path}?since=2027-01-01") == ["C", "B", "A", "D"]
+    expect sites_on_map(ann, "{path}?since=2027-01-05T10:00:00Z&before=2027-01-06") == ["B", "A"]
+    expect ann.get("{path}?aspect=W").contains("<p>No pits match.</p>")
+
+    filter = "since=2027-01-01&before=2027-01-06T00:30:00%2B01:00&min_elevation_m=0"
+      + "&max_elevation_m=2500&aspect=n,FLAT&grain_type=sh&area=46.8,9,47.25,10"
+    expect ann.get("{path}?{filter}").contains(
+      "<caption>Dug since: 2027-01-01. Dug before: 2027-01-05T23:30:00.000Z. "
+        + "Lowest elevation (m): 0. Highest elevation (m): 2500. Aspect: N,flat. "
+        + "Failure layer's grain type: SH. Area: 46.8,9,47.25,10. All matching pits, by when"
+    )
+  })
+}
+
+test "a filter reaches past the 200 pits that were dug last" with scenarios {
+  set_time_limit(120s)
+  with_server(() => {
+    ann = send_five_pits()
+    for number in 1..=250 {
+      form = hoar_pit("New {number}", "", "2027-01-06T12:00:00Z", "1500", "S")
+      expect send(ann, PitForm { ..form, profile: plain }).status() == 201
+      if number == 200 {
+        expect ann.get("/?aspect=S").contains("Aspect: S. All matching pits")
+      }
+    }
+
+    for is_restarted in [false, true] {
+      if is_restarted { start([]) }
+      expect sites_on_map(ann, "/") == numbered_sites("New", 250, 51)
+      expect sites_on_map(ann, "/?aspect=N") == ["A", "D"]
+      expect sites_on_map(ann, "/?aspect=N,S") == numbered_sites("New", 250, 51)
+      expect ann.get("/?aspect=S").contains("Aspect: S. Only the last 200 matching pits")
     }
   })
 }

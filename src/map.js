@@ -18,7 +18,7 @@ function showStatus(isLive) {
 }
 
 async function loadPits() {
-  const response = await fetch("/map/pits", { signal: AbortSignal.timeout(timeoutMs) });
+  const response = await fetch(`/map/pits${location.search}`, { signal: AbortSignal.timeout(timeoutMs) });
   if (response.status === 401) location.reload();
   if (!response.ok) throw new Error(`status ${response.status}`);
   const markup = await response.text();

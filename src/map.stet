@@ -1,4 +1,5 @@
 // The routes for the forecast office's map.
+import markup
 import server/http { Anyone, IfSignedIn, NoLimit, Request, Response, SignedIn }
 import server/members
 import server/page
@@ -7,6 +8,7 @@ import server/updates
 import server/verbs { Verbs }
 import ./map_page
 import ./pits
+import ./query { Query }
 import ./state { database }
 
 const pits_on_map = 200
@@ -30,11 +32,15 @@ fn show_map(visitor: IfSignedIn<Text>, request: Request) -> Response {
   claim never uses saved_state.Store except [pits.last_dug]
 
   if visitor.caller is none { return page.html(200, map_page.login()) }
-  page.html(200, map_page.whole(pits.last_dug(request, pits_on_map)))
+  page.html(200, map_page.whole(live_part(request)))
 }
 
-fn show_pits(_: SignedIn<Text>, request: Request) -> Response {
-  page.html(200, map_page.pits(pits.last_dug(request, pits_on_map)))
+fn show_pits(_: SignedIn<Text>, request: Request) -> Response { page.html(200, live_part(request)) }
+
+// What an open page asks for again, with the query string of its own address.
+fn live_part(request: Request) -> Html {
+  filter = Query(request.target()).filter([])
+  map_page.pits(pits.last_dug(request, filter, pits_on_map), filter)
 }
 
 fn log_in(_: Anyone<NoLimit>, request: Request) -> Response {

@@ -1,7 +1,9 @@
 // The map page's markup.
 import markup
 import time
+import ./filter { Filter }
 import ./plot { Marker }
+import ./query { Field }
 import ./views { FindingView, LastDug, Summary }
 
 // The colors say which signs a layer has. They aren't a rating of the danger.
@@ -36,15 +38,21 @@ pub fn login(problem: Str = "") -> Html {
 }
 
 // map.js replaces what's inside `main`, and writes the status.
-pub fn whole(shown: LastDug) -> Html {
+pub fn whole(live_part: Html) -> Html {
   document("""
     <p id="status" role="status">Not live yet.</p>
-    <main>{pits(shown)}</main><script src="/map.js"></script>
+    <main>{live_part}</main><script src="/map.js"></script>
     """)
 }
 
-pub fn pits(shown: LastDug) -> Html {
-  if shown.pits.is_empty() { return "<p>No pits have arrived yet.</p>" }
+pub fn pits(shown: LastDug, filter: Filter) -> Html {
+  if shown.pits.is_empty() {
+    return if filter.is_empty() {
+      "<p>No pits have arrived yet.</p>"
+    } else {
+      "<p>No pits match.</p>"
+    }
+  }
 
   var markers = List<Marker>(), rows = List<Html>(), legend = List<Html>()
   for at, pit in shown.pits {
@@ -53,20 +61,29 @@ pub fn pits(shown: LastDug) -> Html {
   }
 
   for category in Category.all { legend.push("<li>{dot(category)} {category.meaning}</li>") }
-  extent = if shown.is_all {
-    "All pits, by when they were dug"
-  } else {
-    "Only the last {shown.pits.size} pits to be dug"
-  }
-
-  order = "with the latest first. Of two dug at the same moment, the later to arrive is first."
   """
     {plot.draw(markers)}<ul class="legend">{legend}</ul>
-    <table><caption>{extent}, {order}</caption>
+    <table><caption>{caption(shown, filter)}</caption>
     <tr><th>Pit</th><th>Site</th><th>Elevation</th><th>Aspect</th>
     <th>Likely failure layer</th><th>Score</th><th>Tests</th><th>Dug (UTC)</th><th>Observer</th><th>Files</th></tr>
     {rows}</table>
     """
+}
+
+fn caption(shown: LastDug, filter: Filter) -> Text {
+  kind = if filter.is_empty() { "pits" } else { "matching pits" }
+  extent = if shown.is_all {
+    "All {kind}, by when they were dug"
+  } else {
+    "Only the last {shown.pits.size} {kind} to be dug"
+  }
+
+  order = "with the latest first. Of two dug at the same moment, the later to arrive is first."
+  if filter.is_empty() { return "{extent}, {order}" }
+
+  parts =
+    Field.all.filter_map(field => field.value_in(filter).map(value => "{field.label}: {value}."))
+  "{parts.join(" ")} {extent}, {order}"
 }
 
 fn marker(number: Int, pit: Summary) -> Marker {

@@ -6,6 +6,7 @@ import server/attachments
 import server/http { Request, Response, SignedIn }
 import server/saved_state { Tx }
 import server/verbs { Verbs }
+import ./filter { Filter }
 import ./profile { BadProfile }
 import ./profile_file { BadFile }
 import ./query { Query }
@@ -116,14 +117,14 @@ fn list_pits(_: SignedIn<Text>, request: Request, wanted: Wanted) -> views.Listi
   request.compute(() => views.listing(state, people, filter, wanted.from, wanted.limit))
 }
 
-pub fn last_dug(request: Request, limit: Size) -> views.LastDug {
+pub fn last_dug(request: Request, filter: Filter, limit: Size) -> views.LastDug {
   claim if succeeds {
     last saved_state.Database<State>.state returned state
-      and views.shows_last_dug(result.pits, state, limit)
+      and views.shows_last_dug(result.pits, state, filter, limit)
   }
 
   (state, people) = (database.state(), database.members())  // in that order, as in `list_pits`
-  request.compute(() => views.last_dug(state, people, limit))
+  request.compute(() => views.last_dug(state, people, filter, limit))
 }
 
 fn show_pit(_: SignedIn<Text>, id: Str) -> views.Details {

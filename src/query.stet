@@ -10,15 +10,49 @@ import ./state { Degrees, Latitude, Longitude }
 import ./terrain
 import ./upload { bad_field }
 
-// A filter's parameters. `need` says what one takes.
-pub table Field   | need: Literal {
-  since           | "must be like 2027-01-06 or 2027-01-06T10:30:00+01:00"
-  before          | "must be like 2027-01-06 or 2027-01-06T10:30:00+01:00"
-  min_elevation_m | "must be a whole number from 0 to 9000"
-  max_elevation_m | "must be a whole number from 0 to 9000"
-  aspect          | "must be one or more of N, NE, E, SE, S, SW, W, NW and flat, separated by commas"
-  grain_type      | "must be one or more of PP, MM, DF, RG, FC, DH, SH, MF and IF, separated by commas"
-  area            | "must be south,west,north,east in degrees, to at most 6 places"
+// A filter's parameters.
+pub table Field   | label: Str {
+  since           | "Dug since"
+  before          | "Dug before"
+  min_elevation_m | "Lowest elevation (m)"
+  max_elevation_m | "Highest elevation (m)"
+  aspect          | "Aspect"
+  grain_type      | "Failure layer's grain type"
+  area            | "Area"
+}
+
+table need(field: Field) -> Literal {
+  :since or :before                    => "must be like 2027-01-06 or 2027-01-06T10:30:00+01:00"
+  :min_elevation_m or :max_elevation_m => "must be a whole number from 0 to 9000"
+  :aspect                              => "must be one or more of N, NE, E, SE, S, SW, W, NW and flat, with commas between"
+  :grain_type                          => "must be one or more of PP, MM, DF, RG, FC, DH, SH, MF and IF, with commas between"
+  :area                                => "must be south,west,north,east in degrees, to at most 6 places"
+}
+
+// Returns this part of the filter as it's written in an address, or none if it wasn't given.
+pub fn Field.value_in(self, wanted: Filter) -> Text? {
+  match self {
+    :since => moment_text(try wanted.since)
+    :before => moment_text(try wanted.before)
+    :min_elevation_m => "{try wanted.min_elevation}"
+    :max_elevation_m => "{try wanted.max_elevation}"
+    :aspect => list_text(wanted.aspects.map(aspect => Text(aspect.code)))
+    :grain_type => list_text(wanted.grain_types.map(grain_type => Text(grain_type.code)))
+    :area => {
+      area = try wanted.area
+      edges: List<Degrees> = [area.south, area.west, area.north, area.east]
+      list_text(edges.map(edge => edge.text().without_trailing_zeros()))
+    }
+  }
+}
+
+fn moment_text(moment: Moment) -> Text {
+  date = time.date(moment)
+  if date.start_of_day() == moment { "{date}" } else { time.format(moment) }
+}
+
+fn list_text(items: [Text]) -> Text? {
+  if items.is_empty() { none } else { items.join(",") }
 }
 
 // The parameters as they were sent.
@@ -78,7 +112,7 @@ fn refuse_backwards_ranges(wanted: Filter) {
 fn Query.read<T: Owned>(self, field: Field, parse: fn(Str) -> T?) -> T? {
   text = unicode.trim(@typed(field.name))
   if text.is_empty() { return none }
-  parse(text) else fail bad_field(field.name, "{field.need}")
+  parse(text) else fail bad_field(field.name, "{need(field)}")
 }
 
 fn parse_list<T: Owned>(text: Str, parse_item: fn(Str) -> T?) -> List<T>? {

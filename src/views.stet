@@ -51,7 +51,7 @@ pub Summary is Json { writes_null = true }
 pub data Listing { pits: List<Summary>, next: Text? }
 pub Listing is Json { writes_null = true }
 
-// What the map shows. `is_all` is false if some pits were left out.
+// What the map shows. `is_all` is false if some matches were left out.
 pub data LastDug { pits: List<Summary>, is_all: Bool }
 
 pub data Details { summary: Flat<Summary>, layers: List<LayerView> }
@@ -69,13 +69,11 @@ pub fn listing(state: State, people: Members, filter: Filter, cursor: Str, limit
   Listing { pits: summaries(state, people, page.items), next: page.next }
 }
 
-// The latest comes first, and of two that were dug at the same moment, the later to arrive. Only
-// those pits are read, however many are stored.
-pub fn last_dug(state: State, people: Members, limit: Size) -> LastDug {
-  claim shows_last_dug(result.pits, state, limit)
+pub fn last_dug(state: State, people: Members, filter: Filter, limit: Size) -> LastDug {
+  claim shows_last_dug(result.pits, state, filter, limit)
 
-  ids = state.pits.all_by(it => it.dug).reversed().limit(limit).keys()
-  LastDug { pits: summaries(state, people, ids), is_all: state.pits.size() <= limit }
+  ids = filter.last_dug(state, limit + 1)  // The extra one tells whether any are left out.
+  LastDug { pits: summaries(state, people, ids.first_items(limit)), is_all: ids.size <= limit }
 }
 
 fn summaries(state: State, people: Members, ids: [Text]) -> List<Summary> {
@@ -188,13 +186,15 @@ pub spec fn shows_matches(pits: [Summary], state: State, filter: Filter) -> Bool
   }
 }
 
-// They're in order, and no pit is left out while there's room, or for one that was dug before it.
-pub spec fn shows_last_dug(pits: [Summary], state: State, limit: Int) -> Bool {
-  shows_stored_pits(pits, state)
+// They're in order, and no match is left out while there's room, or for one dug before it.
+pub spec fn shows_last_dug(pits: [Summary], state: State, filter: Filter, limit: Int) -> Bool {
+  shows_matches(pits, state, filter)
     and pits.size <= limit
     and (every at in 1..pits.size { pits[at - 1].observed_at >= pits[at].observed_at })
     and every id: Text {
-      if state.pits.row(id) is some(pit) and not pits.any(shown => shown.id == id) {
+      if state.pits.row(id) is some(pit)
+          and is_match(filter, pit.report)
+          and not pits.any(shown => shown.id == id) {
         pits.size == limit
           and every shown in pits { shown.observed_at >= pit.report.visit.observed_at }
       }

@@ -27,7 +27,7 @@ class Page {
   requests = [];
   timers = new Set();
 
-  constructor() {
+  constructor(search = "") {
     const streams = this.streams;
     vm.runInNewContext(script, {
       EventSource: class extends EventTarget {
@@ -37,8 +37,8 @@ class Page {
         constructor() { super(); streams.push(this); }
       },
       document: { getElementById: () => this.status, querySelector: () => this.main },
-      fetch: (_path, options) => this.fetch(options?.signal),
-      location: { reload: () => this.reloads++ },
+      fetch: (path, options) => this.fetch(path, options?.signal),
+      location: { search, reload: () => this.reloads++ },
       setTimeout: (action, ms) => this.after(ms / 1000, action),
       clearTimeout: (timer) => this.timers.delete(timer),
       AbortSignal: { timeout: (ms) => this.abortAfter(ms / 1000) },
@@ -74,9 +74,9 @@ class Page {
   }
 
   // A request is answered with the pits that there were when it was sent.
-  fetch(signal) {
+  fetch(path, signal) {
     return new Promise((resolve, reject) => {
-      const request = { resolve, pits: this.pits, sentAt: this.now };
+      const request = { path, resolve, pits: this.pits, sentAt: this.now };
       this.requests.push(request);
       signal?.addEventListener("abort", () => {
         this.requests = this.requests.filter((other) => other !== request);
@@ -108,6 +108,14 @@ test("a late reply doesn't replace a newer one", async () => {
   page.addPit();
   while (page.requests.length > 0) await page.reply();
   assert(page.shown === 2 && page.isLive);
+});
+
+test("each refresh asks for the pits under the page's own filter", async () => {
+  for (const search of ["", "?since=2027-01-01T00:00:00%2B01:00&aspect=N"]) {
+    const page = new Page(search);
+    page.addPit();
+    assert.equal(page.requests[0].path, `/map/pits${search}`);
+  }
 });
 
 test("a refresh that fails is shown, and tried again", async () => {
