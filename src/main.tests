@@ -469,6 +469,7 @@ test "its observer or the office may withdraw a pit, and its files go too" with 
 fn set_up_members(name: Str) -> Customer {
   (observer, spare) = (new_member(name), new_member("{name}-spare"))
   _ = send(observer, PitForm { site: "{name}'s bowl", photos: [jpeg(name)] })
+  _ = observer.get("/summary?since=2027-01-01")
   Customer { people: [observer, spare], staff: [log_in("office")], staff_only: ["/members/*"] }
 }
 
@@ -476,6 +477,7 @@ test "a stranger sees no pit, and only the office manages members" with scenario
   set_time_limit(5m)
   access_test.run(with_server, set_up_members, [
     :shared("/pits/*"),
+    :shared("/summary"),
     :shared("/updates"),
     :shared("/map/pits"),
     :shared("/map.js"),
@@ -1028,6 +1030,7 @@ test "a pit from before elevations and aspects has neither, and isn't stored aga
     office = log_in("office")
     stored = office.get("/pits/{office.get("/pits").text_at("pits.0.id")}")
     expect stored.body.contains(`"elevation_m":null,"aspect":null`)
+    expect summary(office, "since=2027-01-06") == ["unplaced: 1 1 1 1"]
 
     again = send(office, each(old_pit, PitForm { ..old_pit, elevation_m: "", aspect: "" }))
     expect again.status() == 200 and again.body == stored.body
@@ -1130,6 +1133,78 @@ test "a filter reaches past the 200 pits that were dug last" with scenarios {
       expect sites_on_map(ann, "/?aspect=N") == ["A", "D"]
       expect sites_on_map(ann, "/?aspect=N,S") == numbered_sites("New", 250, 51)
       expect ann.get("/?aspect=S").contains("Aspect: S. Only the last 200 matching pits")
+      expect summary(ann, "since=2027-01-01").has("null to 2000, S: 250 0 0 0")
+    }
+  })
+}
+
+// ## The summary
+
+const aspects = ["N", "NE", "E", "SE", "S", "SW", "W", "NW", "flat"]
+
+fn counts_at(reply: Reply, path: Str) -> Text {
+  ["pits", "persistent", "broke", "propagated"]
+    .map(name => reply.json_at("{path}.{name}"))
+    .join(" ")
+}
+
+// A line for each cell that isn't all zeros, and then one for the unplaced pits.
+fn summary(client: TestClient, query: Str) -> List<Text> {
+  reply = client.get("/summary?{query}")
+  var lines = List<Text>()
+  for at in 0..reply.int_at("cells.size") {
+    (from, to) = (reply.json_at("cells.{at}.from_m"), reply.json_at("cells.{at}.to_m"))
+    (aspect, counts) = (reply.text_at("cells.{at}.aspect"), counts_at(reply, "cells.{at}"))
+    if counts != "0 0 0 0" { lines.push("{from} to {to}, {aspect}: {counts}") }
+  }
+
+  lines + ["unplaced: {counts_at(reply, "unplaced")}"]
+}
+
+test "the summary has a cell for each band and aspect, even if it's empty" with scenarios {
+  with_server(() => {
+    zeros = `"pits":0,"persistent":0,"broke":0,"propagated":0`
+    var cells = List<Text>()
+    for (from, to) in [("null", "2000"), ("2000", "2500"), ("2500", "null")] {
+      for aspect in aspects {
+        cells.push("\{\"from_m\":{from},\"to_m\":{to},\"aspect\":\"{aspect}\",{zeros}}")
+      }
+    }
+
+    expect log_in("office").get("/summary?since=2027-01-01").body
+      == "\{\"cells\":[{cells.join(",")}],\"unplaced\":\{{zeros}}}"
+  })
+}
+
+test "the summary counts each match in its cell, or as unplaced" with scenarios {
+  with_server(() => {
+    ann = send_five_pits()
+    expect summary(ann, "since=2027-01-01")
+      == ["2000 to 2500, NE: 2 0 1 1", "2500 to null, N: 1 1 1 1", "unplaced: 1 1 1 0"]
+
+    expect ann.get("/summary?since=2026-12-01&bands=2000").int_at("cells.size") == 18
+    expect summary(ann, "since=2026-12-01&bands=2000") == [
+      "null to 2000, flat: 1 1 0 0",
+      "2000 to null, N: 1 1 1 1",
+      "2000 to null, NE: 2 0 1 1",
+      "unplaced: 1 1 1 0",
+    ]
+  })
+}
+
+test "the summary needs a session, `since` and rising bands" with scenarios {
+  with_server(() => {
+    expect anonymous().get("/summary?since=2027-01-01").status() == 401
+    cases = [
+      ("", "since"),
+      ("?since=&before=2027-01-01", "since"),
+      ("?since=2027-01-01&bands=2500,2500", "bands"),
+      ("?since=2027-01-01&limit=1", "limit"),
+    ]
+
+    for (query, name) in cases {
+      reply = log_in("office").get("/summary{query}")
+      expect reply.status() == 400 and reply.text_at("field") == name
     }
   })
 }

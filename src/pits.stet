@@ -11,6 +11,7 @@ import ./profile { BadProfile }
 import ./profile_file { BadFile }
 import ./query { Query }
 import ./state { are_one_upload, database, Photo, Pit, State }
+import ./tally { Tally }
 import ./upload { Upload }
 import ./views
 
@@ -20,6 +21,7 @@ pub fn add_routes(edit router: http.Router<Text>) {
   router.with(upload_limits, group => group.write("POST /pits", add_pit))
   router.read("GET /pits", list_pits)
   router.read("GET /pits/:id", show_pit)
+  router.read("GET /summary", summarize)
   router.write("DELETE /pits/:id", withdraw_pit)
   router.stream("GET /pits/:id/profile", send_profile_file)
   router.stream("GET /pits/:id/photos/:number", show_photo)
@@ -115,6 +117,15 @@ fn list_pits(_: SignedIn<Text>, request: Request, wanted: Wanted) -> views.Listi
   // The members are read last, so that they include each pit's observer.
   (state, people) = (database.state(), database.members())
   request.compute(() => views.listing(state, people, filter, wanted.from, wanted.limit))
+}
+
+fn summarize(_: SignedIn<Text>, request: Request) -> views.TallyView {
+  query = Query(request.target())
+  (filter, bands) = (query.filter(["bands"]), query.bands())
+  if filter.since is none { fail upload.bad_field("since", "is needed") }
+
+  state = database.state()
+  request.compute(() => views.tally_view(Tally(state, filter, bands)))
 }
 
 pub fn last_dug(request: Request, filter: Filter, limit: Size) -> views.LastDug {

@@ -1,5 +1,5 @@
-// Reads a filter from a request's address. An `http.Query` record would ignore a misspelled
-// parameter, and the forecaster would then take all pits for the matches.
+// Reads a filter and the summary's bands from a request's address. An `http.Query` record would
+// ignore a misspelled parameter, and the forecaster would then take all pits for the matches.
 import error
 import time
 import unicode
@@ -7,6 +7,7 @@ import url
 import ./filter { Area, Filter }
 import ./snow { GrainType }
 import ./state { Degrees, Latitude, Longitude }
+import ./tally { Bands, Boundary }
 import ./terrain
 import ./upload { bad_field }
 
@@ -94,6 +95,13 @@ pub fn Query.filter(self, other_names: [Str]) -> Filter {
   wanted
 }
 
+pub fn Query.bands(self) -> Bands {
+  text = unicode.trim(@typed("bands"))
+  if text.is_empty() { return [2_000, 2_500] }
+  parse_bands(text)
+    else fail bad_field("bands", "must be 1 to 5 rising elevations from 1 to 9000, like 2000,2500")
+}
+
 fn refuse_backwards_ranges(wanted: Filter) {
   if wanted.since is some(since) and wanted.before is some(before) and before < since {
     fail bad_field("before", "can't be earlier than since")
@@ -138,4 +146,8 @@ fn parse_area(text: Str) -> Area? {
     north: try Latitude.of(north),
     east: try Longitude.of(east),
   }
+}
+
+fn parse_bands(text: Str) -> Bands? {
+  Bands.of(try parse_list(text, item => Boundary.of(try terrain.parse_elevation(item))))
 }

@@ -64,3 +64,9 @@ expect refused_name("min_elevation_m=8&max_elevation_m=7") == "max_elevation_m"
 expect refused_name(each("area=47,9,46,10", "area=46,10,47,9")) == "area"
 expect refused_name(each("aspect=N&aspect=S", "aspect=N&aspect=N", "aspect=&aspect=N")) == "aspect"
 expect refused_name(each("aspet=N", "aspect=N&aspet=")) == "aspet"
+
+expect Query(each("/summary", "/summary?bands=")).bands() == [2_000, 2_500]
+expect Query("/summary?bands=1,+2,3,4,9000").bands() == [1, 2, 3, 4, 9_000]
+
+expect parse_bands(each("0", "9001", "2500,2500", "2500,2000", "1,2,3,4,5,6", "2000,", "1.5"))
+  is none

@@ -10,6 +10,7 @@ import ./profile_file { BadFile }
 import ./snow { Depth, GrainSize, Layer }
 import ./stability
 import ./state { Latitude, Longitude, Pit, State }
+import ./tally { Counts, Tally }
 import ./terrain { Elevation }
 
 pub data LayerView {
@@ -235,6 +236,22 @@ spec fn shows_layer(shown: LayerView, layer: Layer) -> Bool {
     and shown.hardness == layer.hardness.code()
     and shown.grain_type == layer.grain_type.code
     and shown.grain_size_mm == layer.grain_size
+}
+
+pub data CellView { from_m: Elevation?, to_m: Elevation?, aspect: Text, counts: Flat<Counts> }
+pub CellView is Json { writes_null = true }
+
+pub data TallyView is Json { cells: List<CellView>, unplaced: Counts }
+
+pub fn tally_view(tally: Tally) -> TallyView {
+  cells = tally.cells.map(cell => CellView {
+    from_m: cell.band.from,
+    to_m: cell.band.to,
+    aspect: cell.aspect.code,
+    counts: Flat(cell.counts),
+  })
+
+  TallyView { cells, unplaced: tally.unplaced }
 }
 
 pub data FaultView { kind: FaultKind, from_cm: Depth, to_cm: Depth }
