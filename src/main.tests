@@ -1134,6 +1134,7 @@ test "a filter reaches past the 200 pits that were dug last" with scenarios {
       expect sites_on_map(ann, "/?aspect=N,S") == numbered_sites("New", 250, 51)
       expect ann.get("/?aspect=S").contains("Aspect: S. Only the last 200 matching pits")
       expect summary(ann, "since=2027-01-01").has("null to 2000, S: 250 0 0 0")
+      expect grid_lines(ann.get("/?since=2027-01-01")).has("Under 2000 m, S: 250 0 0 0")
     }
   })
 }
@@ -1206,5 +1207,109 @@ test "the summary needs a session, `since` and rising bands" with scenarios {
       reply = log_in("office").get("/summary{query}")
       expect reply.status() == 400 and reply.text_at("field") == name
     }
+  })
+}
+
+// ## The summary on the page
+
+// `counts` are the numbers that it shows. A cell that says "No pits" has none, and no link.
+data GridCell { place: Text, counts: Text, link: Text }
+
+fn numbers_in(markup: Str) -> Text {
+  markup.replace(">", " ").words().filter(word => word.to_int() is not none).join(" ")
+}
+
+fn grid_cells(page: Reply) -> List<GridCell> {
+  rows = after(page.body, `<table class="summary"`).cut_text("</table>").0.split_text("<tr>").list()
+  headings = rows[1].split_text("<th scope='col'>").list()[1..].map(it => Text(it.cut('<').0))
+  var cells = List<GridCell>()
+  for row in rows[2..] {
+    band = Text(after(row, "<th scope='row'>").cut('<').0)
+    for at, cell in row.split_text("<td").list()[1..] {
+      place = "{band}, {headings[at]}"
+      if cell.contains(">No pits</td>") {
+        cells.push(GridCell { place, counts: numbers_in(cell), link: "" })
+      } else {
+        link = after(cell, "href='").cut('\'').0.replace("&amp;", "&")
+        cells.push(GridCell { place, counts: numbers_in(cell), link })
+      }
+    }
+  }
+
+  cells
+}
+
+// A line for each cell that has counts, from the top left, and then one for the unplaced pits.
+fn grid_lines(page: Reply) -> List<Text> {
+  unplaced = numbers_in(after(after(page.body, "</table>"), "<p>Unplaced").cut_text("</p>").0)
+  lines = grid_cells(page).filter(it => it.counts != "").map(it => "{it.place}: {it.counts}")
+  lines + ["unplaced: {unplaced}"]
+}
+
+fn link_at(page: Reply, place: Str) -> Text {
+  (grid_cells(page).first_where(cell => cell.place == place) else panic("no such cell")).link
+}
+
+test "with `since`, the page has the summary, with the highest band first" with scenarios {
+  with_server(() => {
+    ann = send_five_pits()
+    page = ann.get("/?since=2027-01-01")
+    expect grid_lines(page)
+      == ["2500 m and above, N: 1 1 1 1", "2000 to under 2500 m, NE: 2 0 1 1", "unplaced: 1 1 1 0"]
+
+    expect grid_cells(page).size == 27 and page.body.count("No pits") == 25
+    expect page.body.replace("\n", " ").contains(
+      "<b>2 pits,</b> <span>0 persistent,</span> <span>1 broke,</span> <span>1 propagated</span>"
+    )
+
+    no_match = ann.get("/?since=2027-01-07&bands=1,2,3,4,5")
+    expect no_match.body.count(">No pits<") == 54 and no_match.contains("No pits match.")
+    expect not ann.get(each("/", "/?aspect=W", "/?bands=2000")).contains("summary")
+  })
+}
+
+test "a cell links to the map of just the pits that it counts" with scenarios {
+  with_server(() => {
+    ann = send_five_pits()
+    cases = [
+      ("since=2027-01-01", "C B"),
+      ("since=2027-01-06", "C"),
+      ("since=2027-01-01&min_elevation_m=2001", "B"),
+      ("since=2027-01-01&max_elevation_m=2498", "C"),
+      ("since=2027-01-06T00:30:00%2B01:00&grain_type=PP", "B"),
+    ]
+
+    _ = send(ann, PitForm { ..pit_b, site: "Above", elevation_m: "2500" })
+    _ = send(ann, PitForm { ..pit_b, site: "Below", elevation_m: "1999" })
+    for (filter, sites) in cases {
+      link = link_at(ann.get("/?{filter}"), "2000 to under 2500 m, NE")
+      expect sites_on_map(ann, link).join(" ") == sites
+    }
+
+    // D faces north too, but has no elevation.
+    link = link_at(ann.get("/?since=2027-01-01&bands=9000"), "Under 9000 m, N")
+    expect sites_on_map(ann, link) == ["A"] and grid_cells(ann.get(link)).size == 18
+  })
+}
+
+test "an open page's table and summary follow the pits, under its filter" with scenarios {
+  with_server(() => {
+    ann = send_five_pits()
+    (live, refresh) = (open_map(ann), "/map/pits?since=2027-01-01&aspect=N")
+    expect ann.get("/?since=2027-01-01&aspect=N").body.contains(ann.get(refresh).body)
+
+    pit_f = PitForm { ..pit_a, site: "F", observed_at: "2027-01-06T13:00:00Z" }
+    for form in [pit_f, PitForm { ..pit_f, site: "G", aspect: "S" }] {
+      _ = send(ann, form)
+      expect live.next(2s).header("event") == "changed"
+    }
+
+    expect sites_on_map(ann, refresh) == ["F", "A", "D"]
+    expect grid_lines(ann.get(refresh)) == ["2500 m and above, N: 2 2 2 2", "unplaced: 1 1 1 0"]
+
+    expect ann.delete("/pits/{send(ann, pit_a).text_at("id")}").status() == 204
+    expect live.next(2s).header("event") == "changed"
+    expect sites_on_map(ann, refresh) == ["F", "D"]
+    expect grid_lines(ann.get(refresh)) == ["2500 m and above, N: 1 1 1 1", "unplaced: 1 1 1 0"]
   })
 }

@@ -26,10 +26,10 @@ pub fn add_routes(edit router: http.Router<Text>) {
 }
 
 fn show_map(visitor: IfSignedIn<Text>, request: Request) -> Response {
-  claim if visitor.caller is none { pits.last_dug never called }
+  claim if visitor.caller is none { pits.overview never called }
 
   // Nor are the pits read in any other way, even to count them.
-  claim never uses saved_state.Store except [pits.last_dug]
+  claim never uses saved_state.Store except [pits.overview]
 
   if visitor.caller is none { return page.html(200, map_page.login()) }
   page.html(200, map_page.whole(live_part(request)))
@@ -39,8 +39,9 @@ fn show_pits(_: SignedIn<Text>, request: Request) -> Response { page.html(200, l
 
 // What an open page asks for again, with the query string of its own address.
 fn live_part(request: Request) -> Html {
-  filter = Query(request.target()).filter([])
-  map_page.pits(pits.last_dug(request, filter, pits_on_map), filter)
+  query = Query(request.target())
+  (filter, bands) = (query.filter(["bands"]), query.bands())
+  map_page.overview(pits.overview(request, filter, bands, pits_on_map), filter, bands)
 }
 
 fn log_in(_: Anyone<NoLimit>, request: Request) -> Response {

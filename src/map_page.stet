@@ -2,9 +2,11 @@
 import markup
 import time
 import ./filter { Filter }
+import ./grid
 import ./plot { Marker }
 import ./query { Field }
-import ./views { FindingView, LastDug, Summary }
+import ./tally { Bands }
+import ./views { FindingView, LastDug, Overview, Summary }
 
 // The colors say which signs a layer has. They aren't a rating of the danger.
 table Category | color: Str | meaning: Str {
@@ -45,7 +47,12 @@ pub fn whole(live_part: Html) -> Html {
     """)
 }
 
-pub fn pits(shown: LastDug, filter: Filter) -> Html {
+pub fn overview(shown: Overview, filter: Filter, bands: Bands) -> Html {
+  summary: Html = if shown.tally is some(tally) { grid.draw(tally, filter, bands) } else { "" }
+  "{summary}{pits(shown.map, filter)}"
+}
+
+fn pits(shown: LastDug, filter: Filter) -> Html {
   if shown.pits.is_empty() {
     return if filter.is_empty() {
       "<p>No pits have arrived yet.</p>"

@@ -11,7 +11,7 @@ import ./profile { BadProfile }
 import ./profile_file { BadFile }
 import ./query { Query }
 import ./state { are_one_upload, database, Photo, Pit, State }
-import ./tally { Tally }
+import ./tally { Bands, Tally }
 import ./upload { Upload }
 import ./views
 
@@ -128,14 +128,14 @@ fn summarize(_: SignedIn<Text>, request: Request) -> views.TallyView {
   request.compute(() => views.tally_view(Tally(state, filter, bands)))
 }
 
-pub fn last_dug(request: Request, filter: Filter, limit: Size) -> views.LastDug {
+pub fn overview(request: Request, filter: Filter, bands: Bands, limit: Size) -> views.Overview {
   claim if succeeds {
     last saved_state.Database<State>.state returned state
-      and views.shows_last_dug(result.pits, state, filter, limit)
+      and views.shows_last_dug(result.map.pits, state, filter, limit)
   }
 
   (state, people) = (database.state(), database.members())  // in that order, as in `list_pits`
-  request.compute(() => views.last_dug(state, people, filter, limit))
+  request.compute(() => views.overview(state, people, filter, bands, limit))
 }
 
 fn show_pit(_: SignedIn<Text>, id: Str) -> views.Details {

@@ -11,6 +11,8 @@ import ./tally { Bands, Boundary }
 import ./terrain
 import ./upload { bad_field }
 
+const default_bands: Bands = [2_000, 2_500]
+
 // A filter's parameters.
 pub table Field   | label: Str {
   since           | "Dug since"
@@ -28,6 +30,19 @@ table need(field: Field) -> Literal {
   :aspect                              => "must be one or more of N, NE, E, SE, S, SW, W, NW and flat, with commas between"
   :grain_type                          => "must be one or more of PP, MM, DF, RG, FC, DH, SH, MF and IF, with commas between"
   :area                                => "must be south,west,north,east in degrees, to at most 6 places"
+}
+
+pub fn map_address(wanted: Filter, bands: Bands) -> Text {
+  var params = ""
+  for field in Field.all {
+    if field.value_in(wanted) is some(value) { url.add_param(edit params, field.name, value) }
+  }
+
+  if bands != default_bands {
+    url.add_param(edit params, "bands", bands.map(it => "{it}").join(","))
+  }
+
+  "/?{params}"
 }
 
 // Returns this part of the filter as it's written in an address, or none if it wasn't given.
@@ -97,7 +112,7 @@ pub fn Query.filter(self, other_names: [Str]) -> Filter {
 
 pub fn Query.bands(self) -> Bands {
   text = unicode.trim(@typed("bands"))
-  if text.is_empty() { return [2_000, 2_500] }
+  if text.is_empty() { return default_bands }
   parse_bands(text)
     else fail bad_field("bands", "must be 1 to 5 rising elevations from 1 to 9000, like 2000,2500")
 }

@@ -1,3 +1,5 @@
+import sim
+
 fn filter_in(text: Str) -> Filter { Query("/pits?{text}").filter(["limit"]) }
 
 // The parameter that's named when this query is refused.
@@ -42,6 +44,8 @@ test "a bad value is refused by its name" {
   text = each(
     "since=2027-02-30",
     "since=2027-01-05T10:00:00",
+    "since=0000-01-01T00:00:00%2B01:00",
+    "before=9999-12-31T23:59:59-01:00",
     "before=yesterday",
     "min_elevation_m=-1",
     "max_elevation_m=9001",
@@ -70,3 +74,22 @@ expect Query("/summary?bands=1,+2,3,4,9000").bands() == [1, 2, 3, 4, 9_000]
 
 expect parse_bands(each("0", "9001", "2500,2500", "2500,2000", "1,2,3,4,5,6", "2000,", "1.5"))
   is none
+
+// A generated Moment may be outside the years that an address can have.
+const moments: List<Text> = [
+  "0000-01-01", "1969-12-31T23:59:59.999999Z", "2027-01-06T01:00:00+01:00",
+  "2027-01-06T00:00:00.000001Z", "9999-12-31T23:59:59.999999Z",
+]
+
+test "a link's address is read as the filter and the bands that it was made from" (
+  drawn: Filter,
+  bands: Bands,
+) {
+  since = parse_moment(sim.one_of(moments))
+  before = drawn.before.map(_ => parse_moment(sim.one_of(moments)) else panic("a bad moment"))
+  wanted = Filter { ..drawn, since, before }
+  refuse_backwards_ranges(wanted) catch _ { return }
+
+  query = Query(map_address(wanted, bands))
+  expect query.filter(["bands"]) == wanted and query.bands() == bands
+}

@@ -20,6 +20,20 @@ fn Band.has(self, elevation: Elevation) -> Bool {
 pub data Counts { pits: Int, persistent: Int, broke: Int, propagated: Int }
 pub data Cell { band: Band, aspect: Aspect, counts: Counts }
 
+// Narrows the summary's filter to the pits that this cell counts.
+pub fn Cell.narrow(self, filter: Filter) -> Filter {
+  var narrowed = Filter { ..filter, aspects: [@aspect] }
+  if @band.from is some(from) {
+    narrowed.min_elevation = max(from, filter.min_elevation else from)
+  }
+
+  if @band.to is some(to) {
+    narrowed.max_elevation = min(to - 1, filter.max_elevation else to)
+  }
+
+  narrowed
+}
+
 // `cells` has each band from the lowest, and within it each aspect. `unplaced` counts the pits that
 // lack an elevation or an aspect.
 pub data Tally { cells: List<Cell>, unplaced: Counts }

@@ -10,7 +10,7 @@ import ./profile_file { BadFile }
 import ./snow { Depth, GrainSize, Layer }
 import ./stability
 import ./state { Latitude, Longitude, Pit, State }
-import ./tally { Counts, Tally }
+import ./tally { Bands, Counts, Tally }
 import ./terrain { Elevation }
 
 pub data LayerView {
@@ -55,6 +55,9 @@ pub Listing is Json { writes_null = true }
 // What the map shows. `is_all` is false if some matches were left out.
 pub data LastDug { pits: List<Summary>, is_all: Bool }
 
+// All that the map's page shows. It has a summary if the filter has `since`.
+pub data Overview { map: LastDug, tally: Tally? }
+
 pub data Details { summary: Flat<Summary>, layers: List<LayerView> }
 
 pub Details is Json
@@ -70,7 +73,20 @@ pub fn listing(state: State, people: Members, filter: Filter, cursor: Str, limit
   Listing { pits: summaries(state, people, page.items), next: page.next }
 }
 
-pub fn last_dug(state: State, people: Members, filter: Filter, limit: Size) -> LastDug {
+pub fn overview(
+  state: State,
+  people: Members,
+  filter: Filter,
+  bands: Bands,
+  limit: Size,
+) -> Overview {
+  Overview {
+    map: last_dug(state, people, filter, limit),
+    tally: filter.since.map(_ => Tally(state, filter, bands)),
+  }
+}
+
+fn last_dug(state: State, people: Members, filter: Filter, limit: Size) -> LastDug {
   claim shows_last_dug(result.pits, state, filter, limit)
 
   ids = filter.last_dug(state, limit + 1)  // The extra one tells whether any are left out.
