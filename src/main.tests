@@ -10,6 +10,7 @@ import server/scenarios {
   move_clock, power_loss, start, stored_rows, wait,
 }
 import server/two_worlds
+import ./query { Field }
 import ./samples { profile_text }
 
 fn with_server(scene: fn()) {
@@ -1311,5 +1312,72 @@ test "an open page's table and summary follow the pits, under its filter" with s
     expect live.next(2s).header("event") == "changed"
     expect sites_on_map(ann, refresh) == ["F", "D"]
     expect grid_lines(ann.get(refresh)) == ["2500 m and above, N: 1 1 1 1", "unplaced: 1 1 1 0"]
+  })
+}
+
+// ## The page's form
+
+// The query string that a browser would send, if the form were submitted as it is.
+fn form_query(page: Reply) -> Text {
+  form = after(page.body, "<form class='filter' method='get' action='/'>").cut_text("</form>").0
+  inputs = form.split_text(`<input name="`).list()[1..]
+  inputs.map(input => "{input.cut('"').0}={after(input, `value="`).cut('"').0}").join("&")
+}
+
+const empty_form =
+  "since=&before=&min_elevation_m=&max_elevation_m=&aspect=&grain_type=&area=&bands="
+
+test "the form holds the page's filter, and isn't in the part that an update replaces"
+    with scenarios {
+  with_server(() => {
+    ann = send_five_pits()
+    expect form_query(ann.get("/")) == empty_form
+    expect ann.get("/map/pits?{empty_form}").body == ann.get("/map/pits").body
+
+    query = "since=2027-01-01&before=2027-01-07&min_elevation_m=0&max_elevation_m=2499"
+      + "&aspect=ne,N&grain_type=pp&area=46,9,47,10&bands=1000"
+    page = ann.get("/?{query}")
+    expect form_query(page) == query and sites_on_map(ann, "/?{query}") == ["B"]
+    expect not after(page.body, "<main>").contains("<input")
+  })
+}
+
+test "after a bad value, the page has the form as it was typed, the reason and no pits"
+    with scenarios {
+  with_server(() => {
+    ann = send_five_pits()
+    cases = [
+      ("aspect=up", "aspect=up", "aspect: must be one or more of N, NE"),
+      ("since=2027-01-01&bands=2,1", "bands=2,1", "bands: must be 1 to 5 rising"),
+      ("aspet=N&area=1,2,3,4", "area=1,2,3,4", "aspet: isn"),
+      ("since=%22%3E%3Cb%3E", "since=&quot;&gt;&lt;b&gt;", "since: must be like"),
+      ("%3Cb%3E=1", empty_form, "&lt;b&gt;: isn"),
+    ]
+
+    for (query, kept, reason) in cases {
+      page = ann.get("/?{query}")
+      expect page.status() == 400 and form_query(page).contains(kept)
+      expect after(page.body, `<p role="alert">`).starts_with(reason)
+      expect not ["<table", "<svg", "<script", "<b>"].any(tag => page.body.contains(tag))
+    }
+  })
+}
+
+test "whatever is typed in a filter, a member gets the page" (field: Field, text: Text)
+    with scenarios {
+  with_server(() => {
+    (office, params) = (log_in("office"), "{field.name}={text.percent_encode()}")
+    page = office.get("/?{params}")
+    expect page.status() is 200 | 400 and page.status() == office.get("/pits?{params}").status()
+    expect form_query(page).contains("{field.name}=")
+  })
+}
+
+test "a stranger gets the login form alone, whatever the filter" with scenarios {
+  with_server(() => {
+    _ = send_five_pits()
+    page = anonymous().get(each("/?since=2027-01-01", "/?aspect=up"))
+    expect page.status() == 200 and is_login_form(page, "")
+    expect page.body == anonymous().get("/").body and page.body.count("<form") == 1
   })
 }

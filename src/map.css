@@ -9,4 +9,7 @@ caption, th, td { text-align: left; padding: 0.3rem 0.6rem; border-bottom: 1px s
 .summary .empty { color: #55697b; font-style: italic; }
 tr:target { background: #fff3c4; }
 label { display: block; margin-bottom: 0.6rem; }
+.filter { display: flex; flex-wrap: wrap; align-items: end; gap: 0 1rem; }
+.filter input, .filter button { display: block; }
+.filter button { margin-bottom: 0.6rem; }
 .stale, [role="alert"] { color: #b3261e; font-weight: bold; }

@@ -6,10 +6,12 @@ import server/page
 import server/saved_state
 import server/updates
 import server/verbs { Verbs }
+import ./filter { Filter }
 import ./map_page
 import ./pits
 import ./query { Query }
 import ./state { database }
+import ./tally { Bands }
 
 const pits_on_map = 200
 
@@ -32,15 +34,22 @@ fn show_map(visitor: IfSignedIn<Text>, request: Request) -> Response {
   claim never uses saved_state.Store except [pits.overview]
 
   if visitor.caller is none { return page.html(200, map_page.login()) }
-  page.html(200, map_page.whole(live_part(request)))
+
+  query = Query(request.target())
+  (filter, bands) = query.filter_and_bands() catch e {
+    return page.html(e.status, map_page.refusal(query, e.public_message()))
+  }
+
+  page.html(200, map_page.whole(query, live_part(request, filter, bands)))
 }
 
-fn show_pits(_: SignedIn<Text>, request: Request) -> Response { page.html(200, live_part(request)) }
+// An open page asks for this, with the query string of its own address.
+fn show_pits(_: SignedIn<Text>, request: Request) -> Response {
+  (filter, bands) = Query(request.target()).filter_and_bands()
+  page.html(200, live_part(request, filter, bands))
+}
 
-// What an open page asks for again, with the query string of its own address.
-fn live_part(request: Request) -> Html {
-  query = Query(request.target())
-  (filter, bands) = (query.filter(["bands"]), query.bands())
+fn live_part(request: Request, filter: Filter, bands: Bands) -> Html {
   map_page.overview(pits.overview(request, filter, bands, pits_on_map), filter, bands)
 }
 

@@ -4,7 +4,7 @@ import time
 import ./filter { Filter }
 import ./grid
 import ./plot { Marker }
-import ./query { Field }
+import ./query { Field, Query }
 import ./tally { Bands }
 import ./views { FindingView, LastDug, Overview, Summary }
 
@@ -39,12 +39,31 @@ pub fn login(problem: Str = "") -> Html {
     """)
 }
 
-// map.js replaces what's inside `main`, and writes the status.
-pub fn whole(live_part: Html) -> Html {
+// map.js replaces what's inside `main`, and writes the status. The form is outside it, so that an
+// update leaves what's being typed alone.
+pub fn whole(query: Query, live_part: Html) -> Html {
   document("""
-    <p id="status" role="status">Not live yet.</p>
+    {filter_form(query)}<p id="status" role="status">Not live yet.</p>
     <main>{live_part}</main><script src="/map.js"></script>
     """)
+}
+
+// It has no script, since there's nothing to keep up to date.
+pub fn refusal(query: Query, reason: Str) -> Html {
+  document("{filter_form(query)}<p role=\"alert\">{reason}</p>")
+}
+
+// Each input is plain text, since one for a date or a number wouldn't show a bad value as typed.
+fn filter_form(query: Query) -> Html {
+  var inputs = Field.all.map(field => input(query, field.name, field.label, field.hint))
+  inputs.push(input(query, "bands", "Summary's bands (m)", "2000,2500"))
+  "<form class='filter' method='get' action='/'>{inputs}<button>Show</button></form>"
+}
+
+fn input(query: Query, name: Str, label: Str, hint: Str) -> Html {
+  """
+    <label>{label} <input name="{name}" value="{query.typed(name)}" placeholder="{hint}"></label>
+    """
 }
 
 pub fn overview(shown: Overview, filter: Filter, bands: Bands) -> Html {

@@ -120,8 +120,7 @@ fn list_pits(_: SignedIn<Text>, request: Request, wanted: Wanted) -> views.Listi
 }
 
 fn summarize(_: SignedIn<Text>, request: Request) -> views.TallyView {
-  query = Query(request.target())
-  (filter, bands) = (query.filter(["bands"]), query.bands())
+  (filter, bands) = Query(request.target()).filter_and_bands()
   if filter.since is none { fail upload.bad_field("since", "is needed") }
 
   state = database.state()

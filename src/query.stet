@@ -13,15 +13,15 @@ import ./upload { bad_field }
 
 const default_bands: Bands = [2_000, 2_500]
 
-// A filter's parameters.
-pub table Field   | label: Str {
-  since           | "Dug since"
-  before          | "Dug before"
-  min_elevation_m | "Lowest elevation (m)"
-  max_elevation_m | "Highest elevation (m)"
-  aspect          | "Aspect"
-  grain_type      | "Failure layer's grain type"
-  area            | "Area"
+// A filter's parameters, and how the page shows them.
+pub table Field   | label: Str                   | hint: Str {
+  since           | "Dug since"                  | "YYYY-MM-DD"
+  before          | "Dug before"                 | "YYYY-MM-DD"
+  min_elevation_m | "Lowest elevation (m)"       | ""
+  max_elevation_m | "Highest elevation (m)"      | ""
+  aspect          | "Aspect"                     | "such as N,NE,flat"
+  grain_type      | "Failure layer's grain type" | "such as FC,DH,SH"
+  area            | "Area"                       | "south,west,north,east"
 }
 
 table need(field: Field) -> Literal {
@@ -110,7 +110,10 @@ pub fn Query.filter(self, other_names: [Str]) -> Filter {
   wanted
 }
 
-pub fn Query.bands(self) -> Bands {
+// For a route that can show the summary.
+pub fn Query.filter_and_bands(self) -> (Filter, Bands) { (@filter(["bands"]), @bands()) }
+
+fn Query.bands(self) -> Bands {
   text = unicode.trim(@typed("bands"))
   if text.is_empty() { return default_bands }
   parse_bands(text)

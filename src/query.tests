@@ -90,6 +90,5 @@ test "a link's address is read as the filter and the bands that it was made from
   wanted = Filter { ..drawn, since, before }
   refuse_backwards_ranges(wanted) catch _ { return }
 
-  query = Query(map_address(wanted, bands))
-  expect query.filter(["bands"]) == wanted and query.bands() == bands
+  expect Query(map_address(wanted, bands)).filter_and_bands() == (wanted, bands)
 }
