@@ -780,13 +780,14 @@ type Actions = List<Action> where it.size <= 16
 
 data ModelPit { id: Text, observer: Person, number: FormNumber, reply: Text }
 
-// The ids on every page of the list, read two at a time.
-fn listed_ids(client: TestClient) -> List<Text> {
+// The ids on every page of the list. All but the last have to be full.
+fn listed_ids(client: TestClient, filter: Str = "", limit: Int = 2) -> List<Text> {
   var ids = List<Text>(), cursor = ""
   loop {
-    page = client.get("/pits?limit=2&from={cursor}")
+    page = client.get("/pits?limit={limit}&from={cursor}&{filter}")
     for at in 0..page.int_at("pits.size") { ids.push(page.text_at("pits.{at}.id")) }
     if page.json_at("next") == "null" { return ids }
+    expect page.int_at("pits.size") == limit
     cursor = page.text_at("next")
   }
 }
@@ -1379,5 +1380,193 @@ test "a stranger gets the login form alone, whatever the filter" with scenarios 
     page = anonymous().get(each("/?since=2027-01-01", "/?aspect=up"))
     expect page.status() == 200 and is_login_form(page, "")
     expect page.body == anonymous().get("/").body and page.body.count("<form") == 1
+  })
+}
+
+// ## Filters and the summary against a plain list
+
+// A profile and its tests, with the failure layer's grain type and what the tests did.
+data Snowpack { profile: Text, tests: Text, grains: Text, broke: Bool, propagated: Bool }
+
+fn snowpack(profile: Str, tests: Str, grains: Str, broke: Bool, propagated: Bool) -> Snowpack {
+  Snowpack { profile, tests, grains, broke, propagated }
+}
+
+fn weak_layer_of(grains: Str) -> Text {
+  profile_text("0,35,1F,RG,0.3 35,36,F,{grains},4 36,120,P,RG,0.5")
+}
+
+const snowpacks: List<Snowpack> = [
+  snowpack(weak_layer_of("SH"), "CTN ECTPV@35", "SH", true, true),
+  snowpack(weak_layer_of("FCxr"), "ECTN12@35", "FC", true, false),
+  snowpack(weak_layer_of("DH"), "ECTX RB7", "DH", false, false),
+  snowpack(weak_layer_of("DF"), "RB3@35", "DF", true, false),
+  snowpack(storm, "CT3@5 ECTP22@50", "PP", true, true),
+  snowpack(plain, "", "", false, false),
+]
+
+// There are few of each, so that pits often lie on the edge of a filter or a band.
+const elevations: List<Int> = [0, 1, 1_999, 2_000, 2_499, 2_500, 8_999, 9_000]
+const band_lists: List<List<Int>> = [[2_000, 2_500], [1], [9_000], [1, 1_999, 2_000, 2_500, 9_000]]
+
+// `time` is a position in `dig_times`. An aspect of "" wasn't given.
+data PlainPit {
+  id: Text = "",
+  site: Text,
+  time: Int,
+  elevation: Int?,
+  aspect: Text,
+  latitude: Int,
+  longitude: Int,
+  snow: Snowpack,
+}
+
+fn rank_of(time: Int) -> Int { dig_times[time].1 }
+
+fn one_of<T: Copy>(edit rng: random.Rng, choices: [T]) -> T { choices[rng.below(choices.size)] }
+
+fn draw_pit(edit rng: random.Rng, site: Str) -> PlainPit {
+  PlainPit {
+    site,
+    time: rng.below(dig_times.size),
+    elevation: if rng.below(8) == 0 { none } else { one_of(edit rng, elevations) },
+    aspect: if rng.below(8) == 0 { "" } else { one_of(edit rng, aspects) },
+    latitude: rng.below(3) - 1,
+    longitude: rng.below(3) - 1,
+    snow: one_of(edit rng, snowpacks),
+  }
+}
+
+fn PlainPit.form(self) -> PitForm {
+  elevation = @elevation.map(meters => "{meters}") else ""
+  PitForm {
+    ..hoar_pit(@site, @snow.tests, dig_times[@time].0, elevation, @aspect),
+    profile: @snow.profile,
+    latitude: "{@latitude}",
+    longitude: "{@longitude}",
+  }
+}
+
+// Draws a filter that has `since` if `is_dated`, and returns its query string and its matches.
+fn draw_filter(edit rng: random.Rng, pits: [PlainPit], is_dated: Bool) -> (Text, List<PlainPit>) {
+  var params = List<Text>(), matches = copy pits
+  (since, lowest) =
+    (if is_dated { rng.below(dig_times.size) } else { 0 }, rng.below(elevations.size))
+  if is_dated {
+    params.push("since={dig_times[since].0.percent_encode()}")
+    matches.retain(pit => rank_of(pit.time) >= rank_of(since))
+  }
+
+  if rng.below(4) == 0 {
+    before = since + rng.below(dig_times.size - since)
+    params.push("before={dig_times[before].0.percent_encode()}")
+    matches.retain(pit => rank_of(pit.time) < rank_of(before))
+  }
+
+  if rng.below(4) == 0 {
+    params.push("min_elevation_m={elevations[lowest]}")
+    matches.retain(pit => pit.elevation is some(meters) and meters >= elevations[lowest])
+  }
+
+  if rng.below(4) == 0 {
+    highest = one_of(edit rng, elevations[lowest..])
+    params.push("max_elevation_m={highest}")
+    matches.retain(pit => pit.elevation is some(meters) and meters <= highest)
+  }
+
+  if rng.below(4) == 0 {
+    wanted: List<Text> = [one_of(edit rng, aspects), one_of(edit rng, aspects), "flat"]
+    params.push("aspect={wanted.join(",")}")
+    matches.retain(pit => wanted.has(pit.aspect))
+  }
+
+  if rng.below(4) == 0 {
+    wanted: List<Text> = [
+      one_of(edit rng, ["SH", "FC", "RG"]),
+      one_of(edit rng, ["DH", "PP", "DF"]),
+    ]
+    params.push("grain_type={wanted.join(",")}")
+    matches.retain(pit => wanted.has(pit.snow.grains))
+  }
+
+  if rng.below(4) == 0 {
+    (south, west, north, east) = (-rng.below(2), -rng.below(2), rng.below(2), rng.below(2))
+    params.push("area={south},{west},{north},{east}")
+    matches.retain(pit => south <= pit.latitude <= north and west <= pit.longitude <= east)
+  }
+
+  (params.join("&"), matches)
+}
+
+fn plain_counts(pits: [PlainPit]) -> Text {
+  persistent = pits.count(pit => ["FC", "DH", "SH"].has(pit.snow.grains))
+  (broke, propagated) = (pits.count(pit => pit.snow.broke), pits.count(pit => pit.snow.propagated))
+  "{pits.size} {persistent} {broke} {propagated}"
+}
+
+// `pits` has the latest to arrive first, and the sort keeps that order among equals.
+fn expect_map(client: TestClient, path: Str, pits: [PlainPit]) {
+  if pits.is_empty() {
+    expect client.get(path).contains("No pits match.")
+  } else {
+    last_dug = pits.sorted_by(pit => -rank_of(pit.time))
+    expect sites_on_map(client, path) == last_dug.first_items(200).map(pit => pit.site)
+  }
+}
+
+fn expect_summary(client: TestClient, filter: Str, bands: [Int], matches: [PlainPit]) {
+  query = "{filter}&bands={bands.map(it => "{it}").join(",")}"
+  (reply, page) = (client.get("/summary?{query}"), client.get("/?{query}"))
+  grid = grid_cells(page)
+  expect reply.int_at("cells.size") == grid.size == (bands.size + 1) * 9
+  for band in 0..=bands.size {
+    for column, aspect in aspects {
+      inside = matches.filter(pit => {
+        pit.aspect == aspect
+          and pit.elevation is some(meters)
+          and bands.count(it => it <= meters) == band
+      })
+
+      expect counts_at(reply, "cells.{band * 9 + column}") == plain_counts(inside)
+      shown = grid[(bands.size - band) * 9 + column]
+      expect shown.counts == if inside.is_empty() { "" } else { plain_counts(inside) }
+      if not inside.is_empty() { expect_map(client, shown.link, inside) }
+    }
+  }
+
+  unplaced = plain_counts(matches.filter(pit => pit.elevation is none or pit.aspect == ""))
+  expect counts_at(reply, "unplaced") == unplaced
+    and grid_lines(page).last() == "unplaced: {unplaced}"
+}
+
+test "under any filter, the list, the map, the summary and its links agree with a plain list"
+    with scenarios {
+  set_time_limit(5m)
+  with_server(() => {
+    office = log_in("office")
+    var rng = random.new(each(1, 2)), model = List<PlainPit>()
+    for step in 0..330 {
+      if step % 10 == 9 {
+        expect office.delete("/pits/{model.remove(rng.below(model.size)).id}").status() == 204
+      } else {
+        pit = draw_pit(edit rng, "Site {step}")
+        model.insert(0, PlainPit { ..pit, id: send(office, pit.form()).text_at("id") })
+      }
+
+      if step % 30 != 5 and step < 300 { continue }
+      is_dated = rng.below(3) > 0
+      (filter, matches) = draw_filter(edit rng, model, is_dated)
+      expect listed_ids(office, filter, 25) == matches.map(pit => pit.id)
+      expect_map(office, "/?{filter}", matches)
+      if is_dated {
+        expect_summary(office, filter, one_of(edit rng, band_lists), matches)
+      }
+    }
+
+    // A drawn filter seldom has more matches than the map has room for.
+    matches = model.filter(pit => pit.elevation is not none)
+    expect matches.size > 200
+    expect_map(office, "/?min_elevation_m=0", matches)
+    expect_summary(office, "since=0001-01-01", one_of(edit rng, band_lists), model)
   })
 }
