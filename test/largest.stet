@@ -2,8 +2,8 @@
 // the most layers and tests, and checks that they're on the disk after a kill.
 import exec
 import multipart
-import settings
 import web
+import ./support/built_server { log_in, start }
 
 const max_layers = 1_000
 const max_tests = 100
@@ -12,24 +12,6 @@ const pits_on_map = 200
 
 // Twenty of these come to just under the limit on a whole form.
 const photo_bytes = 2_470_000
-
-// Starts the server, and waits until it says that it's ready.
-fn start() -> exec.Child {
-  program = settings.program("PROGRAM") else panic("PROGRAM isn't set")
-  options = exec.Start {
-    output: :pipe,
-    error: :inherit,
-    overrides: exec.any_environment(),
-    env: [
-      exec.Variable { name: "OFFICE_NAME", value: "office" },
-      exec.Variable { name: "OFFICE_PASSWORD", value: "a long password" },
-    ],
-  }
-
-  :started(server) = exec.start(program, options) else panic("the server didn't start")
-  if Exec.stream(server, :output)?.next() is none { panic("the server didn't start") }
-  server
-}
 
 // Hard snow and surface hoar in turn, so that hundreds of layers tie. The notes fill the file.
 fn profile_file(note_bytes: Size) -> Text {
@@ -61,11 +43,8 @@ fn send_pit(api: web.Client, site: Str, profile: Str, photos: [List<u8>]) -> Tex
 }
 
 fn main() {
-  url = settings.url("URL") else panic("URL isn't set")
-  var api = web.Client { site: web.site(url), timeout: 60s }, server = start()
-  login = api.post("/login", :json(`{"name":"office","password":"a long password"}`))
-  cookie = login.header("set-cookie") else panic("the login set no cookie")
-  api.auth = web.header_from_secret("cookie", Text(cookie.cut(';').0), url)
+  var server = start()
+  api = log_in()
 
   photos =
     List.filled_by(max_photos, at => concat([[0xff, 0xd8, 0xff], List.filled(photo_bytes, u8(at))]))
@@ -92,6 +71,12 @@ fn main() {
   if map.text().count("<tr id=") != pits_on_map
       or not map.text().contains("Only the last 200 pits") {
     panic("the map doesn't have the last 200 pits")
+  }
+
+  // The largest pits have no elevation or aspect, and each has to have its layer chosen.
+  summary = api.get("/summary?since=2020-01-06&grain_type=SH").json()
+  if summary.at("unplaced").at("persistent").int() != pits_on_map + 1 {
+    panic("the summary doesn't count every pit")
   }
 
   if exec.stop(server, :term, 10s) is not :exited(0) { panic("the server didn't stop cleanly") }
