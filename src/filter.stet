@@ -23,20 +23,45 @@ pub fn Filter.is_empty(self) -> Bool { self == Filter {} }
 // Returns the ids of the matches that were dug last, up to `limit`. The latest comes first, and of
 // two that were dug at the same moment, the later to arrive.
 pub fn Filter.last_dug(self, state: State, limit: Int) -> List<Text> {
-  // Pits outside the dates are never reached, and with no filter, nor are those past the limit.
-  var walk = state.pits.all_by(it => it.dug).before(@before)
-  if @since is some(since) { walk = walk.from(since) }
-  walk = walk.reversed()
-  if @is_empty() { return walk.limit(limit).keys() }
+  require limit >= 0
+  claim are_last_dug(result, state, self, limit)
 
-  // A proof knows the order of `keys`, but not that of a loop over the walk itself.
+  // With no filter, only these pits are reached, however many are stored.
+  if @is_empty() {
+    return state.pits.all_by(it => it.dug).reversed().limit(limit).keys()
+  }
+
+  candidates = dug_between(state, @since, @before)
   var ids = List<Text>()
-  for id in walk.keys() {
-    if ids.size >= limit { break }
+  for at, id in candidates {
+    invariant ids.size <= limit
+    invariant every kept in ids { is_stored_match(kept, state, self) }
+    invariant is_latest_first(ids, state)
+    invariant every kept in ids {
+      every later in at..candidates.size { dug_at(kept, state) >= dug_at(candidates[later], state) }
+    }
+
+    invariant every seen in 0..at {
+      if is_stored_match(candidates[seen], state, self) { ids.has(candidates[seen]) }
+    }
+
+    if ids.size == limit { break }
     if state.pits.read(id, pit => @matches(pit.report)) == true { ids.push(id) }
   }
 
   ids
+}
+
+// The other pits are never reached. It returns a list, since a proof doesn't know the order of a
+// loop over the walk itself.
+fn dug_between(state: State, since: Moment?, before: Moment?) -> List<Text> {
+  claim is_latest_first(result, state)
+  claim every id: Text {
+    if is_stored_match(id, state, Filter { since, before }) { result.has(id) }
+  }
+
+  walk = state.pits.all_by(it => it.dug).before(before)
+  if since is some(start) { walk.from(start).reversed().keys() } else { walk.reversed().keys() }
 }
 
 pub fn Filter.matches(self, report: Report) -> Bool {
@@ -67,6 +92,32 @@ fn Area.has(self, latitude: Latitude, longitude: Longitude) -> Bool {
 // The grain type of the pit's failure layer, if it has one.
 pub fn failing_grains(report: Report) -> GrainType? {
   failure_layer.find(report.profile, stability.fractures_of(report.tests))?.layer.grain_type
+}
+
+// They're matches, in order, and none is left out while there's room, or for one dug before it.
+pub spec fn are_last_dug(ids: [Text], state: State, filter: Filter, limit: Int) -> Bool {
+  ids.size <= limit
+    and (every id in ids { is_stored_match(id, state, filter) })
+    and is_latest_first(ids, state)
+    and every other: Text {
+      if is_stored_match(other, state, filter) and not ids.has(other) {
+        ids.size == limit and every id in ids { dug_at(id, state) >= dug_at(other, state) }
+      }
+    }
+}
+
+pub spec fn is_stored_match(id: Str, state: State, filter: Filter) -> Bool {
+  state.pits.row(id) is some(pit) and is_match(filter, pit.report)
+}
+
+spec fn is_latest_first(ids: [Text], state: State) -> Bool {
+  every at in 0..ids.size {
+    every earlier in 0..at { dug_at(ids[earlier], state) >= dug_at(ids[at], state) }
+  }
+}
+
+spec fn dug_at(id: Str, state: State) -> Moment {
+  state.pits.row(id)?.report.visit.observed_at else Moment.epoch()
 }
 
 // It has to match every part that's given, and a pit that lacks a value matches no filter on it.

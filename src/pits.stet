@@ -11,7 +11,7 @@ import ./profile { BadProfile }
 import ./profile_file { BadFile }
 import ./query { Query }
 import ./state { are_one_upload, database, Photo, Pit, State }
-import ./tally { Bands, Tally }
+import ./tally { Bands, counts_the_matches, Tally }
 import ./upload { Upload }
 import ./views
 
@@ -108,7 +108,7 @@ data Wanted is http.Query { from: Text = "", limit: PageSize = 50 }
 fn list_pits(_: SignedIn<Text>, request: Request, wanted: Wanted) -> views.Listing {
   claim if succeeds {
     last saved_state.Database<State>.state returned state
-      and last Query.filter returned filter
+      and Query(request.target()).filter(["from", "limit"]) returns filter
       and views.shows_matches(result.pits, state, filter)
   }
 
@@ -120,17 +120,31 @@ fn list_pits(_: SignedIn<Text>, request: Request, wanted: Wanted) -> views.Listi
 }
 
 fn summarize(_: SignedIn<Text>, request: Request) -> views.TallyView {
+  claim if succeeds {
+    Query(request.target()).filter_and_bands() returns (filter, bands)
+      and last count_matches(_, filter, bands) returned tally
+      and views.shows_tally(result, tally)
+  }
+
   (filter, bands) = Query(request.target()).filter_and_bands()
   if filter.since is none { fail upload.bad_field("since", "is needed") }
+  views.tally_view(count_matches(request, filter, bands))
+}
+
+fn count_matches(request: Request, filter: Filter, bands: Bands) -> Tally {
+  claim if succeeds {
+    last saved_state.Database<State>.state returned state
+      and counts_the_matches(result, state, filter, bands)
+  }
 
   state = database.state()
-  request.compute(() => views.tally_view(Tally(state, filter, bands)))
+  request.compute(() => Tally(state, filter, bands))
 }
 
 pub fn overview(request: Request, filter: Filter, bands: Bands, limit: Size) -> views.Overview {
   claim if succeeds {
     last saved_state.Database<State>.state returned state
-      and views.shows_last_dug(result.map.pits, state, filter, limit)
+      and views.is_overview(result, state, filter, bands, limit)
   }
 
   (state, people) = (database.state(), database.members())  // in that order, as in `list_pits`

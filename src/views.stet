@@ -10,7 +10,7 @@ import ./profile_file { BadFile }
 import ./snow { Depth, GrainSize, Layer }
 import ./stability
 import ./state { Latitude, Longitude, Pit, State }
-import ./tally { Bands, Counts, Tally }
+import ./tally { Bands, Counts, counts_the_matches, Tally }
 import ./terrain { Elevation }
 
 pub data LayerView {
@@ -80,6 +80,8 @@ pub fn overview(
   bands: Bands,
   limit: Size,
 ) -> Overview {
+  claim is_overview(result, state, filter, bands, limit)
+
   Overview {
     map: last_dug(state, people, filter, limit),
     tally: filter.since.map(_ => Tally(state, filter, bands)),
@@ -203,6 +205,32 @@ pub spec fn shows_matches(pits: [Summary], state: State, filter: Filter) -> Bool
   }
 }
 
+pub spec fn is_overview(
+  shown: Overview,
+  state: State,
+  filter: Filter,
+  bands: Bands,
+  limit: Int,
+) -> Bool {
+  shows_last_dug(shown.map.pits, state, filter, limit)
+    and if shown.tally is some(tally) {
+      filter.since is not none and counts_the_matches(tally, state, filter, bands)
+    } else {
+      filter.since is none
+    }
+}
+
+pub spec fn shows_tally(shown: TallyView, tally: Tally) -> Bool {
+  shown.unplaced == tally.unplaced
+    and shown.cells.size == tally.cells.size
+    and every at, cell in tally.cells {
+      shown.cells[at].from_m == cell.band.from
+        and shown.cells[at].to_m == cell.band.to
+        and shown.cells[at].aspect == cell.aspect.code
+        and shown.cells[at].counts.value == cell.counts
+    }
+}
+
 // They're in order, and no match is left out while there's room, or for one dug before it.
 pub spec fn shows_last_dug(pits: [Summary], state: State, filter: Filter, limit: Int) -> Bool {
   shows_matches(pits, state, filter)
@@ -260,6 +288,8 @@ pub CellView is Json { writes_null = true }
 pub data TallyView is Json { cells: List<CellView>, unplaced: Counts }
 
 pub fn tally_view(tally: Tally) -> TallyView {
+  claim shows_tally(result, tally)
+
   cells = tally.cells.map(cell => CellView {
     from_m: cell.band.from,
     to_m: cell.band.to,
