@@ -107,12 +107,19 @@ data Wanted is http.Query { from: Text = "", limit: PageSize = 50 }
 
 fn list_pits(_: SignedIn<Text>, request: Request, wanted: Wanted) -> views.Listing {
   claim if succeeds {
-    last saved_state.Database<State>.state returned state
-      and Query(request.target()).filter(["from", "limit"]) returns filter
-      and views.shows_matches(result.pits, state, filter)
+    Query(request.target()).filter(["from", "limit"]) returns filter
+      and last list_matches(_, filter, _) returned listing
+      and result == listing
   }
 
-  filter = Query(request.target()).filter(["from", "limit"])
+  list_matches(request, Query(request.target()).filter(["from", "limit"]), wanted)
+}
+
+fn list_matches(request: Request, filter: Filter, wanted: Wanted) -> views.Listing {
+  claim if succeeds {
+    last saved_state.Database<State>.state returned state
+      and views.shows_matches(result.pits, state, filter)
+  }
 
   // The members are read last, so that they include each pit's observer.
   (state, people) = (database.state(), database.members())
