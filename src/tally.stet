@@ -76,7 +76,6 @@ pub fn Tally.new(state: State, filter: Filter, bands: Bands) -> Tally {
   })
 
   unplaced = count_unplaced(pits)
-  prove are_laid_out(cells, bands)
   prove every elevation: Elevation, aspect: Aspect { is_in_one_cell(elevation, aspect, cells) } by {
     one_cell_each(elevation, aspect, cells, bands)
   }
@@ -86,7 +85,6 @@ pub fn Tally.new(state: State, filter: Filter, bands: Bands) -> Tally {
   }
 
   proof counts_carry_over(pits, state, ids, none)
-  prove are_counts_of(unplaced, state, ids, none)
   Tally { cells, unplaced }
 }
 

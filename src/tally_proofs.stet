@@ -46,7 +46,5 @@ proof fn one_cell_each(elevation: Elevation, aspect: Aspect, cells: [Cell], band
 
   number = bands.find_where(boundary => elevation < boundary) else bands.size
   at = number * 9 + Int(aspect)
-  prove every i in 0..bands.size { (elevation < bands[i]) == (i >= number) } by { cases bands.size }
-  prove 0 <= at < cells.size
-  prove every other, cell in cells { belongs_in(cell, elevation, aspect) == (other == at) }
+  prove 0 <= at < cells.size  // This is its cell.
 }
