@@ -2,7 +2,7 @@
 
 An HTTP service for an avalanche forecast office. Observers upload snow pits: a profile file, stability
 test results and photos. It finds the layer that's most likely to fail, stores the pit, and shows it on
-a live map. The score ranks the layers of one pit. It doesn't rate a slope's danger.
+a live map, with a summary by elevation and aspect. The score ranks the layers of one pit. It doesn't rate a slope's danger.
 
 ## Running it
 
@@ -19,7 +19,7 @@ The office adds an observer, who logs in and sends a pit:
     curl -c /tmp/ann 127.0.0.1:8080/login --json '{"name": "ann", "password": "her own password"}'
     curl -b /tmp/ann 127.0.0.1:8080/pits -F 'site=North Bowl' -F latitude=46.83 -F longitude=9.81 \
       -F observed_at=2027-01-06T10:30:00+01:00 -F depth_cm=120 -F test=ECTP14@35 -F test=CTN \
-      -F profile=@examples/north-bowl.csv
+      -F elevation_m=2450 -F aspect=NE -F profile=@examples/north-bowl.csv
 
 The reply is the stored pit, which includes:
 
@@ -51,6 +51,9 @@ Besides `site`, `latitude`, `longitude`, `observed_at` and `depth_cm`, the form 
 - **`test`,** up to 100 times: a score and its fracture's depth in cm, as in `CT12@35`, `CTV@35`,
   `ECTP14@35`, `ECTN20@35` or `RB3@35`. A test with no fracture is `CTN`, `ECTX` or `RB7`.
 - **`photo`,** up to 20 times: a JPEG, PNG or WebP file.
+- **`elevation_m`,** if it's known: a whole number from 0 to 9000.
+- **`aspect`,** if it's known: N, NE, E, SE, S, SW, W, NW or flat, in either case. Like the elevation, it's
+  null in replies if it was empty or left out, or if the pit was stored before these fields existed.
 
 A bad field gets 400, and a bad profile 422. The layers have to cover the pit's depth exactly, so with
 `depth_cm=130` the example gets:
@@ -77,15 +80,47 @@ most 1 point each.
 
 The highest total wins, and a tie goes to the shallower layer. If no layer has any points, `failure_layer` is null.
 
+## Filters
+
+`GET /`, `GET /pits` and `GET /summary` take these, as in `/?since=2027-01-04&aspect=N,NE`. A pit has to match
+all that are given, and one that lacks a value matches no filter on it.
+
+| Parameter | Matches |
+|-|-|
+| `since`, `before` | Pits dug at or after `since`, and before `before`. Write one like `observed_at`, with its + as %2B, or as a date, which means its start in UTC |
+| `min_elevation_m`, `max_elevation_m` | Elevations in that range, including its ends |
+| `aspect` | One or more aspects, separated by commas, in either case |
+| `grain_type` | One or more of the nine classes, likewise, for the failure layer |
+| `area` | Places within south,west,north,east in degrees, including the edges |
+
+An empty one is ignored. A bad value, a backwards range, or a repeated or unknown parameter gets 400, and the
+reply names it. The page has a form for them all, and stays live under its filter.
+
+## The summary
+
+`GET /summary?since=2027-01-04` counts all the matches, and needs `since`. `bands` is one to five rising
+elevations from 1 to 9000, and defaults to `2000,2500`. A pit on a boundary is in the band above. `cells` has
+each band from the lowest, and within it each aspect, even if it's empty:
+
+    {"from_m":2000,"to_m":2500,"aspect":"NE","pits":2,"persistent":0,"broke":1,"propagated":1}
+
+`persistent` counts the pits whose failure layer is FC, DH or SH, `broke` those where any test broke the snow,
+and `propagated` those with an ECTP on any layer. `from_m` and `to_m` are null at the open ends. `unplaced` has
+the same counts for matches that lack an elevation or an aspect.
+
+Whenever `since` is given, the page shows the summary above the map, with the highest band first. A cell
+links to the map of the pits that it counts, or else says "No pits".
+
 ## Routes
 
 All need a session's cookie, apart from logging in and `/healthz`.
 
 | Route | What it does |
 |-|-|
-| `GET /` | The map of the 200 pits that were dug last, on a grid of latitude and longitude, or else a login form |
+| `GET /` | The map of the 200 matches that were dug last, on a grid of latitude and longitude, or else a login form |
 | `POST /pits` | Stores a pit, with 201. The same upload again gets 200 and the same pit |
-| `GET /pits?limit=50&from=CURSOR` | Lists pits, with the latest to arrive first. `next` is the next page's cursor |
+| `GET /pits?limit=50&from=CURSOR` | Lists the matches, with the latest to arrive first. `next` is the next page's cursor, to send with the same filter |
+| `GET /summary?since=DATE` | Counts the matches by elevation band and aspect |
 | `GET /pits/:id` | One pit, with its layers |
 | `GET /pits/:id/profile`, `GET /pits/:id/photos/:number` | Its files, as they were sent. Photos count from 1 |
 | `DELETE /pits/:id` | Withdraws a pit, for its observer or the office. To correct one, withdraw it and send it again |
@@ -131,10 +166,17 @@ Proved on the way from the form to the reply:
 - A pit, alone or in a list, is shown with the layer that's chosen from all of its stored fractures, with
   that layer's own depths and score. If a test broke the snow, it's never shown with no failure layer, or
   with a top layer that no fracture counts for.
-- The pits for the map are in order of `observed_at`, with the latest first. None is left out while there's
-  room, or in favor of one that was dug before it. This takes the store's word for the order of an index.
+- Each pit in the list or on the map matches the filter.
+- The pits for the map are in order of `observed_at`, with the latest first. No match is left out while
+  there's room, or in favor of one that was dug before it.
+- The summary counts each match exactly once, in its own cell or as unplaced, and counts no other pit. Its
+  four counts are as they're defined above. The page has one just when the filter has `since`, and it's made
+  from the same pits as the page's map.
+- The filter for a cell's link matches just the pits that the cell counts.
 
-Those last two stop at the record that's handed on to be written as JSON or drawn on the map.
+Those last five start from the filter and the bands once they're read from the address, and stop at the record
+that's handed on to be written as JSON or drawn on the page. The map and the summary take the store's word for
+what an index holds, and in what order.
 
 Proved of every route, taking the store's word for its own work. The store also checks these at each change:
 
@@ -152,7 +194,12 @@ Only tested:
 - The number of points for each sign, the top layer's 1 point for each, and the scales of hardness and
   grain type. The proofs take those as the code has them. The points and the choice are compared with a
   plain model, on generated pits with every kind of layer and test.
-- Reading the site, place, time, depth and photos from the form, and that a valid form is accepted.
+- Reading the site, place, time, elevation, aspect, depth and photos from the form, and that a valid form is
+  accepted.
+- Reading a filter and the bands from an address, refusing bad ones, and writing a link's address.
+- That the list leaves out no match, and that its pages are full. Under drawn filters, the list, the map, the
+  summary, its grid and each cell's link are compared with a plain list.
+- That a pit from before elevations and aspects opens with neither, on a journal that the earlier build wrote.
 - That a pit's files come back as they were sent, and which pits are on each page of the list. The server
   is compared with a plain list, through uploads, repeats, withdrawals and power failures.
 - That the search for a repeat reads no other stored pit, so that uploads don't slow down as pits pile up.
@@ -163,12 +210,11 @@ Only tested:
 - What the page's login form says to a wrong name or password, and to a disabled member.
 - That the map has room for 200 pits and shows each once, and the order of those dug at the same moment.
   It's compared with a plain sorted list, as pits come and go.
-- Writing the JSON and the map, with its caption, and each marker's place, color and order.
+- Writing the JSON and the page, with its form, its grid, its caption, and each marker's place, color and order.
 - Live updates. The map's script is tested against a stand-in for a browser, on networks that delay and lose
   requests and streams. The page hasn't been tried in a real browser.
-
-That the map doesn't slow down as pits pile up was only measured by hand: it took under 1 ms with 200 pits,
-and with 40,000.
+- Speed, on the built server with 40,000 pits of ten layers. The filters that read every pit answer within 2
+  seconds, and took under 0.1. Old pits don't slow the unfiltered page, or a page or a summary with `since`.
 
 The points haven't been tried against real avalanches. NOTES.md has the owner's decisions, and the rules that
 must always hold.
