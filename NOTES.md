@@ -1,10 +1,10 @@
 # Notes
 
 ## Open questions
-1. **May an `area` cross the 180th meridian?** For now, no. One whose west is east of its east is
-   taken for a backwards range, and gets 400.
-2. **Should a filter's address survive logging in?** For now, it doesn't. The login form leads to the
-   unfiltered map, as it always has, so a link has to be opened again.
+1. **Is it a repeat to send a pit again with the values that were filled in?** For now, yes. It gets
+   200 and the stored pit, as the original form does, since the summary would count a copy twice.
+2. **May filling in make two pits alike?** For now, yes. If a pit was sent once without its aspect
+   and once with it, the first can still be filled in, and both stay until one is withdrawn.
 
 SPEC.md left the following open, and the owner has decided them.
 
@@ -29,6 +29,9 @@ SPEC.md left the following open, and the owner has decided them.
 10. **Do a member's layers have a quota?** No, since the office chooses its members and can withdraw
     pits.
 11. **Who may shut out an office account?** An office account that was made after it.
+12. **May an `area` cross the 180th meridian?** No. One whose west is east of its east is taken for a
+    backwards range, and gets 400.
+13. **Should a filter's address survive logging in?** No. The login form leads to the unfiltered map.
 
 ## What must always hold
 1. The layer that I'm shown is one of the profile's own, and lies within the pit's recorded depth.
@@ -38,15 +41,19 @@ SPEC.md left the following open, and the owner has decided them.
 4. If a test broke the snow, I'm never told that the pit has no failure layer.
 5. A profile whose layers overlap or leave a gap is rejected, and I'm told at which depths.
 6. Once I'm told that my pit is stored, it stays as I sent it, with its files, until I or the office
-   withdraw it. Sending it again doesn't make a second one.
-7. An open map shows each new pit that's among the 200 matches dug last, and keeps its summary up to
-   date, without my reloading it. If it can't, it stops saying "Live." within 90 seconds.
+   withdraw it. Only an elevation or an aspect that it lacks can be added. Sending it again doesn't
+   make a second one, even after that.
+7. An open map shows each new pit that's among the 200 matches dug last, and keeps its table and its
+   summary up to date, without my reloading it. If it can't, it stops saying "Live." within 90 seconds.
 8. A near miss never gives points to a layer that has no hardness jump and no grain change.
 9. If a test broke the snow, I'm never shown the top layer unless a fracture counts for it.
 10. I'm never shown a pit that doesn't match my filter, and no match is left off the map while
     there's room, or in favor of one that was dug before it.
 11. The summary counts each matching pit exactly once, in its own cell or as unplaced, even beyond the
     map's 200, and counts no other.
+12. Filling in never replaces an elevation or an aspect that a pit already has, and a refused request
+    changes nothing.
+13. Only a pit's observer or the office can fill it in.
 
 ## Other rules
 - A pit may be dated up to 24 hours ahead of the server's clock, to allow for a wrong time zone.
@@ -69,7 +76,12 @@ SPEC.md left the following open, and the owner has decided them.
   within 30 seconds gets 503.
 - A photo is stored as it was sent, with any record in it of where it was taken.
 - An upload is a repeat if the same member has a stored pit with the same fields and files, in the
-  same order. The `idempotency-key` header plays no part in that.
+  same order. A value that was filled in may be given or left out, and the reply has it either way.
+  If that fits two pits, one that was sent just like this comes first. The `idempotency-key` header
+  plays no part in that.
+- In a `PATCH`, an empty aspect is a bad value, since only null counts as left out. A bad body gets
+  400 before any 403, 404 or 409.
+- A pit doesn't show who filled it in, or when.
 - An open map also asks for the pits every 30 seconds, in case its stream has died, and waits 30
   seconds for each reply.
 - The map is scaled to fit the pits that it shows, so one with wrong coordinates shrinks the rest
