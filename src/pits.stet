@@ -175,7 +175,7 @@ fn withdraw_pit(caller: SignedIn<Text>, request: Request, id: Str) -> Response {
 
     claim if succeeds { state.pits.row(id) is none }
 
-    if not error.found(state.pits.get(id)).may_be_withdrawn_by(tx) { fail error.forbidden() }
+    if not error.found(state.pits.get(id)).may_be_changed_by(tx) { fail error.forbidden() }
     state.pits.remove(id)
     http.empty(204)
   })

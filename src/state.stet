@@ -57,6 +57,9 @@ pub spec fn break_within(depth: PitDepth, tests: [TestResult]) -> Bool {
 
 pub data Photo { file: attachments.File, format: photo.Format }
 
+// Which of a visit's values weren't in the upload, and were filled in later.
+pub data FilledIn { elevation: Bool = false, aspect: Bool = false }
+
 // Its files are kept for as long as it is.
 pub data Pit {
   observer_id: Text,
@@ -64,10 +67,48 @@ pub data Pit {
   report: Report,
   profile_file: attachments.File,
   photos: List<Photo>,
+  filled_in: FilledIn = FilledIn {},
 }
 
-pub fn Pit.may_be_withdrawn_by(self, tx: Tx) -> Bool {
+pub fn Pit.may_be_changed_by(self, tx: Tx) -> Bool {
   @observer_id == tx.user_id or tx.role >= office_role
+}
+
+// Takes each of these values that it lacks, and keeps those that it has.
+pub fn Pit.fill_in(edit self, elevation: Elevation?, aspect: Aspect?) {
+  if @report.visit.elevation is none and elevation is not none {
+    @report.visit.elevation = elevation
+    @filled_in.elevation = true
+  }
+
+  if @report.visit.aspect is none and aspect is not none {
+    @report.visit.aspect = aspect
+    @filled_in.aspect = true
+  }
+}
+
+// Its visit as the upload gave it. Repeats go by this, so filling in doesn't hide or make one.
+fn Pit.sent_visit(self) -> Visit {
+  visit = @report.visit
+  Visit {
+    ..visit,
+    elevation: if @filled_in.elevation { none } else { visit.elevation },
+    aspect: if @filled_in.aspect { none } else { visit.aspect },
+  }
+}
+
+fn Pit.as_sent(self) -> Pit {
+  var pit = Pit { ..self, filled_in: FilledIn {} }
+  pit.report.visit = @sent_visit()
+  pit
+}
+
+// Whether it's `earlier`, with nothing changed but an elevation or an aspect that `earlier` lacks.
+fn Pit.only_adds_to(self, earlier: Pit) -> Bool {
+  (was, now) = (earlier.report.visit, @report.visit)
+  (was.elevation is none or now.elevation == was.elevation)
+    and (was.aspect is none or now.aspect == was.aspect)
+    and @as_sent() == earlier.as_sent()
 }
 
 // Whether these came from the same form, sent by the same member.
@@ -75,16 +116,20 @@ fn Pit.is_same_upload(self, other: Pit) -> Bool {
   claim result == are_one_upload(self, other)
 
   @observer_id == other.observer_id
-    and @report == other.report
+    and @sent_visit() == other.sent_visit()
+    and @report.profile == other.report.profile
+    and @report.tests == other.report.tests
     and @profile_file.sha256 == other.profile_file.sha256
     and @photos.map(it => it.file.sha256) == other.photos.map(it => it.file.sha256)
 }
 
-// The same member sent the same fields and files, in the same order. The time of arrival and the
-// place where a file is kept play no part.
+// The same member sent the same fields and files, in the same order. The time of arrival, the place
+// where a file is kept and what was filled in later play no part.
 pub spec fn are_one_upload(a: Pit, b: Pit) -> Bool {
   a.observer_id == b.observer_id
-    and a.report == b.report
+    and a.sent_visit() == b.sent_visit()
+    and a.report.profile == b.report.profile
+    and a.report.tests == b.report.tests
     and a.profile_file.sha256 == b.profile_file.sha256
     and a.photos.size == b.photos.size
     and every at in 0..a.photos.size { a.photos[at].file.sha256 == b.photos[at].file.sha256 }
@@ -98,7 +143,7 @@ data Sent is Bytes { observer_id: Text, visit: Visit, tests: List<TestResult>, f
 // key, and every write would wait while an upload was compared with each of them.
 fn Pit.upload_key(self) -> [u8; 32] {
   files = [@profile_file.sha256] + @photos.map(it => it.file.sha256)
-  sent = Sent { observer_id: @observer_id, visit: @report.visit, tests: @report.tests, files }
+  sent = Sent { observer_id: @observer_id, visit: @sent_visit(), tests: @report.tests, files }
   sha256.sha256(bytes.encode(sent))
 }
 
@@ -173,13 +218,17 @@ pub State is saved_state.Stored {
     kept_by_sender = tx.keeps_rule("a pit's observer is the member who sent it", by_sender)
     proved require kept_by_sender
 
-    never_edited = pits.all_changes(before.pits, (_, was, now) => was is none or now is none)
-    kept_never_edited = tx.keeps_rule("a stored pit is never edited", never_edited)
-    proved require kept_never_edited
+    only_filled = pits.all_changes(before.pits, (_, was, now) => {
+      if was is some(earlier) and now is some(pit) { pit.only_adds_to(earlier) } else { true }
+    })
+
+    kept_only_filled = tx.keeps_rule("an edit only fills in what a pit lacks", only_filled)
+    proved require kept_only_filled
 
     by_owner =
       pits.all_old_rows(before.pits, pit => pit.observer_id == tx.user_id or tx.role >= office_role)
-    kept_by_owner = tx.keeps_rule("only its observer or the office removes a pit", by_owner)
+    kept_by_owner =
+      tx.keeps_rule("only its observer or the office edits or removes a pit", by_owner)
     proved require kept_by_owner
 
     no_twins = pits.all_changes(before.pits, (id, _, now) => {

@@ -15,8 +15,12 @@ fn pit_by(observer_id: Str) -> Pit {
 
 // Returns whether the rules let `user_id` make this edit, when Ann has stored the pit "first".
 fn is_allowed(user_id: Str, make_edit: fn(edit State)) -> Bool {
+  is_allowed_on(pit_by("ann"), user_id, make_edit)
+}
+
+fn is_allowed_on(first: Pit, user_id: Str, make_edit: fn(edit State)) -> Bool {
   var before = State {}
-  before.pits.insert("first", pit_by("ann"))
+  before.pits.insert("first", first)
   var after = copy before, tx = saved_state.fake_tx(user_id, Moment.epoch())
   make_edit(edit after)
   saved_state.run_rules(before, after, edit tx)
@@ -28,15 +32,51 @@ test "a pit's observer is the member who sent it" {
   expect not is_allowed("bo", state => state.pits.insert("second", pit_by("ann")))
 }
 
-test "a stored pit is never edited" {
-  expect not is_allowed("ann", state => {
-    _ = state.pits.update("first", pit => { pit.report.visit.site = "Ridge" })
-  })
+fn edit_first(edit state: State, make_edit: fn(edit Pit)) {
+  expect state.pits.update("first", make_edit)
 }
 
-test "only its observer or the office removes a pit" {
+test "an edit only fills in what a pit lacks" {
+  expect is_allowed("ann", state => edit_first(edit state, pit => pit.fill_in(2_500, :north)))
+  expect not is_allowed("ann", state => edit_first(edit state, pit => {
+    if each(false, true) { pit.fill_in(2_500, none) }
+    match each(0..5) {
+      0 => pit.report.visit.site = "Ridge"
+      1 => pit.received_at += 1h
+      2 => pit.report = Report(pit.report.visit, Profile(10, layers_in("0,10,P,RG,1")), [])
+      3 => pit.profile_file = attachments.fake_file("new")
+      else => pit.report.visit.aspect = :north  // as if it had been in the upload
+    }
+  }))
+}
+
+test "no edit replaces or clears a value, whether it was sent or filled in" {
+  var first = pit_by("ann")
+  first.fill_in(2_500, :north)
+  if each(false, true) { first.filled_in = FilledIn {} }
+
+  expect not is_allowed_on(first, "ann", state => edit_first(edit state, pit => {
+    match each(0..4) {
+      0 => pit.report.visit.elevation = 2_400
+      1 => pit.report.visit.elevation = none
+      2 => pit.report.visit.aspect = :south
+      else => pit.report.visit.aspect = none
+    }
+  }))
+}
+
+test "only its observer or the office edits or removes a pit" {
   expect is_allowed("ann", state => state.pits.remove("first"))
-  expect not is_allowed(each("bo", ""), state => state.pits.remove("first"))
+  other = each("bo", "")
+  expect not is_allowed(other, state => state.pits.remove("first"))
+  expect not is_allowed(other, state => edit_first(edit state, pit => pit.fill_in(2_500, none)))
+}
+
+test "a pit that's been filled in is still the same upload" {
+  expect not is_allowed("ann", state => {
+    edit_first(edit state, pit => pit.fill_in(2_500, :north))
+    state.pits.insert("second", pit_by("ann"))
+  })
 }
 
 test "an upload is stored only once" {
