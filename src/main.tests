@@ -1570,3 +1570,153 @@ test "under any filter, the list, the map, the summary and its links agree with 
     expect_summary(office, "since=0001-01-01", one_of(edit rng, band_lists), model)
   })
 }
+
+// ## Filling in an elevation or an aspect
+
+const bare_a = hoar_pit("A", "ECTP14@35", "2027-01-05T10:00:00Z", "", "")
+const bare_b = hoar_pit("B", "", "2027-01-06T10:00:00Z", "1900", "")
+const bare_c = hoar_pit("C", "CT12@35", "2027-01-04T10:00:00Z", "", "")
+
+const high_northeast = `{"elevation_m":2500,"aspect":"ne"}`
+
+fn path_of(pit: Reply) -> Text { "/pits/{pit.text_at("id")}" }
+
+fn terrain_of(pit: Reply) -> Text { "{pit.json_at("elevation_m")} {pit.json_at("aspect")}" }
+
+fn refuses(reply: Reply, status: Int, field: Str) -> Bool {
+  reply.status() == status and reply.text_at("field") == field
+}
+
+test "pits are filled in, and the replies, the filters, the summary and an open page follow"
+    with scenarios {
+  with_server(() => {
+    (ann, bo, office) = (new_member("ann"), new_member("bo"), log_in("office"))
+    sent_a = send(ann, bare_a)
+    (a, b, c) = (path_of(sent_a), path_of(send(ann, bare_b)), path_of(send(ann, bare_c)))
+    since = "since=2027-01-01"
+    expect summary(ann, since) == ["unplaced: 3 3 2 1"]
+
+    // Both values are filled in, and the pit keeps the rest, and its places.
+    filled = ann.patch(a, high_northeast)
+    expect filled.status() == 200 and filled.body == ann.get(a).body
+    expect filled.body
+      == sent_a.body.replace(`"elevation_m":null,"aspect":null`, `"elevation_m":2500,"aspect":"NE"`)
+    expect summary(ann, since) == ["2500 to null, NE: 1 1 1 1", "unplaced: 2 2 1 0"]
+    expect sites_in(ann.get("/pits?aspect=NE")) == ["A"]
+    expect sites_in(ann.get("/pits")) == ["C", "B", "A"] and sites_on_map(ann) == ["B", "A", "C"]
+    expect after(ann.get("/").body, "<td>A</td>").trim().starts_with("<td>2500 m</td><td>NE</td>")
+
+    // They may be given again, but not changed.
+    again = ann.patch(a, high_northeast)
+    expect again.status() == 200 and again.body == filled.body
+    expect refuses(ann.patch(a, `{"aspect":"E"}`), 409, "aspect")
+    expect refuses(ann.patch(a, `{"elevation_m":2400,"aspect":"E"}`), 409, "elevation_m")
+    expect ann.get(a).body == filled.body
+
+    // One value that differs stops the other from being filled in.
+    expect refuses(ann.patch(b, `{"elevation_m":2100,"aspect":"S"}`), 409, "elevation_m")
+    expect terrain_of(ann.get(b)) == "1900 null"
+    expect ann.patch(b, `{"elevation_m":1900,"aspect":"S"}`).status() == 200
+    expect summary(ann, since)
+      == ["null to 2000, S: 1 1 0 0", "2500 to null, NE: 1 1 1 1", "unplaced: 1 1 1 0"]
+
+    // Nothing comes of a wrong caller or a bad body.
+    expect bo.patch(c, `{"aspect":"N"}`).status() == 403
+    expect anonymous().patch(c, `{"aspect":"N"}`).status() == 401
+    expect refuses(ann.patch(c, `{"elevation_m":9001}`), 400, "elevation_m")
+    expect refuses(ann.patch(c, `{"elevation_m":2499.5}`), 400, "elevation_m")
+    expect refuses(ann.patch(c, `{"elevation_m":2000,"aspect":"NNE"}`), 400, "aspect")
+    expect refuses(ann.patch(c, `{"aspect":"N","site":"Gully"}`), 400, "site")
+    expect ann.patch(c, `{}`).status() == 400 and ann.patch(c, `{"aspect":null}`).status() == 400
+    expect terrain_of(ann.get(c)) == "null null"
+
+    // An open page follows the office as it fills in one value at a time.
+    (live, refresh) = (open_map(bo), "/map/pits?{since}&aspect=N")
+    expect bo.get("/?{since}&aspect=N").contains("No pits match.")
+    expect office.patch(c, `{"elevation_m":null,"aspect":"N"}`).status() == 200
+    expect live.next(2s).header("event") == "changed"
+    expect sites_on_map(bo, refresh) == ["C"] and bo.get(refresh).contains("<td>ann</td>")
+    expect grid_lines(bo.get(refresh)) == ["unplaced: 1 1 1 0"]
+
+    expect office.patch(c, `{"elevation_m":2000}`).status() == 200
+    expect live.next(2s).header("event") == "changed"
+    expect grid_lines(bo.get(refresh)) == ["2000 to under 2500 m, N: 1 1 1 0", "unplaced: 0 0 0 0"]
+
+    live.close()
+    power_loss()
+    start([])
+    expect [a, b, c].map(path => terrain_of(ann.get(path))).join(", ")
+      == `2500 "NE", 1900 "S", 2000 "N"`
+
+    // A withdrawn pit leaves its new cell.
+    expect ann.delete(a).status() == 204
+    expect summary(ann, since)
+      == ["null to 2000, S: 1 1 0 0", "2000 to 2500, N: 1 1 1 0", "unplaced: 0 0 0 0"]
+    expect ann.patch(a, high_northeast).status() == 404
+  })
+}
+
+// The last build without `PATCH` wrote this, in a scene where Ann sent it `bare_a`.
+const unfilled_journal: [u8] = embed "testdata/before_filling_in.journal"
+
+test "a pit that an earlier build stored can be filled in, and isn't stored again" with scenarios {
+  (journal, name, form) = each((unfilled_journal, "ann", bare_a), (old_journal, "office", old_pit))
+  scenarios.run(main, files: [("data/state.1", journal)], () => {
+    observer = log_in(name)
+    filled = observer.patch("/pits/{observer.get("/pits").text_at("pits.0.id")}", high_northeast)
+    expect filled.status() == 200 and terrain_of(filled) == `2500 "NE"`
+    expect summary(observer, "since=2027-01-01")
+      == ["2500 to null, NE: 1 1 1 1", "unplaced: 0 0 0 0"]
+
+    again = send(observer, form)
+    expect again.status() == 200 and again.body == filled.body
+  })
+}
+
+test "filling in takes the values that an upload does, and names what it refuses" with scenarios {
+  with_server(() => {
+    office = log_in("office")
+    path = path_of(send(office, bare_a))
+    cases = [
+      (`{"elevation_m":-1}`, "elevation_m"),
+      (`{"elevation_m":"2450"}`, "elevation_m"),
+      (`{"elevation_m":99999999999999999999}`, "elevation_m"),
+      (`{"elevation_m":2000,"aspect":""}`, "aspect"),
+      (`{"aspect":45}`, "aspect"),
+      (`{"aspect":"N","aspect":"S"}`, "aspect"),
+      (`{"aspect":"N","elevation":null}`, "elevation"),
+    ]
+
+    for (body, field) in cases { expect refuses(office.patch(path, body), 400, field) }
+    for body in ["", "null", "[]", "aspect=N"] { expect office.patch(path, body).status() == 400 }
+    expect office.patch("/pits/unknown", high_northeast).status() == 404
+
+    meters = each(0, 9_000)
+    body = json.object().put("elevation_m", meters).put("aspect", " FLAT ").finish()
+    expect terrain_of(office.patch(path, body)) == "{meters} \"flat\""
+  })
+}
+
+test "a pit that's been filled in keeps its files until it's withdrawn" with scenarios {
+  with_server(() => {
+    (ann, form) = (new_member("ann"), PitForm { ..bare_a, photos: [jpeg("the north wall")] })
+    filled = log_in("office").patch(path_of(send(ann, form)), high_northeast)
+    wait(5m)  // for any file that's no longer needed to be deleted
+    expect ann.get(filled.text_at("profile_file")).body == form.profile
+    expect ann.get(filled.text_at("photos.0")).bytes() == form.photos[0]
+
+    expect ann.delete(path_of(filled)).status() == 204
+    expect becomes_true(1m, () => count_files_containing("the north wall") == 0)
+  })
+}
+
+test "filling in may make two pits alike, and each form still finds its own" with scenarios {
+  with_server(() => {
+    (ann, whole_a) = (new_member("ann"), PitForm { ..bare_a, elevation_m: "2500", aspect: "NE" })
+    (bare, whole) = (send(ann, bare_a), send(ann, whole_a))
+    filled = ann.patch(path_of(bare), high_northeast)
+    expect filled.status() == 200 and whole.status() == 201
+    expect send(ann, bare_a).body == filled.body and send(ann, whole_a).body == whole.body
+    expect listed_ids(ann) == [whole.text_at("id"), bare.text_at("id")]
+  })
+}

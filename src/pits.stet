@@ -6,6 +6,7 @@ import server/attachments
 import server/http { Request, Response, SignedIn }
 import server/saved_state { Tx }
 import server/verbs { Verbs }
+import ./filling
 import ./filter { Filter }
 import ./profile { BadProfile }
 import ./profile_file { BadFile }
@@ -22,6 +23,7 @@ pub fn add_routes(edit router: http.Router<Text>) {
   router.read("GET /pits", list_pits)
   router.read("GET /pits/:id", show_pit)
   router.read("GET /summary", summarize)
+  router.write("PATCH /pits/:id", fill_in_pit)
   router.write("DELETE /pits/:id", withdraw_pit)
   router.stream("GET /pits/:id/profile", send_profile_file)
   router.stream("GET /pits/:id/photos/:number", show_photo)
@@ -164,6 +166,14 @@ fn show_pit(_: SignedIn<Text>, id: Str) -> views.Details {
   }
 
   views.details(id, find_pit(id), database.members())
+}
+
+fn fill_in_pit(caller: SignedIn<Text>, request: Request, id: Str, body: filling.Body) -> Response {
+  given = filling.read(body)
+  database.write(request, caller, (state, tx) => {
+    pit = filling.apply(edit state, tx, id, given)
+    http.json_of(200, views.details(id, pit, tx.members))
+  })
 }
 
 fn withdraw_pit(caller: SignedIn<Text>, request: Request, id: Str) -> Response {

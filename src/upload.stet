@@ -24,6 +24,8 @@ const text_fields = [
 
 const file_fields = ["profile", "photo"]
 
+pub const aspect_need: Literal = "must be N, NE, E, SE, S, SW, W, NW or flat"
+
 // It borrows its files from the form.
 pub data Upload { report: Report, profile_file: [u8], photos: List<SentPhoto> }
 pub data SentPhoto { content: [u8], format: photo.Format }
@@ -146,9 +148,7 @@ fn read_visit(fields: Fields, now: Moment) -> Visit {
     text => { terrain.parse_elevation(text) },
   )
 
-  aspect = read_optional(fields, "aspect", "must be N, NE, E, SE, S, SW, W, NW or flat", text => {
-    terrain.parse_aspect(text)
-  })
+  aspect = read_optional(fields, "aspect", aspect_need, text => terrain.parse_aspect(text))
 
   Visit { site, latitude, longitude, observed_at, elevation, aspect }
 }

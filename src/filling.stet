@@ -1,0 +1,45 @@
+// Fills in the elevation or the aspect that a stored pit lacks.
+import error
+import json { Json }
+import unicode
+import server/saved_state { Tx }
+import ./state { Pit, State }
+import ./terrain { Aspect, Elevation }
+import ./upload { aspect_need, bad_field }
+
+pub data Body is Json { elevation_m: Elevation? = none, aspect: Text? = none }
+
+// A value that's none was left out.
+pub data Given { elevation: Elevation?, aspect: Aspect? }
+
+pub fn read(body: Body) -> Given {
+  if body.elevation_m is none and body.aspect is none {
+    fail error.bad_request("elevation_m or aspect is needed")
+  }
+
+  Given { elevation: body.elevation_m, aspect: body.aspect.map(text => read_aspect(text)) }
+}
+
+fn read_aspect(text: Str) -> Aspect {
+  terrain.parse_aspect(unicode.trim(text)) else fail bad_field("aspect", "{aspect_need}")
+}
+
+// Returns the pit as it's now stored.
+pub fn apply(edit state: State, tx: Tx, id: Str, given: Given) -> Pit {
+  var pit = error.found(state.pits.get(id))
+  if not pit.may_be_changed_by(tx) { fail error.forbidden() }
+  if differ(pit.report.visit.elevation, given.elevation) { fail already_set("elevation_m") }
+  if differ(pit.report.visit.aspect, given.aspect) { fail already_set("aspect") }
+
+  pit.fill_in(given.elevation, given.aspect)
+  state.pits.put(id, pit)
+  pit
+}
+
+fn differ<T: Equal>(stored: T?, given: T?) -> Bool {
+  stored is not none and given is not none and stored != given
+}
+
+fn already_set(name: Str) -> error.Error {
+  error.with_field(error.conflict("the pit already has a different one", code: "already_set"), name)
+}
