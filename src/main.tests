@@ -1720,3 +1720,18 @@ test "filling in may make two pits alike, and each form still finds its own" wit
     expect listed_ids(ann) == [whole.text_at("id"), bare.text_at("id")]
   })
 }
+
+test "a form is a repeat with or without what was filled in, but not with another value"
+    with scenarios {
+  with_server(() => {
+    ann = new_member("ann")
+    filled = log_in("office").patch(path_of(send(ann, bare_a)), high_northeast)
+    if each(false, true) { start([]) }
+
+    again = send(ann, PitForm { ..bare_a, elevation_m: each("", "2500"), aspect: each("", "NE") })
+    expect again.status() == 200 and again.body == filled.body
+
+    expect send(ann, PitForm { ..bare_a, elevation_m: "2400", aspect: "NE" }).status() == 201
+    expect send(ann, PitForm { ..bare_a, aspect: "E" }).status() == 201
+  })
+}

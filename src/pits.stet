@@ -11,7 +11,7 @@ import ./filter { Filter }
 import ./profile { BadProfile }
 import ./profile_file { BadFile }
 import ./query { Query }
-import ./state { are_one_upload, database, Photo, Pit, State }
+import ./state { database, is_repeat, Photo, Pit, State }
 import ./tally { Bands, counts_the_matches, Tally }
 import ./upload { Upload }
 import ./views
@@ -63,11 +63,11 @@ data Stored { id: Text, pit: Pit, is_new: Bool }
 // An observer whose signal dropped can't tell whether their pit arrived, and sends it again.
 fn store_once(edit state: State, edit tx: Tx, pit: Pit) -> Stored {
   // The harm: a pit is taken for a repeat of a different one, and is lost.
-  claim state.pits.row(result.id) == result.pit and are_one_upload(result.pit, pit)
+  claim state.pits.row(result.id) == result.pit and is_repeat(pit, result.pit)
   claim result.is_new == not (old state).pits.has(result.id)
   claim keeps_every_pit(old state, state)
 
-  if state.find_upload(pit) is some((id, earlier)) {
+  if state.find_repeat(pit) is some((id, earlier)) {
     return Stored { id, pit: earlier, is_new: false }
   }
 

@@ -28,6 +28,12 @@ pub data Visit {
   aspect: Aspect? = none,
 }
 
+// Whether it has `other`'s elevation and aspect, where `other` has them.
+fn Visit.has_terrain_of(self, other: Visit) -> Bool {
+  (other.elevation is none or @elevation == other.elevation)
+    and (other.aspect is none or @aspect == other.aspect)
+}
+
 // What the observer found. Its failure layer is worked out when it's read, so it can't be stale.
 pub type Report {
   pub visit: Visit,
@@ -87,7 +93,8 @@ pub fn Pit.fill_in(edit self, elevation: Elevation?, aspect: Aspect?) {
   }
 }
 
-// Its visit as the upload gave it. Repeats go by this, so filling in doesn't hide or make one.
+// Its visit as the upload gave it. Two uploads are compared by this, which filling in never
+// changes.
 fn Pit.sent_visit(self) -> Visit {
   visit = @report.visit
   Visit {
@@ -105,10 +112,7 @@ fn Pit.as_sent(self) -> Pit {
 
 // Whether it's `earlier`, with nothing changed but an elevation or an aspect that `earlier` lacks.
 fn Pit.only_adds_to(self, earlier: Pit) -> Bool {
-  (was, now) = (earlier.report.visit, @report.visit)
-  (was.elevation is none or now.elevation == was.elevation)
-    and (was.aspect is none or now.aspect == was.aspect)
-    and @as_sent() == earlier.as_sent()
+  @report.visit.has_terrain_of(earlier.report.visit) and @as_sent() == earlier.as_sent()
 }
 
 // Whether these came from the same form, sent by the same member.
@@ -125,9 +129,21 @@ fn Pit.is_same_upload(self, other: Pit) -> Bool {
 
 // The same member sent the same fields and files, in the same order. The time of arrival, the place
 // where a file is kept and what was filled in later play no part.
-pub spec fn are_one_upload(a: Pit, b: Pit) -> Bool {
+spec fn are_one_upload(a: Pit, b: Pit) -> Bool {
+  match_but_for_visit(a, b) and a.sent_visit() == b.sent_visit()
+}
+
+// It's the same upload, except that it may give a value that has since been filled in.
+pub spec fn is_repeat(pit: Pit, stored: Pit) -> Bool {
+  (given, sent, now) = (pit.report.visit, stored.sent_visit(), stored.report.visit)
+  match_but_for_visit(pit, stored)
+    and given == Visit { ..now, elevation: given.elevation, aspect: given.aspect }
+    and (given.elevation == sent.elevation or given.elevation == now.elevation)
+    and (given.aspect == sent.aspect or given.aspect == now.aspect)
+}
+
+spec fn match_but_for_visit(a: Pit, b: Pit) -> Bool {
   a.observer_id == b.observer_id
-    and a.sent_visit() == b.sent_visit()
     and a.report.profile == b.report.profile
     and a.report.tests == b.report.tests
     and a.profile_file.sha256 == b.profile_file.sha256
@@ -169,18 +185,31 @@ pub State is store.Tables
 
 pub fn State.add_office(edit self, id: Str) { @office_ids.push(id) }
 
-// Returns the id and the row of the stored pit that's the same upload as `pit`, if there is one.
-pub fn State.find_upload(self, pit: Pit) -> (Text, Pit)? {
+// Returns the id and the row of a stored pit that this new one repeats, if there is one.
+pub fn State.find_repeat(self, pit: Pit) -> (Text, Pit)? {
   claim if result is some((id, found)) {
-    @pits.row(id) == found and are_one_upload(found, pit)
+    @pits.row(id) == found and is_repeat(pit, found)
   } else {
     every id: Text {
-      if @pits.row(id) is some(other) { not are_one_upload(other, pit) }
+      if @pits.row(id) is some(other) { not is_repeat(pit, other) }
     }
   }
 
-  for row in @pits.all_with_key(it => it.upload, pit.upload_key()) {
-    if row.value().is_same_upload(pit) { return (row.key(), row.value()) }
+  // The stored pit may have got either value later. One that was sent just like this comes first.
+  @find_upload(pit, FilledIn {})
+    else @find_upload(pit, FilledIn { elevation: true })
+    else @find_upload(pit, FilledIn { aspect: true })
+    else @find_upload(pit, FilledIn { elevation: true, aspect: true })
+}
+
+// Finds a pit that was sent like this one, but without the values in `filled_in`, and has them now.
+fn State.find_upload(self, pit: Pit, filled_in: FilledIn) -> (Text, Pit)? {
+  wanted = Pit { ..pit, filled_in }
+  for row in @pits.all_with_key(it => it.upload, wanted.upload_key()) {
+    stored = row.value()
+    if stored.is_same_upload(wanted) and stored.report.visit.has_terrain_of(pit.report.visit) {
+      return (row.key(), stored)
+    }
   }
 
   none
