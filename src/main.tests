@@ -469,7 +469,8 @@ test "its observer or the office may withdraw a pit, and its files go too" with 
 // Everyone works for one range, so the members share all pits.
 fn set_up_members(name: Str) -> Customer {
   (observer, spare) = (new_member(name), new_member("{name}-spare"))
-  _ = send(observer, PitForm { site: "{name}'s bowl", photos: [jpeg(name)] })
+  added = send(observer, PitForm { site: "{name}'s bowl", photos: [jpeg(name)] })
+  _ = observer.patch(path_of(added), `{"aspect":"N"}`)
   _ = observer.get("/summary?since=2027-01-01")
   Customer { people: [observer, spare], staff: [log_in("office")], staff_only: ["/members/*"] }
 }
@@ -1539,6 +1540,20 @@ fn expect_summary(client: TestClient, filter: Str, bands: [Int], matches: [Plain
     and grid_lines(page).last() == "unplaced: {unplaced}"
 }
 
+// Fills in one value, for the earliest pit to arrive that lacks any.
+fn fill_in_oldest(edit rng: random.Rng, client: TestClient, edit pits: List<PlainPit>) {
+  edit pit = pits.last_where(it => it.elevation is none or it.aspect == "") else return
+  body = if pit.elevation is none {
+    pit.elevation = one_of(edit rng, elevations)
+    json.object().put("elevation_m", pit.elevation).finish()
+  } else {
+    pit.aspect = one_of(edit rng, aspects)
+    json.object().put("aspect", pit.aspect).finish()
+  }
+
+  expect client.patch("/pits/{pit.id}", body).status() == 200
+}
+
 test "under any filter, the list, the map, the summary and its links agree with a plain list"
     with scenarios {
   set_time_limit(5m)
@@ -1553,6 +1568,7 @@ test "under any filter, the list, the map, the summary and its links agree with 
         model.insert(0, PlainPit { ..pit, id: send(office, pit.form()).text_at("id") })
       }
 
+      if step % 10 == 4 { fill_in_oldest(edit rng, office, edit model) }
       if step % 30 != 5 and step < 300 { continue }
       is_dated = rng.below(3) > 0
       (filter, matches) = draw_filter(edit rng, model, is_dated)
@@ -1733,5 +1749,143 @@ test "a form is a repeat with or without what was filled in, but not with anothe
 
     expect send(ann, PitForm { ..bare_a, elevation_m: "2400", aspect: "NE" }).status() == 201
     expect send(ann, PitForm { ..bare_a, aspect: "E" }).status() == 201
+  })
+}
+
+test "of two different values that are given at once, one is kept and the other refused"
+    with scenarios {
+  with_server(() => {
+    (ann, office) = (new_member("ann"), log_in("office"))
+    path = path_of(send(ann, bare_a))
+    (by_ann, by_office, again) = simulate(only: [], () => {
+      tasks.all(
+        () => ann.patch(path, `{"aspect":"N"}`),
+        () => office.patch(path, `{"elevation_m":2000,"aspect":"S"}`),
+        () => send(ann, bare_a),
+      )
+    })
+
+    expect [by_ann.status(), by_office.status()].sorted() == [200, 409]
+    expect terrain_of(ann.get(path)) == if by_ann.status() == 200 { `null "N"` } else { `2000 "S"` }
+    expect again.status() == 200 and path_of(again) == path
+  })
+}
+
+test "filling in doesn't bring back a pit that's withdrawn at the same time" with scenarios {
+  with_server(() => {
+    (ann, office) = (new_member("ann"), log_in("office"))
+    path = path_of(send(ann, bare_a))
+    (filled, withdrawn) = simulate(only: [], () => {
+      tasks.all(() => office.patch(path, high_northeast), () => ann.delete(path))
+    })
+
+    expect filled.status() is 200 | 404 and withdrawn.status() == 204
+    expect listed_ids(ann).is_empty()
+  })
+}
+
+test "whatever fails, both values are filled in or neither, and acknowledged ones are kept"
+    with scenarios {
+  set_time_limit(120s)
+  with_server(() => {
+    ann = new_member("ann")
+    path = path_of(send(ann, bare_a))
+    reply = simulate(() => ann.patch(path, high_northeast))
+    kept = terrain_of(ann.get(path))
+    expect kept == `2500 "NE"` or (kept == "null null" and reply.end is not :status(200))
+    expect terrain_of(ann.patch(path, high_northeast)) == `2500 "NE"`
+  })
+}
+
+// ## Filling in against a plain list
+
+// Each value is left out, or is one of two.
+type Choice = left_out | first | second
+data Values { elevation: Choice, aspect: Choice }
+
+fn Values.elevation_m(self) -> Int? {
+  if @elevation is :left_out { none } else { Int(@elevation) * 1_000 }
+}
+
+fn Values.aspect_code(self) -> Text? { [none, some(Text("N")), some(Text("S"))][Int(@aspect)] }
+
+// Ann sends every pit, and they differ only in their values. A `u8` picks one of those stored.
+type FillAction = send(Values) | fill_in(Person, u8, Values) | withdraw(u8) | lose_power
+type FillActions = List<FillAction> where it.size <= 16
+
+data FilledPit { id: Text, sent: Values, now: Values }
+
+fn FilledPit.is_repeated_by(self, form: Values) -> Bool {
+  [@sent.elevation, @now.elevation].has(form.elevation)
+    and [@sent.aspect, @now.aspect].has(form.aspect)
+}
+
+fn send_values(ann: TestClient, edit model: List<FilledPit>, values: Values) {
+  elevation_m = values.elevation_m().map(meters => "{meters}")
+  reply = send(ann, PitForm { ..bare_a, elevation_m, aspect: values.aspect_code() })
+  id = reply.text_at("id")
+  if model.first_where(pit => pit.sent == values) is some(pit) {
+    expect reply.status() == 200 and id == pit.id
+  } else if model.any(pit => pit.is_repeated_by(values)) {
+    expect reply.status() == 200 and model.any(pit => pit.id == id and pit.is_repeated_by(values))
+  } else {
+    expect reply.status() == 201
+    model.insert(0, FilledPit { id, sent: values, now: values })
+  }
+}
+
+fn patch_values(client: TestClient, person: Person, edit pit: FilledPit, given: Values) {
+  body = json.object().put("elevation_m", given.elevation_m()).put("aspect", given.aspect_code())
+  reply = client.patch("/pits/{pit.id}", body.finish())
+  if given.elevation is :left_out and given.aspect is :left_out {
+    expect reply.status() == 400
+  } else if person is :bo {
+    expect reply.status() == 403
+  } else if (pit.now.elevation, given.elevation) is (:first, :second) | (:second, :first) {
+    expect refuses(reply, 409, "elevation_m")
+  } else if (pit.now.aspect, given.aspect) is (:first, :second) | (:second, :first) {
+    expect refuses(reply, 409, "aspect")
+  } else {
+    expect reply.status() == 200 and reply.body == client.get("/pits/{pit.id}").body
+    if given.elevation is not :left_out { pit.now.elevation = given.elevation }
+    if given.aspect is not :left_out { pit.now.aspect = given.aspect }
+  }
+}
+
+test "filling in, repeats and an open map agree with a plain list" (actions: FillActions)
+    with scenarios {
+  set_time_limit(5m)
+  with_server(() => {
+    clients = [new_member("ann"), new_member("bo"), log_in("office")]
+    ann = clients[0]
+    var model = List<FilledPit>()
+    send_values(ann, edit model, Values { elevation: :left_out, aspect: :left_out })
+    var live = open_map(ann)
+    for action in actions {
+      before = copy model
+      match action {
+        :send(values) => send_values(ann, edit model, values)
+        :fill_in(person, pick, given) => if not model.is_empty() {
+          at = Int(pick) % model.size
+          patch_values(clients[Int(person)], person, edit model[at], given)
+        }
+        :withdraw(pick) => if not model.is_empty() {
+          expect ann.delete("/pits/{model.remove(Int(pick) % model.size).id}").status() == 204
+        }
+        :lose_power => {
+          live.close()
+          power_loss()
+          start([])
+          live = open_map(ann)
+        }
+      }
+
+      expect live.read_for(2s).size == if model == before { 0 } else { 1 }
+      expect listed_ids(ann) == model.map(pit => pit.id)
+      for pit in model {
+        expect terrain_of(ann.get("/pits/{pit.id}"))
+          == "{json.encode(pit.now.elevation_m())} {json.encode(pit.now.aspect_code())}"
+      }
+    }
   })
 }
