@@ -1,5 +1,6 @@
 // Sends the largest upload that the limits allow to the built server, fills the map with pits of
-// the most layers and tests, and checks that they're on the disk after a kill.
+// the most layers and tests, fills in the largest, and checks that they're on the disk after a
+// kill.
 import exec
 import multipart
 import web
@@ -9,6 +10,7 @@ const max_layers = 1_000
 const max_tests = 100
 const max_photos = 20
 const pits_on_map = 200
+const max_body_bytes = 65_536
 
 // Twenty of these come to just under the limit on a whole form.
 const photo_bytes = 2_470_000
@@ -52,8 +54,13 @@ fn main() {
   id = send_pit(api, "Largest", long_profile, photos)
   for number in 0..pits_on_map { _ = send_pit(api, "Site {number}", short_profile, []) }
 
+  // The spaces bring this to the limit on a body.
+  values = `{"elevation_m":9000,"aspect":"flat"}`.pad_end(max_body_bytes)
+  _ = api.request("/pits/{id}", web.Request { method: "PATCH", body: :json(values) })
+
   _ = exec.stop(server, :kill, 0s)
   server = start()
+  if send_pit(api, "Largest", long_profile, photos) != id { panic("a repeat was stored") }
   if api.get("/pits/{id}/profile").text() != long_profile { panic("the profile file is lost") }
   for at, photo in photos {
     if api.get("/pits/{id}/photos/{at + 1}").body != photo { panic("a photo is lost") }
@@ -73,9 +80,10 @@ fn main() {
     panic("the map doesn't have the last 200 pits")
   }
 
-  // The largest pits have no elevation or aspect, and each has to have its layer chosen.
+  // Only the largest pit has an elevation and an aspect, and each has to have its layer chosen.
   summary = api.get("/summary?since=2020-01-06&grain_type=SH").json()
-  if summary.at("unplaced").at("persistent").int() != pits_on_map + 1 {
+  if summary.at("unplaced").at("persistent").int() != pits_on_map
+      or summary.at("cells").item(26).at("persistent").int() != 1 {
     panic("the summary doesn't count every pit")
   }
 
