@@ -3,7 +3,7 @@ import error
 import json { Json }
 import unicode
 import server/saved_state { Tx }
-import ./state { Pit, State }
+import ./state { office_role, Pit, State }
 import ./terrain { Aspect, Elevation }
 import ./upload { aspect_need, bad_field }
 
@@ -26,6 +26,21 @@ fn read_aspect(text: Str) -> Aspect {
 
 // Returns the pit as it's now stored.
 pub fn apply(edit state: State, tx: Tx, id: Str, given: Given) -> Pit {
+  claim succeeds == ((old state).pits.row(id) is some(was) and may_fill_in(tx, was, given))
+
+  claim if succeeds {
+    (old state).pits.row(id) is some(was)
+      and state.pits.row(id) == result
+      and result.report.visit.elevation == (was.report.visit.elevation else given.elevation)
+      and result.report.visit.aspect == (was.report.visit.aspect else given.aspect)
+  }
+
+  // The harm: a refused request leaves one value filled in, or another pit is changed.
+  claim if fails { identical(state, old state) }
+  claim every other: Text {
+    if other != id { state.pits.row(other) == (old state).pits.row(other) }
+  }
+
   var pit = error.found(state.pits.get(id))
   if not pit.may_be_changed_by(tx) { fail error.forbidden() }
   if differ(pit.report.visit.elevation, given.elevation) { fail already_set("elevation_m") }
@@ -34,6 +49,14 @@ pub fn apply(edit state: State, tx: Tx, id: Str, given: Given) -> Pit {
   pit.fill_in(given.elevation, given.aspect)
   state.pits.put(id, pit)
   pit
+}
+
+// It's for the observer or the office, and each value is new to the pit or the same as it has.
+spec fn may_fill_in(tx: Tx, pit: Pit, given: Given) -> Bool {
+  visit = pit.report.visit
+  (tx.user_id == pit.observer_id or tx.role >= office_role)
+    and (if visit.elevation is some(has) and given.elevation is some(meters) { meters == has })
+    and (if visit.aspect is some(has) and given.aspect is some(aspect) { aspect == has })
 }
 
 fn differ<T: Equal>(stored: T?, given: T?) -> Bool {

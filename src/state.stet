@@ -112,6 +112,16 @@ fn Pit.as_sent(self) -> Pit {
 
 // Whether it's `earlier`, with nothing changed but an elevation or an aspect that `earlier` lacks.
 fn Pit.only_adds_to(self, earlier: Pit) -> Bool {
+  // The harm: an edit replaces a value, or changes something else that the pit is known by.
+  claim if result {
+    (was, now) = (earlier.report.visit, @report.visit)
+    (if was.elevation is some(elevation) { now.elevation == elevation })
+      and (if was.aspect is some(aspect) { now.aspect == aspect })
+      and now == Visit { ..was, elevation: now.elevation, aspect: now.aspect }
+      and @received_at == earlier.received_at
+      and are_one_upload(self, earlier)
+  }
+
   @report.visit.has_terrain_of(earlier.report.visit) and @as_sent() == earlier.as_sent()
 }
 
@@ -204,6 +214,16 @@ pub fn State.find_repeat(self, pit: Pit) -> (Text, Pit)? {
 
 // Finds a pit that was sent like this one, but without the values in `filled_in`, and has them now.
 fn State.find_upload(self, pit: Pit, filled_in: FilledIn) -> (Text, Pit)? {
+  claim if result is some((id, found)) {
+    @pits.row(id) == found and is_repeat(pit, found)
+  } else {
+    every id: Text {
+      if @pits.row(id) is some(other) and are_one_upload(other, Pit { ..pit, filled_in }) {
+        not other.report.visit.has_terrain_of(pit.report.visit)
+      }
+    }
+  }
+
   wanted = Pit { ..pit, filled_in }
   for row in @pits.all_with_key(it => it.upload, wanted.upload_key()) {
     stored = row.value()
@@ -260,8 +280,9 @@ pub State is saved_state.Stored {
       tx.keeps_rule("only its observer or the office edits or removes a pit", by_owner)
     proved require kept_by_owner
 
-    no_twins = pits.all_changes(before.pits, (id, _, now) => {
-      not (now is some(pit) and after.has_twin(id, pit))
+    // An edit can't make a twin, since it leaves what was sent as it was.
+    no_twins = pits.all_changes(before.pits, (id, was, now) => {
+      not (was is none and now is some(pit) and after.has_twin(id, pit))
     })
 
     kept_no_twins = tx.keeps_rule("an upload is stored only once", no_twins)
