@@ -54,11 +54,32 @@ Besides `site`, `latitude`, `longitude`, `observed_at` and `depth_cm`, the form 
 - **`elevation_m`,** if it's known: a whole number from 0 to 9000.
 - **`aspect`,** if it's known: N, NE, E, SE, S, SW, W, NW or flat, in either case. Like the elevation, it's
   null in replies if it was empty or left out, or if the pit was stored before these fields existed.
+  Either can be filled in later.
 
 A bad field gets 400, and a bad profile 422. The layers have to cover the pit's depth exactly, so with
 `depth_cm=130` the example gets:
 
     {"error":"bad_layers","message":"no layer covers 120.0 to 130.0 cm","faults":[{"kind":"gap","from_cm":120.0,"to_cm":130.0}]}
+
+## Filling in an elevation or an aspect
+
+A pit's observer or the office can give it the values that it lacks:
+
+    curl -b /tmp/ann -X PATCH 127.0.0.1:8080/pits/ID --json '{"elevation_m": 2450, "aspect": "NE"}'
+
+The body has either or both. They take the values that an upload does, with the elevation as a number, and a
+null counts as left out. The reply is the pit, as `GET /pits/:id` gives it. The filters, the summary and any
+open page then use the new values, and the rest of the pit stays as it was. Sending its upload again still gets
+200 and that pit.
+
+A value that the pit already has may be given again, but never changed. A refused request fills in nothing:
+
+| Status | For |
+|-|-|
+| 400 | A bad value or any other field, which `field` names, or a body with neither value |
+| 401, 403 | No session, or another member |
+| 404 | An unknown or withdrawn pit |
+| 409 | A value that differs from the pit's, which `field` names. If both do, that's `elevation_m` |
 
 ## How the layer is chosen
 
@@ -123,6 +144,7 @@ All need a session's cookie, apart from logging in and `/healthz`.
 | `GET /summary?since=DATE` | Counts the matches by elevation band and aspect |
 | `GET /pits/:id` | One pit, with its layers |
 | `GET /pits/:id/profile`, `GET /pits/:id/photos/:number` | Its files, as they were sent. Photos count from 1 |
+| `PATCH /pits/:id` | Fills in a missing elevation or aspect, for its observer or the office |
 | `DELETE /pits/:id` | Withdraws a pit, for its observer or the office. To correct one, withdraw it and send it again |
 | `GET /updates` | Server-sent events: `changed` at once, and whenever the pits change |
 | `POST /login`, `POST /logout` | Begins or ends a session |
@@ -178,11 +200,20 @@ Those last five start from the filter and the bands once they're read from the a
 that's handed on to be written as JSON or drawn on the page. The map and the summary take the store's word for
 what an index holds, and in what order.
 
+Proved of filling in, from the values once they're read from the body:
+
+- It's accepted just when the pit is stored, the caller is its observer or the office, and neither value differs
+  from one that the pit has. The pit then has the values that it had, and those given that it lacked.
+- A refusal changes nothing, and no other pit is ever changed.
+
 Proved of every route, taking the store's word for its own work. The store also checks these at each change:
 
-- None edits a stored pit, stores one under another member's name, or removes one for anyone but its
-  observer or the office.
-- None stores an upload that's already stored. Two files count as the same if their SHA-256 hashes are.
+- None edits a stored pit, except to fill in an elevation or an aspect that it lacks. So neither is ever
+  replaced or cleared.
+- None stores a pit under another member's name, or fills in or removes one for anyone but its observer or the
+  office.
+- None stores an upload that's already stored, even once its pit has been filled in. Two files count as the same
+  if their SHA-256 hashes are.
 - Each change to the pits raises the revision that an open map waits for, and it never falls. Sending the
   event is only tested.
 
@@ -196,10 +227,13 @@ Only tested:
   plain model, on generated pits with every kind of layer and test.
 - Reading the site, place, time, elevation, aspect, depth and photos from the form, and that a valid form is
   accepted.
+- Reading a `PATCH`'s body, its reply, and which status and field a refusal has. Filling in and repeats are
+  compared with a plain list, and tried with requests that overlap, crashes and disk faults.
 - Reading a filter and the bands from an address, refusing bad ones, and writing a link's address.
 - That the list leaves out no match, and that its pages are full. Under drawn filters, the list, the map, the
   summary, its grid and each cell's link are compared with a plain list.
-- That a pit from before elevations and aspects opens with neither, on a journal that the earlier build wrote.
+- That a pit from before elevations and aspects opens with neither, and that older pits can be filled in, on
+  journals that the earlier builds wrote.
 - That a pit's files come back as they were sent, and which pits are on each page of the list. The server
   is compared with a plain list, through uploads, repeats, withdrawals and power failures.
 - That the search for a repeat reads no other stored pit, so that uploads don't slow down as pits pile up.
