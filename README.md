@@ -162,11 +162,11 @@ pits are withdrawn.
 
 Proved of a profile, for any depth and layers:
 
-- It's accepted just when each depth of the pit is in exactly one layer, and no layer goes below the floor.
-  It then has just the layers that were sent.
-- A rejection's `faults` name every gap, every overlap and any snow below the floor, and each is really
-  there at the depths that it names. Its `message`, and that the route sends that rejection with 422, are
-  only tested.
+- It's accepted just when each depth of the pit is in exactly one layer, and no layer goes below the pit's
+  recorded depth. It then has just the layers that were sent.
+- A rejection's `faults` name every gap, every overlap and any snow below the recorded depth, and each is
+  really there at the depths that it names. Its `message`, and that the route sends that rejection with 422,
+  are only tested.
 
 Proved of the failure layer, for any profile and fractures:
 
@@ -179,15 +179,17 @@ Proved of the failure layer, for any profile and fractures:
 - If a test broke the snow, the top layer is never chosen unless a fracture counts for it.
 - Neither checking a profile nor choosing its layer can panic.
 
-Proved on the way from the form to the reply:
+Proved of sending, showing and withdrawing a pit:
 
 - The pit that an upload stores, or is found to repeat, has each of the form's tests and no others, and the
   layers that were read from its file. What a test's code or a file's row is read as is only tested.
-- The change that an upload makes leaves every earlier pit as it was. A withdrawal's removes the pit that it
-  names, and no other.
+- An upload leaves every earlier pit as it was. A withdrawal removes the pit that it names, and no other.
 - A pit, alone or in a list, is shown with the layer that's chosen from all of its stored fractures, with
   that layer's own depths and score. If a test broke the snow, it's never shown with no failure layer, or
   with a top layer that no fracture counts for.
+
+Proved of the list, the map and the summary, for any filter and bands:
+
 - Each pit in the list or on the map matches the filter.
 - The pits for the map are in order of `observed_at`, with the latest first. No match is left out while
   there's room, or in favor of one that was dug before it.
@@ -196,29 +198,33 @@ Proved on the way from the form to the reply:
   from the same pits as the page's map.
 - The filter for a cell's link matches just the pits that the cell counts.
 
-Those last five start from the filter and the bands once they're read from the address, and stop at the record
-that's handed on to be written as JSON or drawn on the page. The map and the summary take the store's word for
-what an index holds, and in what order.
+`GET /pits` and `GET /summary` are proved to use the filter and the bands that were read from their address.
+That the page, its live updates and its links use those of the page's address is only tested.
 
-Proved of filling in, from the values once they're read from the body:
+Proved of filling in, for any pit and values:
 
 - It's accepted just when the pit is stored, the caller is its observer or the office, and neither value differs
   from one that the pit has. The pit then has the values that it had, and those given that it lacked.
 - A refusal changes nothing, and no other pit is ever changed.
 
-Proved of every route, taking the store's word for its own work. The store also checks these at each change:
+That `PATCH` fills in just the pit in its address, with the values in its body, is only tested.
+
+Proved of every route, and checked again by the store at each change:
 
 - None edits a stored pit, except to fill in an elevation or an aspect that it lacks. So neither is ever
   replaced or cleared.
 - None stores a pit under another member's name, or fills in or removes one for anyone but its observer or the
   office.
-- None stores an upload that's already stored, even once its pit has been filled in. Two files count as the same
-  if their SHA-256 hashes are.
-- Each change to the pits raises the revision that an open map waits for, and it never falls. Sending the
-  event is only tested.
+- None stores the same form twice, even once its pit has been filled in. Two files count as the same if their
+  SHA-256 hashes are. That the form is still a repeat with the filled-in values added to it is only tested.
+- Each change to the pits raises a counter, which never falls. That an open map is told when it rises is only
+  tested.
 
 It's also proved that every route needs a session, apart from the two logins, `/healthz`, the map's script
 and styles, and `GET /`, which reads no stored data for a stranger's page.
+
+The proofs assume that Stet's store does its own job, such as keeping its indexes complete and in order. They
+stop before a reply is written as JSON or drawn on the page.
 
 Only tested:
 
