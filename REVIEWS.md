@@ -45,3 +45,43 @@ Layers are given as depths, hardness, grain type and size.
 7. **One member can stop everyone's uploads.** With memory limited to 256 MiB, 5,257 pits of 1,000 layers made
    another member's small upload get 507. Reading, logging in and restarting still worked, and withdrawing pits
    cured it. They have to be withdrawn one at a time.
+
+## 2027-01-07, at abbdaba
+
+**I found no bug.** I looked where the review above didn't, again with the built server and no browser:
+
+- **Forms.** A browser's empty file input, other clients' ways of writing a part, odd file names, one photo sent
+  20 times, and bodies that were chunked, compressed, cut short or doubled. None lost a test or a photo silently.
+- **Slow links.** A 3 MB upload that took 151 seconds was stored, and a slow 30 MB download came whole though its
+  pit was withdrawn meanwhile. Four trickling 45 MB uploads, with 512 MiB of memory, held up another by 5 seconds.
+- **Paging and repeats.** The list missed and repeated nothing while pits came and went and the server was killed
+  between pages. I also tried idempotency keys, resumed downloads, cached photos, and a proxy's headers.
+- **The map.** On 300 maps, in every hemisphere and up to a pole, each marker agreed with the grid's labels. With
+  60,000 pits in the summary and an upload each second, 10 open pages each refreshed within 1 second, and 100
+  within 19. No request failed, and no upload took over 0.1 seconds.
+- **Stored data.** 300 pits from the first release (907b1ce) kept their values and files, could be filled in, and
+  were still repeats. That release then refused to start on the new data, and left it whole. A limit on file size
+  gave 507, and lost no acknowledged pit. A data folder that was moved while in use gave 503.
+
+### For the owner to decide
+
+I saw each of these. They're numbered on from the seven above.
+
+8. **A thief's account can outlast the steps for a stolen office password.** README.md's step 3 is to disable any
+   members whom the thief added, but nothing lists them: `GET /members` gets 405, and the log has `POST /members`
+   without the name. After steps 1 and 2, the thief's member could still read the pits and upload one. Its name
+   only shows once it uploads. Should the office be able to list the members?
+9. **Disabling a member can't be undone,** even if a thief or a slip did it. No route enables them, and adding the
+   name again gets 409. Under a new name, a form that they had already sent gets 201, and is a second pit.
+10. **A session can end long before the 30 days that NOTES.md gives.** A member may have only 20, which is the
+    server library's default, and neither README.md nor NOTES.md says so. After 20 quick logins under its name, an
+    open map got 401, and so would go back to the login form. A script that logs in for each upload could do that.
+    A map that was asked for between the logins kept its session.
+11. **Sending the photos later counts a pit twice.** ann sends a pit without its photo, as she might on a weak
+    signal, and then the same form with it. Both get 201, and the cell has 2 pits and 2 propagated, from one ECTP.
+    And once the office has withdrawn a pit, a late retry of its form gets 201 and brings it back.
+12. **A quote in a note gets a profile refused,** though README.md says that other columns are ignored. An unquoted
+    `6" wind slab` gets 422 with its line, even in a file that's separated by tabs. A ditto mark (`"`) as the note
+    of both 35–36 and 36–120 gets "no layer covers 36.0 to 120.0 cm", which doesn't point to the cause.
+13. **A bad cursor gets the first page, with 200.** With the last character cut off `next`, or with `from=null`,
+    `GET /pits` starts again, so a script that copies the pits could repeat them for ever. Should it get 400?
