@@ -1889,3 +1889,105 @@ test "filling in, repeats and an open map agree with a plain list" (actions: Fil
     }
   })
 }
+
+// ## Sending a pit again with other photos, or another elevation or aspect
+
+fn usual_pit(site: Str, aspect: Str = "") -> PitForm {
+  hoar_pit(site, "ECTP14@35", "2027-01-05T10:00:00Z", "2450", aspect)
+}
+
+fn clashes_with(reply: Reply, stored: Reply) -> Bool {
+  reply.status() == 409 and reply.text_at("id") == stored.text_at("id")
+}
+
+test "a pit that's sent again with a photo, or other values, is refused and counted once"
+    with scenarios {
+  with_server(() => {
+    (ann, bo, form) = (new_member("ann"), new_member("bo"), usual_pit("A", "W"))
+    with_photo = PitForm { ..form, photos: [jpeg("the west wall")] }
+    first = send(ann, form)
+    expect first.status() == 201
+
+    for other in [
+      with_photo,
+      PitForm { ..form, aspect: "S" },
+      PitForm { ..form, aspect: none },
+      PitForm { ..form, elevation_m: "2500" },
+    ] {
+      refusal = send(ann, other)
+      expect clashes_with(refusal, first) and refusal.text_at("error") == "already_stored"
+      expect refusal.text_at("message").ends_with("Fill it in, or withdraw it and send it again")
+    }
+
+    again = send(ann, form)
+    expect again.status() == 200 and again.body == first.body and again.json_at("photos") == "[]"
+    expect summary(ann, "since=2027-01-01") == ["2000 to 2500, W: 1 1 1 1", "unplaced: 0 0 0 0"]
+    expect becomes_true(1m, () => count_files_containing("the west wall") == 0)
+
+    expect send(bo, with_photo).status() == 201
+    expect send(ann, PitForm { ..with_photo, tests: ["ECTP15@35"] }).status() == 201
+    expect summary(ann, "since=2027-01-01") == ["2000 to 2500, W: 3 3 3 3", "unplaced: 0 0 0 0"]
+  })
+}
+
+test "a pit gets its aspect by being filled in, or withdrawn and sent again" with scenarios {
+  with_server(() => {
+    ann = new_member("ann")
+    first = send(ann, usual_pit("B"))
+    expect first.status() == 201 and clashes_with(send(ann, usual_pit("B", "N")), first)
+
+    expect log_in("office").patch(path_of(first), `{"aspect":"N"}`).status() == 200
+    for aspect in ["N", ""] { expect send(ann, usual_pit("B", aspect)).status() == 200 }
+    expect clashes_with(send(ann, usual_pit("B", "S")), first)
+
+    expect ann.delete(path_of(first)).status() == 204
+    expect send(ann, usual_pit("B", "S")).status() == 201
+    expect summary(ann, "since=2027-01-01") == ["2000 to 2500, S: 1 1 1 1", "unplaced: 0 0 0 0"]
+  })
+}
+
+test "of eight forms that are sent at once, each with its own photo, one is stored" with scenarios {
+  set_time_limit(120s)
+  with_server(() => {
+    ann = new_member("ann")
+    replies = simulate(only: [], () => {
+      tasks.map_index(8, i => send(ann, PitForm { ..usual_pit("C"), photos: [jpeg("wall {i}")] }))
+    })
+
+    kept = replies.find_where(reply => reply.status() == 201) else panic("none was stored")
+    expect replies.count(reply => clashes_with(reply, replies[kept])) == 7
+    expect listed_ids(ann) == [replies[kept].text_at("id")]
+    expect ann.get(replies[kept].text_at("photos.0")).bytes() == jpeg("wall {kept}")
+  })
+}
+
+// The last build that could store a pit twice wrote this, in a scene where Ann sent it
+// `usual_pit("A")`, and then the same with the aspect W.
+const doubled_journal: [u8] = embed "testdata/one_pit_stored_twice.journal"
+
+test "a pit that an earlier build stored twice can be filled in, and each form finds its own"
+    with scenarios {
+  scenarios.run(main, files: [("data/state.1", doubled_journal)], () => {
+    ann = log_in("ann")
+    ids = listed_ids(ann)
+    [west, bare] = ids else panic("both are listed")
+    for is_filled_in in [false, true] {
+      if is_filled_in {
+        expect ann.patch("/pits/{bare}", `{"aspect":"W"}`).status() == 200
+      }
+
+      for (aspect, id) in [("", bare), ("W", west)] {
+        again = send(ann, usual_pit("A", aspect))
+        expect again.status() == 200 and again.body == ann.get("/pits/{id}").body
+      }
+
+      south = send(ann, usual_pit("A", "S"))
+      expect south.status() == 409 and ids.has(south.text_at("id")) and listed_ids(ann) == ids
+    }
+
+    // Either one is enough to refuse a third.
+    (withdrawn, left) = each((west, bare), (bare, west))
+    expect ann.delete("/pits/{withdrawn}").status() == 204
+    expect clashes_with(send(ann, usual_pit("A", "S")), ann.get("/pits/{left}"))
+  })
+}
