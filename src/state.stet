@@ -28,6 +28,8 @@ pub data Visit {
   aspect: Aspect? = none,
 }
 
+fn Visit.without_terrain(self) -> Visit { Visit { ..self, elevation: none, aspect: none } }
+
 // Whether it has `other`'s elevation and aspect, where `other` has them.
 fn Visit.has_terrain_of(self, other: Visit) -> Bool {
   (other.elevation is none or @elevation == other.elevation)
@@ -129,34 +131,48 @@ fn Pit.only_adds_to(self, earlier: Pit) -> Bool {
 fn Pit.is_same_upload(self, other: Pit) -> Bool {
   claim result == are_one_upload(self, other)
 
-  @observer_id == other.observer_id
+  @is_twin_of(other)
     and @sent_visit() == other.sent_visit()
+    and @photos.map(it => it.file.sha256) == other.photos.map(it => it.file.sha256)
+}
+
+fn Pit.is_twin_of(self, other: Pit) -> Bool {
+  claim result == are_twins(self, other)
+
+  @observer_id == other.observer_id
+    and @report.visit.without_terrain() == other.report.visit.without_terrain()
     and @report.profile == other.report.profile
     and @report.tests == other.report.tests
     and @profile_file.sha256 == other.profile_file.sha256
-    and @photos.map(it => it.file.sha256) == other.photos.map(it => it.file.sha256)
+}
+
+// They're one pit in the snow: the same member sent both, and they differ at most in their photos,
+// their elevation and their aspect.
+pub spec fn are_twins(a: Pit, b: Pit) -> Bool {
+  visit = a.report.visit
+  a.observer_id == b.observer_id
+    and visit == Visit { ..b.report.visit, elevation: visit.elevation, aspect: visit.aspect }
+    and a.report.profile == b.report.profile
+    and a.report.tests == b.report.tests
+    and a.profile_file.sha256 == b.profile_file.sha256
 }
 
 // The same member sent the same fields and files, in the same order. The time of arrival, the place
 // where a file is kept and what was filled in later play no part.
 spec fn are_one_upload(a: Pit, b: Pit) -> Bool {
-  match_but_for_visit(a, b) and a.sent_visit() == b.sent_visit()
+  match_but_for_terrain(a, b) and a.sent_visit() == b.sent_visit()
 }
 
 // It's the same upload, except that it may give a value that has since been filled in.
 pub spec fn is_repeat(pit: Pit, stored: Pit) -> Bool {
   (given, sent, now) = (pit.report.visit, stored.sent_visit(), stored.report.visit)
-  match_but_for_visit(pit, stored)
-    and given == Visit { ..now, elevation: given.elevation, aspect: given.aspect }
+  match_but_for_terrain(pit, stored)
     and (given.elevation == sent.elevation or given.elevation == now.elevation)
     and (given.aspect == sent.aspect or given.aspect == now.aspect)
 }
 
-spec fn match_but_for_visit(a: Pit, b: Pit) -> Bool {
-  a.observer_id == b.observer_id
-    and a.report.profile == b.report.profile
-    and a.report.tests == b.report.tests
-    and a.profile_file.sha256 == b.profile_file.sha256
+spec fn match_but_for_terrain(a: Pit, b: Pit) -> Bool {
+  are_twins(a, b)
     and a.photos.size == b.photos.size
     and every at in 0..a.photos.size { a.photos[at].file.sha256 == b.photos[at].file.sha256 }
 }
@@ -173,11 +189,27 @@ fn Pit.upload_key(self) -> [u8; 32] {
   sha256.sha256(bytes.encode(sent))
 }
 
-pub data PitIndexes { upload: store.Index<[u8; 32]>, dug: store.Index<Moment> }
+// Only twins share this. Older data may have any number of them, so it can't replace `upload_key`.
+fn Pit.twin_key(self) -> [u8; 32] {
+  (visit, files) = (@report.visit.without_terrain(), [@profile_file.sha256])
+  sha256.sha256(bytes.encode(Sent {
+    observer_id: @observer_id,
+    visit,
+    tests: @report.tests,
+    files,
+  }))
+}
+
+pub data PitIndexes {
+  upload: store.Index<[u8; 32]>,
+  twin: store.Index<[u8; 32]>,
+  dug: store.Index<Moment>,
+}
 
 pub PitIndexes is store.Indexes<Text, Pit> {
   fn add_keys(edit self, _id: Text, pit: Pit) {
     @upload.add(pit.upload_key())
+    @twin.add(pit.twin_key())
     @dug.add(pit.report.visit.observed_at)
   }
 }
@@ -235,17 +267,22 @@ fn State.find_upload(self, pit: Pit, filled_in: FilledIn) -> (Text, Pit)? {
   none
 }
 
-// Whether the same upload as `pit` is stored under any id but this one.
-fn State.has_twin(self, id: Str, pit: Pit) -> Bool {
-  claim result == any other_id: Text {
-    other_id != id and @pits.row(other_id) is some(other) and are_one_upload(other, pit)
+// Returns the id of a stored twin of this pit, if there is one. `own_id` is the pit's, if it's
+// stored.
+pub fn State.find_twin(self, pit: Pit, own_id: Text? = none) -> Text? {
+  claim if result is some(id) {
+    own_id != id and @pits.row(id) is some(found) and are_twins(found, pit)
+  } else {
+    every id: Text {
+      if own_id != id and @pits.row(id) is some(other) { not are_twins(other, pit) }
+    }
   }
 
-  for row in @pits.all_with_key(it => it.upload, pit.upload_key()) {
-    if row.key() != id and row.value().is_same_upload(pit) { return true }
+  for row in @pits.all_with_key(it => it.twin, pit.twin_key()) {
+    if own_id != row.key() and row.value().is_twin_of(pit) { return row.key() }
   }
 
-  false
+  none
 }
 
 pub const database = saved_state.Database<State>.new()
@@ -280,12 +317,13 @@ pub State is saved_state.Stored {
       tx.keeps_rule("only its observer or the office edits or removes a pit", by_owner)
     proved require kept_by_owner
 
-    // An edit can't make a twin, since it leaves what was sent as it was.
+    // An edit can't make a twin, since it leaves what was sent as it was. Twins that are older than
+    // this rule may still be filled in.
     no_twins = pits.all_changes(before.pits, (id, was, now) => {
-      not (was is none and now is some(pit) and after.has_twin(id, pit))
+      not (was is none and now is some(pit) and after.find_twin(pit, id) is not none)
     })
 
-    kept_no_twins = tx.keeps_rule("an upload is stored only once", no_twins)
+    kept_no_twins = tx.keeps_rule("a pit is stored only once", no_twins)
     proved require kept_no_twins
 
     // If it could fall, it might come back to the number that a map last saw.

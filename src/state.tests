@@ -79,8 +79,14 @@ test "a pit that's been filled in is still the same upload" {
   })
 }
 
-test "an upload is stored only once" {
-  again = Pit { ..pit_by("ann"), received_at: Moment.epoch() + 1h }
+test "a pit is stored only once, whatever its photos, elevation and aspect" {
+  var again = Pit { ..pit_by("ann"), received_at: Moment.epoch() + 1h }
+  if each(false, true) { again.report.visit.elevation = 2_500 }
+  if each(false, true) { again.report.visit.aspect = :north }
+  if each(false, true) {
+    again.photos.push(Photo { file: attachments.fake_file("wall"), format: :jpeg })
+  }
+
   expect not is_allowed("ann", state => state.pits.insert(each("earlier", "second"), again))
   expect not is_allowed("bo", state => {
     state.pits.insert("second", pit_by("bo"))
@@ -88,12 +94,11 @@ test "an upload is stored only once" {
   })
 }
 
-test "a pit that differs in a field or a file is another upload" {
+test "a pit that differs in another field, or in its profile file, is another pit" {
   var other = pit_by("ann")
-  match each(0..3) {
+  match each(0..2) {
     0 => other.report.visit.site = "Ridge"
-    1 => other.profile_file = attachments.fake_file("the same layers, with notes")
-    else => other.photos.push(Photo { file: attachments.fake_file("wall"), format: :jpeg })
+    else => other.profile_file = attachments.fake_file("the same layers, with notes")
   }
 
   expect is_allowed("ann", state => state.pits.insert("second", other))
@@ -115,7 +120,7 @@ test "each change to the pits raises the revision" {
   })
 }
 
-// ## The search for a repeat, which every other write waits for
+// ## The search for a repeat or a twin, which every other write waits for
 
 test "it doesn't go through a member's pits that differ only in a photo" {
   var state = State {}, pit = pit_by("ann")
@@ -168,7 +173,10 @@ fn Choices.pit(self, received_at: Moment) -> Pit {
   }
 }
 
-test "it reads a stored pit just when that's the same upload" (first: Choices, other: Choices) {
+test "it reads a stored pit just when that's the same upload, or a twin" (
+  first: Choices,
+  other: Choices,
+) {
   second = each(
     first,
     other,
@@ -186,6 +194,12 @@ test "it reads a stored pit just when that's the same upload" (first: Choices, o
 
   var state = State {}
   state.pits.insert("first", first.pit(Moment.epoch()))
-  key = second.pit(Moment.epoch() + 1h).upload_key()
-  expect state.pits.count_by(it => it.upload, key) == if first == second { 1 } else { 0 }
+  pit = second.pit(Moment.epoch() + 1h)
+  expect state.pits.count_by(it => it.upload, pit.upload_key())
+    == if first == second { 1 } else { 0 }
+
+  are_one_pit = first
+    == Choices { ..second, elevation: first.elevation, aspect: first.aspect, photos: first.photos }
+  expect state.pits.count_by(it => it.twin, pit.twin_key()) == if are_one_pit { 1 } else { 0 }
+  expect state.find_twin(pit) == if are_one_pit { some(Text("first")) } else { none }
 }
