@@ -3,8 +3,6 @@
 ## Open questions
 1. **Is it a repeat to send a pit again with the values that were filled in?** For now, yes. It gets
    200 and the stored pit, as the original form does, since the summary would count a copy twice.
-2. **May filling in make two pits alike?** For now, yes. If a pit was sent once without its aspect
-   and once with it, the first can still be filled in, and both stay until one is withdrawn.
 
 SPEC.md left the following open, and the owner has decided them.
 
@@ -32,6 +30,8 @@ SPEC.md left the following open, and the owner has decided them.
 12. **May an `area` cross the 180th meridian?** No. One whose west is east of its east is taken for a
     backwards range, and gets 400.
 13. **Should a filter's address survive logging in?** No. The login form leads to the unfiltered map.
+14. **May filling in make two pits alike?** Yes, but only older data can hold such a pair. Either can
+    be filled in, and both stay until one is withdrawn.
 
 ## What must always hold
 1. The layer that I'm shown is one of the profile's own, and lies within the pit's recorded depth.
@@ -54,6 +54,8 @@ SPEC.md left the following open, and the owner has decided them.
 12. Filling in never replaces an elevation or an aspect that a pit already has, and a refused request
     changes nothing.
 13. Only a pit's observer or the office can fill it in.
+14. Sending my stored pit again with other photos, another elevation or another aspect never makes a
+    second pit, and never changes the first.
 
 ## Other rules
 - A pit may be dated up to 24 hours ahead of the server's clock, to allow for a wrong time zone.
@@ -79,6 +81,8 @@ SPEC.md left the following open, and the owner has decided them.
   same order. A value that was filled in may be given or left out, and the reply has it either way.
   If that fits two pits, one that was sent just like this comes first. The `idempotency-key` header
   plays no part in that.
+- A form whose tests are in another order, or whose profile file differs by even a byte, is another
+  pit, and doesn't get 409. Nor does one that another member sends.
 - In a `PATCH`, an empty aspect is a bad value, since only null counts as left out. A bad body gets
   400 before any 403, 404 or 409.
 - A pit doesn't show who filled it in, or when.

@@ -61,6 +61,15 @@ A bad field gets 400, and a bad profile 422. The layers have to cover the pit's 
 
     {"error":"bad_layers","message":"no layer covers 120.0 to 130.0 cm","faults":[{"kind":"gap","from_cm":120.0,"to_cm":130.0}]}
 
+### Sending a pit again
+
+The same upload again gets 200 and the stored pit. One that differs from a pit of that member's only in its
+photos, elevation or aspect gets 409 with that pit's `id`, and nothing is stored:
+
+    {"error":"already_stored","message":"this pit is already stored, and differs only in its photos, elevation or aspect. Fill it in, or withdraw it and send it again","id":"…"}
+
+A missing elevation or aspect can be filled in. To add photos, or to change a value, withdraw the pit first.
+
 ## Filling in an elevation or an aspect
 
 A pit's observer or the office can give it the values that it lacks:
@@ -139,7 +148,7 @@ All need a session's cookie, apart from logging in and `/healthz`.
 | Route | What it does |
 |-|-|
 | `GET /` | The map of the 200 matches that were dug last, on a grid of latitude and longitude, or else a login form |
-| `POST /pits` | Stores a pit, with 201. The same upload again gets 200 and the same pit |
+| `POST /pits` | Stores a pit, with 201. The same upload again gets 200 and the same pit, or 409 if its photos, elevation or aspect differ |
 | `GET /pits?limit=50&from=CURSOR` | Lists the matches, with the latest to arrive first. `next` is the next page's cursor, to send with the same filter |
 | `GET /summary?since=DATE` | Counts the matches by elevation band and aspect |
 | `GET /pits/:id` | One pit, with its layers |
@@ -184,6 +193,8 @@ Proved of sending, showing and withdrawing a pit:
 - The pit that an upload stores, or is found to repeat, has each of the form's tests and no others, and the
   layers that were read from its file. What a test's code or a file's row is read as is only tested.
 - An upload leaves every earlier pit as it was. A withdrawal removes the pit that it names, and no other.
+- An upload is turned away for a stored pit just when it differs from that one only in its photos, elevation
+  or aspect, and repeats none. That the reply is then 409, with the pit's id, is only tested.
 - A pit, alone or in a list, is shown with the layer that's chosen from all of its stored fractures, with
   that layer's own depths and score. If a test broke the snow, it's never shown with no failure layer, or
   with a top layer that no fracture counts for.
@@ -215,8 +226,8 @@ Proved of every route, and checked again by the store at each change:
   replaced or cleared.
 - None stores a pit under another member's name, or fills in or removes one for anyone but its observer or the
   office.
-- None stores the same form twice, even once its pit has been filled in. Two files count as the same if their
-  SHA-256 hashes are. That the form is still a repeat with the filled-in values added to it is only tested.
+- None adds a pit that its member already has, even with other photos, another elevation or another aspect,
+  or once it has been filled in. Two files count as the same if their SHA-256 hashes are.
 - Each change to the pits raises a counter, which never falls. That an open map is told when it rises is only
   tested.
 
@@ -238,11 +249,12 @@ Only tested:
 - Reading a filter and the bands from an address, refusing bad ones, and writing a link's address.
 - That the list leaves out no match, and that its pages are full. Under drawn filters, the list, the map, the
   summary, its grid and each cell's link are compared with a plain list.
-- That a pit from before elevations and aspects opens with neither, and that older pits can be filled in, on
-  journals that the earlier builds wrote.
+- That a pit from before elevations and aspects opens with neither, and that older pits can be filled in, even
+  one that was stored twice, on journals that the earlier builds wrote.
 - That a pit's files come back as they were sent, and which pits are on each page of the list. The server
   is compared with a plain list, through uploads, repeats, withdrawals and power failures.
-- That the search for a repeat reads no other stored pit, so that uploads don't slow down as pits pile up.
+- That the search for a pit that's sent again reads no other stored pit, so that uploads don't slow down as
+  pits pile up.
 - That a pit and its files survive crashes and disk faults, and requests that overlap.
 - Who may manage members, and which office account may disable which, through restarts. That logging out, a
   new password or being disabled ends a session, and that neither a stranger nor a disabled member can tell

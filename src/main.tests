@@ -392,7 +392,7 @@ test "an upload isn't stored if its session ends while it's on its way" with sce
   })
 }
 
-test "a form that's sent again gets the stored pit, and any other makes a new one" with scenarios {
+test "a form that's sent again gets the stored pit, and only another pit is stored" with scenarios {
   with_server(() => {
     ann = new_member("ann")
     form = PitForm { photos: [jpeg("wall")] }
@@ -403,7 +403,7 @@ test "a form that's sent again gets the stored pit, and any other makes a new on
     expect send(new_member("bo"), form).status() == 201
     expect send(ann, PitForm { ..form, tests: ["CT3@35"] }).status() == 201
     expect send(ann, PitForm { ..form, latitude: "46.84" }).status() == 201
-    expect send(ann, PitForm { ..form, photos: [jpeg("other wall")] }).status() == 201
+    expect clashes_with(send(ann, PitForm { ..form, photos: [jpeg("other wall")] }), first)
   })
 }
 
@@ -1006,16 +1006,16 @@ test "a pit's elevation and aspect are in its reply and on the map" with scenari
   })
 }
 
-test "uploads that differ in elevation or aspect are different pits" with scenarios {
+test "an upload that differs in elevation or aspect isn't a repeat" with scenarios {
   with_server(() => {
     ann = new_member("ann")
     first = send(ann, pit_b)
     again = send(ann, PitForm { ..pit_b, aspect: "NE" })
     expect again.status() == 200 and again.body == first.body
 
-    expect send(ann, PitForm { ..pit_b, elevation_m: "2498" }).status() == 201
-    expect send(ann, PitForm { ..pit_b, aspect: "E" }).status() == 201
-    expect send(ann, PitForm { ..pit_b, aspect: "" }).status() == 201
+    expect clashes_with(send(ann, PitForm { ..pit_b, elevation_m: "2498" }), first)
+    expect clashes_with(send(ann, PitForm { ..pit_b, aspect: "E" }), first)
+    expect clashes_with(send(ann, PitForm { ..pit_b, aspect: "" }), first)
   })
 }
 
@@ -1726,17 +1726,6 @@ test "a pit that's been filled in keeps its files until it's withdrawn" with sce
   })
 }
 
-test "filling in may make two pits alike, and each form still finds its own" with scenarios {
-  with_server(() => {
-    (ann, whole_a) = (new_member("ann"), PitForm { ..bare_a, elevation_m: "2500", aspect: "NE" })
-    (bare, whole) = (send(ann, bare_a), send(ann, whole_a))
-    filled = ann.patch(path_of(bare), high_northeast)
-    expect filled.status() == 200 and whole.status() == 201
-    expect send(ann, bare_a).body == filled.body and send(ann, whole_a).body == whole.body
-    expect listed_ids(ann) == [whole.text_at("id"), bare.text_at("id")]
-  })
-}
-
 test "a form is a repeat with or without what was filled in, but not with another value"
     with scenarios {
   with_server(() => {
@@ -1747,8 +1736,8 @@ test "a form is a repeat with or without what was filled in, but not with anothe
     again = send(ann, PitForm { ..bare_a, elevation_m: each("", "2500"), aspect: each("", "NE") })
     expect again.status() == 200 and again.body == filled.body
 
-    expect send(ann, PitForm { ..bare_a, elevation_m: "2400", aspect: "NE" }).status() == 201
-    expect send(ann, PitForm { ..bare_a, aspect: "E" }).status() == 201
+    expect clashes_with(send(ann, PitForm { ..bare_a, elevation_m: "2400", aspect: "NE" }), filled)
+    expect clashes_with(send(ann, PitForm { ..bare_a, aspect: "E" }), filled)
   })
 }
 
@@ -1809,28 +1798,34 @@ fn Values.elevation_m(self) -> Int? {
 
 fn Values.aspect_code(self) -> Text? { [none, some(Text("N")), some(Text("S"))][Int(@aspect)] }
 
-// Ann sends every pit, and they differ only in their values. A `u8` picks one of those stored.
-type FillAction = send(Values) | fill_in(Person, u8, Values) | withdraw(u8) | lose_power
+// Ann sends every pit. A `u8` picks one of those stored.
+data FillForm { is_second_site: Bool, has_photo: Bool, values: Values }
+type FillAction = send(FillForm) | fill_in(Person, u8, Values) | withdraw(u8) | lose_power
 type FillActions = List<FillAction> where it.size <= 16
 
-data FilledPit { id: Text, sent: Values, now: Values }
+data FilledPit { id: Text, sent: FillForm, now: Values }
 
-fn FilledPit.is_repeated_by(self, form: Values) -> Bool {
-  [@sent.elevation, @now.elevation].has(form.elevation)
-    and [@sent.aspect, @now.aspect].has(form.aspect)
+fn FilledPit.is_repeated_by(self, form: FillForm) -> Bool {
+  form.has_photo == @sent.has_photo
+    and [@sent.values.elevation, @now.elevation].has(form.values.elevation)
+    and [@sent.values.aspect, @now.aspect].has(form.values.aspect)
 }
 
-fn send_values(ann: TestClient, edit model: List<FilledPit>, values: Values) {
-  elevation_m = values.elevation_m().map(meters => "{meters}")
-  reply = send(ann, PitForm { ..bare_a, elevation_m, aspect: values.aspect_code() })
+fn send_values(ann: TestClient, edit model: List<FilledPit>, form: FillForm) {
+  reply = send(ann, PitForm {
+    ..bare_a,
+    site: if form.is_second_site { "B" } else { "A" },
+    elevation_m: form.values.elevation_m().map(meters => "{meters}"),
+    aspect: form.values.aspect_code(),
+    photos: if form.has_photo { [jpeg("wall")] } else { [] },
+  })
+
   id = reply.text_at("id")
-  if model.first_where(pit => pit.sent == values) is some(pit) {
-    expect reply.status() == 200 and id == pit.id
-  } else if model.any(pit => pit.is_repeated_by(values)) {
-    expect reply.status() == 200 and model.any(pit => pit.id == id and pit.is_repeated_by(values))
+  if model.first_where(pit => pit.sent.is_second_site == form.is_second_site) is some(pit) {
+    expect id == pit.id and reply.status() == if pit.is_repeated_by(form) { 200 } else { 409 }
   } else {
     expect reply.status() == 201
-    model.insert(0, FilledPit { id, sent: values, now: values })
+    model.insert(0, FilledPit { id, sent: form, now: form.values })
   }
 }
 
@@ -1859,12 +1854,13 @@ test "filling in, repeats and an open map agree with a plain list" (actions: Fil
     clients = [new_member("ann"), new_member("bo"), log_in("office")]
     ann = clients[0]
     var model = List<FilledPit>()
-    send_values(ann, edit model, Values { elevation: :left_out, aspect: :left_out })
+    values = Values { elevation: :left_out, aspect: :left_out }
+    send_values(ann, edit model, FillForm { is_second_site: false, has_photo: false, values })
     var live = open_map(ann)
     for action in actions {
       before = copy model
       match action {
-        :send(values) => send_values(ann, edit model, values)
+        :send(form) => send_values(ann, edit model, form)
         :fill_in(person, pick, given) => if not model.is_empty() {
           at = Int(pick) % model.size
           patch_values(clients[Int(person)], person, edit model[at], given)
@@ -1883,7 +1879,9 @@ test "filling in, repeats and an open map agree with a plain list" (actions: Fil
       expect live.read_for(2s).size == if model == before { 0 } else { 1 }
       expect listed_ids(ann) == model.map(pit => pit.id)
       for pit in model {
-        expect terrain_of(ann.get("/pits/{pit.id}"))
+        stored = ann.get("/pits/{pit.id}")
+        expect stored.int_at("photos.size") == if pit.sent.has_photo { 1 } else { 0 }
+        expect terrain_of(stored)
           == "{json.encode(pit.now.elevation_m())} {json.encode(pit.now.aspect_code())}"
       }
     }

@@ -11,7 +11,7 @@ import ./filter { Filter }
 import ./profile { BadProfile }
 import ./profile_file { BadFile }
 import ./query { Query }
-import ./state { database, is_repeat, Photo, Pit, State }
+import ./state { are_twins, database, is_repeat, Photo, Pit, State }
 import ./tally { Bands, counts_the_matches, Tally }
 import ./upload { Upload }
 import ./views
@@ -36,7 +36,9 @@ fn add_pit(caller: SignedIn<Text>, form: multipart.Form) -> Response {
   }
 
   claim before views.details(id, pit, _) {
-    any store_once returned stored { stored.id == id and stored.pit == pit }
+    any store_once returned stored {
+      stored.id == id and stored.pit == pit and stored.outcome is not :twin
+    }
   }
 
   sent = (upload.read(form, Clock.now()) catch BadFile(bad) {
@@ -51,29 +53,51 @@ fn add_pit(caller: SignedIn<Text>, form: multipart.Form) -> Response {
     claim keeps_every_pit(old state, state)
 
     stored = store_once(edit state, edit tx, new_pit(tx, sent, files))
-    http.json_of(
-      if stored.is_new { 201 } else { 200 },
-      views.details(stored.id, stored.pit, tx.members),
-    )
+    match stored.outcome {
+      :added => http.json_of(201, views.details(stored.id, stored.pit, tx.members))
+      :repeat => http.json_of(200, views.details(stored.id, stored.pit, tx.members))
+      :twin => http.json(409, json.encode(views.already_stored(stored.id)))
+    }
   })
 }
 
-data Stored { id: Text, pit: Pit, is_new: Bool }
+// The stored pit that an upload became, or that it repeats, or that it's only a twin of.
+data Stored { id: Text, pit: Pit, outcome: Outcome }
+type Outcome = added | repeat | twin
 
 // An observer whose signal dropped can't tell whether their pit arrived, and sends it again.
 fn store_once(edit state: State, edit tx: Tx, pit: Pit) -> Stored {
-  // The harm: a pit is taken for a repeat of a different one, and is lost.
-  claim state.pits.row(result.id) == result.pit and is_repeat(pit, result.pit)
-  claim result.is_new == not (old state).pits.has(result.id)
+  // The harm: a pit is taken for a repeat or a twin of a different one, and is lost.
+  claim state.pits.row(result.id) == result.pit and are_twins(pit, result.pit)
+  claim if result.outcome is :twin {
+    every id: Text {
+      if state.pits.row(id) is some(other) { not is_repeat(pit, other) }
+    }
+  } else {
+    is_repeat(pit, result.pit)
+  }
+
+  claim (result.outcome is :added) == not (old state).pits.has(result.id)
   claim keeps_every_pit(old state, state)
 
+  // Or it's sent again with other photos or terrain, and that changes what's stored.
+  claim every id: Text {
+    if (old state).pits.row(id) is some(earlier) and are_twins(earlier, pit) {
+      identical(state, old state)
+    }
+  }
+
   if state.find_repeat(pit) is some((id, earlier)) {
-    return Stored { id, pit: earlier, is_new: false }
+    return Stored { id, pit: earlier, outcome: :repeat }
+  }
+
+  if state.find_twin(pit) is some((id, earlier)) {
+    return Stored { id, pit: earlier, outcome: :twin }
   }
 
   id = tx.new_id()
   state.pits.insert(id, pit)
-  Stored { id, pit, is_new: true }
+  Stored { id, pit, outcome: :added }
 }
 
 spec fn keeps_every_pit(before: State, after: State) -> Bool {

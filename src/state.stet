@@ -267,11 +267,11 @@ fn State.find_upload(self, pit: Pit, filled_in: FilledIn) -> (Text, Pit)? {
   none
 }
 
-// Returns the id of a stored twin of this pit, if there is one. `own_id` is the pit's, if it's
-// stored.
-pub fn State.find_twin(self, pit: Pit, own_id: Text? = none) -> Text? {
-  claim if result is some(id) {
-    own_id != id and @pits.row(id) is some(found) and are_twins(found, pit)
+// Returns the id and the row of a stored twin, if there is one. A pit that's stored itself has
+// `own_id`.
+pub fn State.find_twin(self, pit: Pit, own_id: Text? = none) -> (Text, Pit)? {
+  claim if result is some((id, found)) {
+    own_id != id and @pits.row(id) == found and are_twins(found, pit)
   } else {
     every id: Text {
       if own_id != id and @pits.row(id) is some(other) { not are_twins(other, pit) }
@@ -279,7 +279,7 @@ pub fn State.find_twin(self, pit: Pit, own_id: Text? = none) -> Text? {
   }
 
   for row in @pits.all_with_key(it => it.twin, pit.twin_key()) {
-    if own_id != row.key() and row.value().is_twin_of(pit) { return row.key() }
+    if own_id != row.key() and row.value().is_twin_of(pit) { return (row.key(), row.value()) }
   }
 
   none

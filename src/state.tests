@@ -201,5 +201,5 @@ test "it reads a stored pit just when that's the same upload, or a twin" (
   are_one_pit = first
     == Choices { ..second, elevation: first.elevation, aspect: first.aspect, photos: first.photos }
   expect state.pits.count_by(it => it.twin, pit.twin_key()) == if are_one_pit { 1 } else { 0 }
-  expect state.find_twin(pit) == if are_one_pit { some(Text("first")) } else { none }
+  expect (state.find_twin(pit) is some(("first", _))) == are_one_pit
 }

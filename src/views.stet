@@ -303,7 +303,12 @@ pub fn tally_view(tally: Tally) -> TallyView {
 pub data FaultView { kind: FaultKind, from_cm: Depth, to_cm: Depth }
 
 // It has the same `error` and `message` as the server's other errors.
-pub data Rejection is Json { error: Text, message: Text, faults: List<FaultView>? = none }
+pub data Rejection is Json {
+  error: Text,
+  message: Text,
+  faults: List<FaultView>? = none,
+  id: Text? = none,
+}
 
 pub fn bad_layers(bad: BadProfile) -> Rejection {
   // Each fault is passed on, with its own kind and depths.
@@ -329,4 +334,10 @@ pub fn bad_layers(bad: BadProfile) -> Rejection {
 pub fn bad_file(bad: BadFile) -> Rejection {
   place = if bad.line is some(line) { "profile, line {line}" } else { "profile" }
   Rejection { error: "bad_profile_file", message: "{place}: {bad.problem}" }
+}
+
+pub fn already_stored(id: Str) -> Rejection {
+  message = "this pit is already stored, and differs only in its photos, elevation or aspect. "
+    + "Fill it in, or withdraw it and send it again"
+  Rejection { error: "already_stored", message, id }
 }
