@@ -622,6 +622,18 @@ fn after(markup: Str, start: Str) -> Text {
   Text(markup.cut_text(start).1 else panic("the page lacks {start}"))
 }
 
+fn legend_of(map: Str) -> List<Text> {
+  after(map, `<ul class="legend">`).split_text("<li>").list()[1..].map(entry => Text(entry))
+}
+
+// What the legend says of this pit's color, which its marker and its row have to share.
+fn meaning_of(map: Str, number: Int, site: Str) -> Text {
+  color = first_fill(after(map, "<a href=\"#pit-{number}\"><title>{site}:"))
+  expect first_fill(after(map, "<tr id=\"pit-{number}\">")) == color
+  [entry] = legend_of(map).filter(entry => first_fill(entry) == color) else panic("not one meaning")
+  Text(after(entry, "</svg> ").cut_text("</li>").0)
+}
+
 test "a pit's marker and its row have the color that the legend gives its kind" with scenarios {
   with_server(() => {
     office = log_in("office")
@@ -640,15 +652,34 @@ test "a pit's marker and its row have the color that the legend gives its kind" 
     }
 
     map = office.get("/map/pits").body
-    legend = after(map, `<ul class="legend">`).split_text("<li>").list()[1..]
-    expect legend.size == 3
+    expect legend_of(map).size == 3
     for at, (meaning, _) in cases {
-      number = cases.size - at
-      color = first_fill(after(map, "<a href=\"#pit-{number}\"><title>Site {at}:"))
-      expect first_fill(after(map, "<tr id=\"pit-{number}\">")) == color
-      [entry] = legend.filter(entry => first_fill(entry) == color) else panic("not one meaning")
-      expect after(entry, "</svg> ").starts_with("{meaning}</li>")
+      expect meaning_of(map, cases.size - at, "Site {at}") == meaning
     }
+  })
+}
+
+test "a pit that broke away from its failure layer has a color of its own" with scenarios {
+  with_server(() => {
+    ann = new_member("ann")
+    profile = profile_text("0,30,F,DF,1 30,50,4F,DF,1 50,70,1F,DF,1 70,100,P,RG,0.5 100,120,F,DH,4")
+    cases = [
+      ("ECTP22@30", 7, "A test broke another layer"),
+      ("ECTN25@30", 7, "A test broke another layer"),
+      ("CT25@97.9", 7, "A test broke another layer"),
+      ("CT25@98", 10, "A test broke the likely layer"),
+      ("ECTX", 7, "Chosen by hardness or grains alone"),
+    ]
+
+    for (code, total, meaning) in cases {
+      added = send(ann, PitForm { site: code, profile, tests: [code] })
+      expect added.int_at("failure_layer.number") == 5
+      expect added.int_at("failure_layer.score.total") == total
+      expect meaning_of(ann.get("/").body, 1, code) == meaning
+    }
+
+    colors = legend_of(ann.get("/").body).map(entry => first_fill(entry))
+    expect colors == ["#b3261e", "#7b1fd6", "#a15c00", "#55697b"]
   })
 }
 
