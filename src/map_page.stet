@@ -5,8 +5,9 @@ import ./filter { Filter }
 import ./grid
 import ./plot { Marker }
 import ./query { Field, Query }
-import ./tally { Bands }
-import ./views { FindingView, LastDug, Overview, Summary }
+import ./state { Pit }
+import ./tally { Bands, has_broken }
+import ./views { FindingView, LastDug, Overview, shows_pit, Summary }
 
 // The colors say which signs a layer has. They aren't a rating of the danger.
 table Category | color: Str | meaning: Str {
@@ -18,6 +19,13 @@ table Category | color: Str | meaning: Str {
 fn category_of(pit: Summary) -> Category {
   found = pit.failure_layer else return :no_sign
   if found.score.tests > 0 { :fractured } else { :structural }
+}
+
+// The harm: a forecaster who scans the map takes a pit that broke for one that held.
+pub proof fn broken_pits_stand_out(broken: Pit, as_broken: Summary, held: Pit, as_held: Summary) {
+  require has_broken(broken.report) and shows_pit(as_broken, broken)
+  require not has_broken(held.report) and shows_pit(as_held, held)
+  claim category_of(as_broken).color != category_of(as_held).color
 }
 
 fn document(body: Html) -> Html {

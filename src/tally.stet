@@ -214,7 +214,7 @@ spec fn fails_on_persistent_grains(report: Report) -> Bool {
     and found.layer.grain_type is :faceted | :depth_hoar | :surface_hoar
 }
 
-spec fn has_broken(report: Report) -> Bool {
+pub spec fn has_broken(report: Report) -> Bool {
   any test in report.tests { test is :broke(_) }
 }
 
