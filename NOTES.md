@@ -56,6 +56,7 @@ SPEC.md left the following open, and the owner has decided them.
 13. Only a pit's observer or the office can fill it in.
 14. Sending my stored pit again with other photos, another elevation or another aspect never makes a
     second pit, and never changes the first.
+15. A pit where a test broke the snow never has the color of one where none did.
 
 ## Other rules
 - A pit may be dated up to 24 hours ahead of the server's clock, to allow for a wrong time zone.

@@ -110,6 +110,15 @@ most 1 point each.
 
 The highest total wins, and a tie goes to the shallower layer. If no layer has any points, `failure_layer` is null.
 
+A pit's marker and the dot in its row have one of four colors:
+
+| Color | The legend says | When |
+|-|-|-|
+| Red | A test broke the likely layer | A fracture counts for the failure layer |
+| Violet | A test broke another layer | A test broke the snow, but no fracture counts for the failure layer |
+| Amber | Chosen by hardness or grains alone | It has a failure layer, and no test broke the snow |
+| Gray | No layer stands out | It has no failure layer |
+
 ## Filters
 
 `GET /`, `GET /pits` and `GET /summary` take these, as in `/?since=2027-01-04&aspect=N,NE`. A pit has to match
@@ -198,6 +207,8 @@ Proved of sending, showing and withdrawing a pit:
 - A pit, alone or in a list, is shown with the layer that's chosen from all of its stored fractures, with
   that layer's own depths and score. If a test broke the snow, it's never shown with no failure layer, or
   with a top layer that no fracture counts for.
+- The color that's picked for a pit where a test broke the snow is never that of a pit where none did. Which
+  color each gets, and that its marker and its dot are drawn in it, are only tested.
 
 Proved of the list, the map and the summary, for any filter and bands:
 

@@ -643,7 +643,7 @@ test "a pit's marker and its row have the color that the legend gives its kind" 
       ("A test broke the likely layer", PitForm { profile: even_snow, tests: ["RB6@80"] }),
       ("A test broke the likely layer", PitForm { tests: ["CT30@33"] }),  // a near miss
       ("Chosen by hardness or grains alone", PitForm { tests: ["CTN"] }),
-      ("Chosen by hardness or grains alone", PitForm { tests: ["CT30@80"] }),  // in another layer
+      ("A test broke another layer", PitForm { tests: ["CTN", "CT30@80"] }),
       ("No layer stands out", PitForm { profile: even_snow, tests: ["ECTX"] }),
     ]
 
@@ -652,7 +652,7 @@ test "a pit's marker and its row have the color that the legend gives its kind" 
     }
 
     map = office.get("/map/pits").body
-    expect legend_of(map).size == 3
+    expect legend_of(map).size == 4
     for at, (meaning, _) in cases {
       expect meaning_of(map, cases.size - at, "Site {at}") == meaning
     }
@@ -675,7 +675,7 @@ test "a pit that broke away from its failure layer has a color of its own" with 
       added = send(ann, PitForm { site: code, profile, tests: [code] })
       expect added.int_at("failure_layer.number") == 5
       expect added.int_at("failure_layer.score.total") == total
-      expect meaning_of(ann.get("/").body, 1, code) == meaning
+      expect meaning_of(ann.get("/").body, 1, code) == meaning and not added.contains("broke")
     }
 
     colors = legend_of(ann.get("/").body).map(entry => first_fill(entry))

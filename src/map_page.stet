@@ -12,13 +12,14 @@ import ./views { FindingView, LastDug, Overview, shows_pit, Summary }
 // The colors say which signs a layer has. They aren't a rating of the danger.
 table Category | color: Str | meaning: Str {
   fractured    | "#b3261e"  | "A test broke the likely layer"
+  elsewhere    | "#7b1fd6"  | "A test broke another layer"
   structural   | "#a15c00"  | "Chosen by hardness or grains alone"
   no_sign      | "#55697b"  | "No layer stands out"
 }
 
 fn category_of(pit: Summary) -> Category {
   found = pit.failure_layer else return :no_sign
-  if found.score.tests > 0 { :fractured } else { :structural }
+  if found.score.tests > 0 { :fractured } else if pit.broke { :elsewhere } else { :structural }
 }
 
 // The harm: a forecaster who scans the map takes a pit that broke for one that held.

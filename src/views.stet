@@ -10,7 +10,7 @@ import ./profile_file { BadFile }
 import ./snow { Depth, GrainSize, Layer }
 import ./stability
 import ./state { Latitude, Longitude, Pit, State }
-import ./tally { Bands, Counts, counts_the_matches, Tally }
+import ./tally { Bands, Counts, counts_the_matches, has_broken, Tally }
 import ./terrain { Elevation }
 
 pub data LayerView {
@@ -28,7 +28,8 @@ pub data ScoreView { hardness: Int, grains: Int, tests: Int, total: Int }
 // `number` counts the layers from the surface, starting at 1.
 pub data FindingView { number: Int, layer: Flat<LayerView>, score: ScoreView }
 
-// `profile_file` and `photos` are the paths to fetch them from.
+// `profile_file` and `photos` are the paths to fetch them from. `broke` says whether any test broke
+// the snow, and is only for the page.
 pub data Summary {
   id: Text,
   site: Text,
@@ -44,9 +45,13 @@ pub data Summary {
   tests: List<Text>,
   profile_file: Text,
   photos: List<Text>,
+  broke: Bool = false,
 }
 
-pub Summary is Json { writes_null = true }
+pub Summary is Json {
+  writes_null = true
+  skip broke
+}
 
 // `next` is the cursor for the following page.
 pub data Listing { pits: List<Summary>, next: Text? }
@@ -147,6 +152,7 @@ fn summary(id: Str, pit: Pit, people: Members) -> Summary {
     tests: report.tests.map(test => test.code()),
     profile_file: "/pits/{id}/profile",
     photos: List.filled_by(pit.photos.size, at => "/pits/{id}/photos/{at + 1}"),
+    broke: report.tests.any(test => test is :broke(_)),
   }
 }
 
@@ -246,8 +252,8 @@ pub spec fn shows_last_dug(pits: [Summary], state: State, filter: Filter, limit:
     }
 }
 
-// Whether it has the pit's place, time and depth, and the layer that's chosen from all of its
-// fractures.
+// Whether it has the pit's place, time and depth, whether it broke, and the layer that's chosen
+// from all of its fractures.
 pub spec fn shows_pit(shown: Summary, pit: Pit) -> Bool {
   report = pit.report
   chosen = failure_layer.find(report.profile, stability.fractures_of(report.tests))
@@ -258,6 +264,7 @@ pub spec fn shows_pit(shown: Summary, pit: Pit) -> Bool {
     and shown.aspect == report.visit.aspect?.code
     and shown.observed_at == report.visit.observed_at
     and shown.depth_cm == report.profile.depth
+    and shown.broke == has_broken(report)
     and if chosen is some(found) {
       shown.failure_layer is some(finding) and shows_finding(finding, found)
     } else {
