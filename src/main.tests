@@ -285,6 +285,24 @@ test "a new office account shuts out the old one for good" with scenarios {
   })
 }
 
+test "the office lists every account, oldest first, and can shut out one that a thief added"
+    with scenarios {
+  with_server(() => {
+    office = log_in("office")
+    (ann, bo) = (add_member(office, "ann").body, add_member(office, "bo").body)
+    listed = office.get("/members")
+    expect listed.status() == 200 and listed.text_at("members.0.name") == "office"
+    expect listed.body == "\{\"members\":[{listed.json_at("members.0")},{ann},{bo}]}"
+    expect not ["password", "argon", `"shut":true`].any(text => listed.contains(text))
+    expect log_in("ann").get("/members").status() == 403
+    expect anonymous().get("/members").status() == 401
+
+    expect disable(office, "bo") == 204
+    expect office.get("/members").body
+      == listed.body.replace(bo, bo.replace(`"shut":false`, `"shut":true`))
+  })
+}
+
 test "an office account is the later one even if the clock was behind when it was made"
     with scenarios {
   with_server(() => {
