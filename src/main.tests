@@ -911,10 +911,17 @@ type AccountAction =
 
 type AccountActions = List<AccountAction> where it.size <= 16
 
-data ModelAccount { name: Text, client: TestClient, is_office: Bool, is_disabled: Bool = false }
+// `setbacks` is how often the clock had been set back when it was made.
+data ModelAccount {
+  name: Text,
+  client: TestClient,
+  is_office: Bool,
+  setbacks: Int,
+  is_disabled: Bool = false,
+}
 
-fn model_account(name: Str, is_office: Bool) -> ModelAccount {
-  ModelAccount { name, client: log_in(name), is_office }
+fn model_account(name: Str, is_office: Bool, setbacks: Int) -> ModelAccount {
+  ModelAccount { name, client: log_in(name), is_office, setbacks }
 }
 
 // The status with which this account is refused the office's routes, if it is.
@@ -922,18 +929,38 @@ fn ModelAccount.refusal(self) -> Int? {
   if @is_disabled { 401 } else if not @is_office { 403 } else { none }
 }
 
-test "who may disable whom agrees with a plain list of accounts" (actions: AccountActions)
-    with scenarios {
+fn expect_members(caller: ModelAccount, model: [ModelAccount]) {
+  reply = caller.client.get("/members")
+  expect reply.status() == (caller.refusal() else 200)
+  if reply.status() != 200 { return }
+
+  expect reply.int_at("members.size") == model.size
+  for at, account in model.sorted_by(it => -it.setbacks) {
+    expect reply.text_at("members.{at}.name") == account.name
+    expect reply.int_at("members.{at}.role") == if account.is_office { 1 } else { 0 }
+    expect reply.json_at("members.{at}.shut") == "{account.is_disabled}"
+  }
+}
+
+test "who may disable whom, and the list of members, agree with a plain list of accounts" (
+  actions: AccountActions,
+) with scenarios {
   set_time_limit(5m)
   with_server(() => {
-    var model: List<ModelAccount> = [model_account("office", true)]  // in the order they were made
+    // in the order they were made
+    var model: List<ModelAccount> = [model_account("office", true, 0)]
+    var setbacks = 0
     for action in actions {
       match action {
         :restart(login, sets_clock_back) => {
-          if sets_clock_back { move_clock(-48h) }
+          if sets_clock_back {
+            move_clock(-48h)
+            setbacks += 1
+          }
+
           restart_with_office(login.name)
           if not model.any(it => it.name == login.name) {
-            model.push(model_account(login.name, true))
+            model.push(model_account(login.name, true, setbacks))
           }
         }
         :add(by, login) => {
@@ -941,7 +968,7 @@ test "who may disable whom agrees with a plain list of accounts" (actions: Accou
           expected = caller.refusal()
             else if model.any(it => it.name == login.name) { 409 } else { 201 }
           expect add_member(caller.client, login.name).status() == expected
-          if expected == 201 { model.push(model_account(login.name, false)) }
+          if expected == 201 { model.push(model_account(login.name, false, setbacks)) }
         }
         :disable(by, whom) => {
           (from, to) = (Int(by) % model.size, Int(whom) % model.size)
@@ -954,6 +981,7 @@ test "who may disable whom agrees with a plain list of accounts" (actions: Accou
 
       for account in model {
         expect account.client.get("/pits").status() == if account.is_disabled { 401 } else { 200 }
+        expect_members(account, model)
       }
     }
 
