@@ -57,6 +57,7 @@ SPEC.md left the following open, and the owner has decided them.
 14. Sending my stored pit again with other photos, another elevation or another aspect never makes a
     second pit, and never changes the first.
 15. A pit where a test broke the snow never has the color of one where none did.
+16. Only the office can list the members.
 
 ## Other rules
 - A pit may be dated up to 24 hours ahead of the server's clock, to allow for a wrong time zone.
@@ -66,7 +67,8 @@ SPEC.md left the following open, and the owner has decided them.
 - The page's login form tells a disabled member so, with 403, but only if their password is right. A
   name that nobody could have, such as a space, gets the form with 400 and "Wrong name or password."
 - Office accounts go by the order in which they were made, whatever the clock said. Those from before
-  that order was stored come first, and only among themselves go by the clock.
+  that order was stored come first, and only among themselves go by the clock. `GET /members` goes by
+  the clock alone, so its order doesn't say which may disable which.
 - A session lasts 30 days, and an open map then goes back to the login form.
 - Logging out ends only that session, and a new password ends all of the member's earlier ones. An
   ended session's live updates stop within 30 seconds, and an upload that it was sending is refused.

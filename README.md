@@ -34,7 +34,12 @@ The reply is the stored pit, which includes:
        curl -c /tmp/office 127.0.0.1:8080/login --json '{"name": "office2", "password": "a new password"}'
        curl -b /tmp/office -X POST 127.0.0.1:8080/members/office/disable
 
-3. Disable any members whom the thief added, and withdraw any made-up pits. Step 2 doesn't undo those.
+3. List the accounts, which come oldest first, and disable any whom the thief added. Step 2 doesn't undo those.
+
+       curl -b /tmp/office 127.0.0.1:8080/members
+       curl -b /tmp/office -X POST 127.0.0.1:8080/members/NAME/disable
+
+4. Withdraw any made-up pits.
 
 The old account's sessions end, and it stays disabled through restarts, whatever `OFFICE_NAME` says. An
 office account may disable one that was made before it. Disabling itself or a later one gets 403.
@@ -167,6 +172,7 @@ All need a session's cookie, apart from logging in and `/healthz`.
 | `GET /updates` | Server-sent events: `changed` at once, and whenever the pits change |
 | `POST /login`, `POST /logout` | Begins or ends a session |
 | `PUT /me/password` | Takes `password` and `new_password` |
+| `GET /members` | For the office: `{"members":[…]}` has every account, oldest first by the server's clock. Each is as `POST /members` gives it, and `shut` is true if it's disabled |
 | `POST /members`, `POST /members/:name/disable` | For the office: adds a member, or shuts one out |
 
 The map and its table go by `observed_at`, with the latest first and drawn on top. Of two dug at the same
@@ -243,7 +249,8 @@ Proved of every route, and checked again by the store at each change:
   tested.
 
 It's also proved that every route needs a session, apart from the two logins, `/healthz`, the map's script
-and styles, and `GET /`, which reads no stored data for a stranger's page.
+and styles, and `GET /`, which reads no stored data for a stranger's page. `GET /members` is proved to need an
+office account's.
 
 The proofs assume that Stet's store does its own job, such as keeping its indexes complete and in order. They
 stop before a reply is written as JSON or drawn on the page.
@@ -267,9 +274,9 @@ Only tested:
 - That the search for a pit that's sent again reads no other stored pit, so that uploads don't slow down as
   pits pile up.
 - That a pit and its files survive crashes and disk faults, and requests that overlap.
-- Who may manage members, and which office account may disable which, through restarts. That logging out, a
-  new password or being disabled ends a session, and that neither a stranger nor a disabled member can tell
-  from a reply that a pit was sent.
+- Who may add or disable members, which office account may disable which, and what the list of members has,
+  through restarts. That logging out, a new password or being disabled ends a session, and that neither a
+  stranger nor a disabled member can tell from a reply that a pit was sent.
 - What the page's login form says to a wrong name or password, and to a disabled member.
 - That the map has room for 200 pits and shows each once, and the order of those dug at the same moment.
   It's compared with a plain sorted list, as pits come and go.

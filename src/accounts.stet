@@ -3,11 +3,12 @@ import error
 import json { Json }
 import server/account { Password }
 import server/http { Anyone, NoLimit, Request, Response, SignedIn, Staff }
-import server/members { Members }
+import server/members { Member, Members }
 import server/verbs { Verbs }
 import ./state { database, office_role, State }
 
 pub fn add_routes(edit router: http.Router<Text>) {
+  router.read("GET /members", list_members)
   router.write("POST /logout", log_out)
   router.write("POST /members/:name/disable", disable_member)
 
@@ -35,6 +36,13 @@ fn add_member(office: Staff<Text>, request: Request, new: NewMember) -> Response
   database.write(request, office, (_, tx) => {
     http.json_of(201, members.add_account(edit tx, new.name, password, database).to_member())
   })
+}
+
+data MemberList is Json { members: List<Member> }
+
+fn list_members(_: Staff<Text>, request: Request) -> MemberList {
+  people = database.members()
+  request.compute(() => MemberList { members: people.list().items })
 }
 
 // The account is kept, so that its pits still show who dug them.

@@ -31,6 +31,10 @@ fn add_routes(edit router: http.Router<Text>) {
     route.entry is :credential | :staff or public_routes.has(route.text)
   }
 
+  claim before http.Router.adds(_, route, _) {
+    if route.text == "GET /members" { route.entry is :staff }
+  }
+
   accounts.add_routes(edit router)
   pits.add_routes(edit router)
   map.add_routes(edit router)
