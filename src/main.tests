@@ -182,6 +182,35 @@ test "a profile file that can't be read is rejected with its line" with scenario
   })
 }
 
+fn profile_with_notes(first_bottom: Str, first_note: Str, separator: Str) -> Text {
+  rows: List<List<Text>> = [
+    ["top_cm", "bottom_cm", "hardness", "grain_type", "grain_size_mm", "note"],
+    ["0", first_bottom, "1F", "RG", "0.3", first_note],
+    ["35", "36", "F", "SH", "4", `2" hoar`],
+    ["36", "120", "P", "RG", "0.5", ""],
+  ]
+
+  rows.map(row => "{row.join(separator)}\n").join("")
+}
+
+test "an inch mark is ordinary text in a note, but not in a depth" with scenarios {
+  with_server(() => {
+    (office, separator) = (log_in("office"), each(",", "\t"))
+    for note in [`6" wind slab`, `"6"" slab, soft"`, "\"wind slab\non top\""] {
+      form = PitForm { profile: profile_with_notes("35", note, separator) }
+      added = send(office, form)
+      expect added.status() == 201 and added.int_at("failure_layer.score.total") == 14
+      expect added.contains(`"failure_layer":{"number":2,"top_cm":35.0,"bottom_cm":36.0,`)
+      expect office.get(added.text_at("profile_file")).body == form.profile
+    }
+
+    refusal =
+      send(office, PitForm { profile: profile_with_notes(`35"`, `6" wind slab`, separator) })
+    expect refusal.status() == 422
+    expect refusal.text_at("message").starts_with("profile, line 2: bottom_cm must be")
+  })
+}
+
 test "a misspelled field is refused, and not ignored" with scenarios {
   with_server(() => {
     form = PitForm {}
