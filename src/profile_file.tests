@@ -82,6 +82,45 @@ test "other columns and blank rows make no difference" (
   expect read_layers(file) == read_layers(plain)
 }
 
+// A note is drawn from the characters that mean something in CSV, and a few that don't.
+type Note = List<u8> where it.size <= 8
+const note_characters = ["\"", "\"", " ", "\t", ",", ";", "|", "\n", "\r", "6", "é"]
+
+// Writes it as a person would, with quotes around it only if it can't do without them.
+fn typed(note: Note, separator: Str) -> Text {
+  text = note.map(pick => Text(note_characters[Int(pick) % note_characters.size])).join("")
+  needs_quotes = text.starts_with("\"") or [separator, "\n", "\r"].any(it => text.contains(it))
+  if needs_quotes { "\"{text.replace("\"", "\"\"")}\"" } else { text }
+}
+
+test "notes that are typed by hand make no difference, and a bad row keeps its line" (
+  notes: [(Note, Note); 3],
+) {
+  (separator, line_end) = (each(",", ";", "\t", "|"), each("\n", "\r\n"))
+  rows = [header.trim(), "0,35,1F,RG,", "35,35.5,F+,SH,4.25"]
+  var file = Text(each("", "\u{feff}"))
+  for at, (first, last) in notes {
+    cells = [typed(first, separator), rows[at].replace(",", separator), typed(last, separator)]
+    file.add("{cells.join(separator)}{line_end}")
+  }
+
+  expect read_layers(file) == read_layers(rows.join("\n"))
+  expect read_layers(file.trim_suffix(line_end)) == read_layers(file)
+  expect read_layers("{file}short") fails e and e.line == file.count("\n") + 1
+}
+
+test "a quote that follows a space doesn't begin its cell" {
+  note = each(` "`, ` "wind slab"`, ` "wind" slab`, "\t\"")
+  expect read_layers("note,{header}" + "{note},35,35.5,F+,SH,4.25\n".repeat(2)) == [hoar, hoar]
+}
+
+test "a cell that begins with a quote has to end with one, even if it's a ditto mark" {
+  note = each(`"`, `"wind" slab`, `"6" slab"`, `"6" "slab"`)
+  expect read_layers("note,{header}{note},35,35.5,F+,SH,4.25\n") fails e
+    and e.line == 2
+    and e.problem.contains("quote")
+}
+
 test "a column that's read may be there only once" {
   name = each("top_cm", "bottom_cm", " Hardness", "grain_type", "GRAIN_SIZE_MM")
   expect read_layers("{name},{header}1,35,35.5,F+,SH,4.25\n") fails e and e.line == 1
