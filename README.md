@@ -53,6 +53,9 @@ Besides `site`, `latitude`, `longitude`, `observed_at` and `depth_cm`, the form 
   or bars. Depths are measured down from the surface. The rows may be in any order, and blank rows and other
   columns are ignored. Hardness is F, 4F, 1F, P, K or I, with an optional + or -. The grain type is PP, MM,
   DF, RG, FC, DH, SH, MF or IF, and a subclass such as FCxr counts as its class. The size may be empty.
+  A quote is ordinary text, as in `6" wind slab`, unless it begins its cell. Then it opens a quoted cell,
+  which runs to the next quote that isn't doubled, even on a later row. So a ditto mark (`"`) can't be a
+  note unless it's written `""""`. It may swallow the rows below it, and the error may then name a gap.
 - **`test`,** up to 100 times: a score and its fracture's depth in cm, as in `CT12@35`, `CTV@35`,
   `ECTP14@35`, `ECTN20@35` or `RB3@35`. A test with no fracture is `CTN`, `ECTX` or `RB7`.
 - **`photo`,** up to 20 times: a JPEG, PNG or WebP file.

@@ -27,7 +27,9 @@ data Row { names: [Text], cells: [Text], line: Int } where names.size == cells.s
 
 // `csv.named_reader` would refuse a repeated column that we don't read, and a short blank row.
 fn read_rows(text: Str) -> List<Layer> {
-  var rows = csv.reader(text, separator_of(text)), layers = List<Layer>()
+  separator = separator_of(text)
+  strict = quote_cells(text, separator)
+  var rows = csv.reader(strict, separator), layers = List<Layer>()
   names = read_header(edit rows)
   for column in columns {
     if names.count(name => name == column) > 1 {
@@ -55,12 +57,46 @@ fn read_rows(text: Str) -> List<Layer> {
 // going to be refused, and a guess helps to say why.
 fn separator_of(text: Str) -> csv.Separator {
   for separator in separators {
-    var rows = csv.reader(text, separator)
+    strict = quote_cells(text, separator)
+    var rows = csv.reader(strict, separator)
     names = read_header(edit rows) catch csv.ParseError(_) { continue }
     if columns.all(column => names.has(column)) { return separator }
   }
 
   csv.guess_separator(text)
+}
+
+// A quote is ordinary text in a cell that doesn't begin with one, as in `6" slab`. This puts quotes
+// around such cells, which the reader needs. `csv.repair` skips one whose quote follows a space.
+fn quote_cells(text: Str, separator: csv.Separator) -> Text {
+  if not text.has('"') { return text }
+
+  var rest = text.trim_prefix("\u{feff}")  // A byte-order mark isn't part of the first cell.
+  var strict = Text(text[..text.size - rest.size])
+  while not rest.is_empty() {
+    piece = rest[..max(cell_size(rest, separator), 1)]  // a cell, or the byte that ends one
+    if piece.has('"') and not piece.starts_with(`"`) {
+      strict.add(`"` + piece.replace(`"`, `""`) + `"`)
+    } else {
+      strict.add(piece)
+    }
+
+    rest = rest[piece.size..]
+  }
+
+  strict
+}
+
+// How many bytes the cell at the start of this text takes up.
+fn cell_size(text: Str, separator: csv.Separator) -> Size {
+  is_quoted = text.starts_with(`"`)
+  var is_open = false
+  for at, byte in text.bytes {
+    if is_quoted and byte == '"' { is_open = not is_open }
+    if not is_open and (byte == separator or byte is '\r' | '\n') { return at }
+  }
+
+  text.size
 }
 
 // Returns the columns' names in lower case. A blank file has none.

@@ -32,7 +32,8 @@ test "the commas in a note of two lines aren't taken for the separator" {
 }
 
 test "a file with a column missing is told which, whatever its separator" {
-  file = "top_cm,bottom_cm,grain_type\n0,10,PP\n".replace(",", each(";", "\t", "|"))
+  note = each("", `6" slab`, ` "slab"`)
+  file = "top_cm,bottom_cm,grain_type,note\n0,10,PP,{note}\n".replace(",", each(";", "\t", "|"))
   expect read_layers(file) fails BadFile { line: none, problem: "it has no column hardness" }
 }
 
