@@ -499,6 +499,23 @@ test "pits are listed in pages, with the latest to arrive first" with scenarios 
   })
 }
 
+test "a bad cursor is refused, and a real one outlasts its pit and a restart" with scenarios {
+  with_server(() => {
+    ann = new_member("ann")
+    added = ["P1", "P2", "P3", "P4"].map(site => send(ann, usual_pit(site)))
+    first = ann.get("/pits?limit=2")
+    next = first.text_at("next")
+    expect sites_in(first) == ["P4", "P3"] and ann.get("/pits?limit=2&from=").body == first.body
+    for from in [next.first_bytes(next.size - 1), "null", "zzz"] {
+      expect refuses(ann.get("/pits?limit=2&from={from}"), 400, "from")
+    }
+
+    expect ann.delete(path_of(added[2])).status() == 204
+    start([])
+    expect sites_in(ann.get("/pits?limit=2&from={next}")) == ["P2", "P1"]
+  })
+}
+
 test "its observer or the office may withdraw a pit, and its files go too" with scenarios {
   with_server(() => {
     (ann, bo) = (new_member("ann"), new_member("bo"))
