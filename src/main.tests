@@ -516,6 +516,43 @@ test "a bad cursor is refused, and a real one outlasts its pit and a restart" wi
   })
 }
 
+// What may become of a cursor on its way back. A `u8` picks a place in it.
+type Damage = lose_end(u8) | lose_start(u8) | change(u8, u8) | append(List<u8>) | other(List<u8>)
+
+fn Damage.apply(self, cursor: [u8]) -> List<u8> {
+  match self {
+    :lose_end(pick) => copy cursor[..Int(pick) % cursor.size]
+    :lose_start(pick) => copy cursor[Int(pick) % cursor.size..]
+    :change(pick, byte) => {
+      at = Int(pick) % cursor.size
+      concat([cursor[..at], [byte], cursor[at + 1..]])
+    }
+    :append(bytes) => concat([cursor, bytes])
+    :other(bytes) => bytes
+  }
+}
+
+test "the list takes no `from` but an empty one, or a cursor that it gave" (damages: List<Damage>)
+    with scenarios {
+  set_time_limit(120s)
+  with_server(() => {
+    office = log_in("office")
+    for site in ["A", "B"] { expect send(office, usual_pit(site)).status() == 201 }
+    next = office.get("/pits?limit=1").text_at("next")
+    for damage in damages {
+      from = damage.apply(next)
+      reply = office.get("/pits?limit=1&from={from.percent_encode()}")
+      if from.is_empty() {
+        expect sites_in(reply) == ["B"]
+      } else if from == next.bytes {
+        expect sites_in(reply) == ["A"]
+      } else {
+        expect refuses(reply, 400, "from")
+      }
+    }
+  })
+}
+
 test "its observer or the office may withdraw a pit, and its files go too" with scenarios {
   with_server(() => {
     (ann, bo) = (new_member("ann"), new_member("bo"))
