@@ -97,6 +97,8 @@ SPEC.md left the following open, and the owner has decided them.
 - A filter's elevations and degrees have the same limits as an upload's, and an elevation has no sign.
   `grain_type` takes no subclass, such as FCxr.
 - Spaces around a value, or around an item of a list, are ignored. An empty item is a bad value.
+- But `from` has to be exactly a `next`. With spaces around it, or from a build whose cursors had another
+  form, it gets 400.
 - A parameter that's repeated or unknown gets 400 even if it's empty. `bands` is unknown to `GET /pits`,
   and `limit` and `from` to the others. `bands` alone isn't a filter.
 - The page for a bad value isn't live, and a stranger gets the login form whatever the address has.

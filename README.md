@@ -166,7 +166,7 @@ All need a session's cookie, apart from logging in and `/healthz`.
 |-|-|
 | `GET /` | The map of the 200 matches that were dug last, on a grid of latitude and longitude, or else a login form |
 | `POST /pits` | Stores a pit, with 201. The same upload again gets 200 and the same pit, or 409 if its photos, elevation or aspect differ |
-| `GET /pits?limit=50&from=CURSOR` | Lists the matches, with the latest to arrive first. `next` is the next page's cursor, to send with the same filter |
+| `GET /pits?limit=50&from=CURSOR` | Lists the matches, with the latest to arrive first. `next` is the next page's cursor, to send with the same filter. It still works after its pit is withdrawn, or a restart. An empty `from` is the first page, and one that isn't a whole cursor gets 400 |
 | `GET /summary?since=DATE` | Counts the matches by elevation band and aspect |
 | `GET /pits/:id` | One pit, with its layers |
 | `GET /pits/:id/profile`, `GET /pits/:id/photos/:number` | Its files, as they were sent. Photos count from 1 |
@@ -268,6 +268,7 @@ Only tested:
 - Reading a `PATCH`'s body, its reply, and which status and field a refusal has. Filling in and repeats are
   compared with a plain list, and tried with requests that overlap, crashes and disk faults.
 - Reading a filter and the bands from an address, refusing bad ones, and writing a link's address.
+- That a damaged cursor is refused, and that a real one outlasts its pit and a restart.
 - That the list leaves out no match, and that its pages are full. Under drawn filters, the list, the map, the
   summary, its grid and each cell's link are compared with a plain list.
 - That a pit from before elevations and aspects opens with neither, and that older pits can be filled in, even

@@ -6,6 +6,7 @@ import server/attachments
 import server/http { Request, Response, SignedIn }
 import server/saved_state { Tx }
 import server/verbs { Verbs }
+import ./cursor
 import ./filling
 import ./filter { Filter }
 import ./profile { BadProfile }
@@ -147,9 +148,17 @@ fn list_matches(request: Request, filter: Filter, wanted: Wanted) -> views.Listi
       and views.shows_matches(result.pits, state, filter)
   }
 
+  last_seen = read_cursor(wanted.from)
+
   // The members are read last, so that they include each pit's observer.
   (state, people) = (database.state(), database.members())
-  request.compute(() => views.listing(state, people, filter, wanted.from, wanted.limit))
+  request.compute(() => views.listing(state, people, filter, last_seen, wanted.limit))
+}
+
+// Returns the id of the previous page's last pit, or none for the first page.
+fn read_cursor(from: Str) -> Text? {
+  if from.is_empty() { return none }
+  cursor.id_in(from) else fail upload.bad_field("from", "must be empty, or a page's whole `next`")
 }
 
 fn summarize(_: SignedIn<Text>, request: Request) -> views.TallyView {

@@ -3,6 +3,7 @@
 import format { Flat }
 import json { Json }
 import server/members { Members }
+import ./cursor
 import ./failure_layer { Finding }
 import ./filter { Filter, is_match }
 import ./profile { BadProfile, FaultKind }
@@ -67,15 +68,23 @@ pub data Details { summary: Flat<Summary>, layers: List<LayerView> }
 
 pub Details is Json
 
-// The matches that arrived last come first.
-pub fn listing(state: State, people: Members, filter: Filter, cursor: Str, limit: Int) -> Listing {
+// The matches that arrived last come first. With `last_seen`, it has only those from before that
+// pit.
+pub fn listing(
+  state: State,
+  people: Members,
+  filter: Filter,
+  last_seen: Text?,
+  limit: Int,
+) -> Listing {
   claim shows_matches(result.pits, state, filter)
 
-  page = state.pits.all().reversed().page<Text>(cursor, limit, (id, pit) => {
+  page = state.pits.all().before(last_seen).reversed().page<Text>("", limit, (id, pit) => {
     if filter.matches(pit.report) { Text(id) } else { none }
   })
 
-  Listing { pits: summaries(state, people, page.items), next: page.next }
+  next = if page.next is none { none } else { page.items.last().map(id => cursor.after(id)) }
+  Listing { pits: summaries(state, people, page.items), next }
 }
 
 pub fn overview(
