@@ -15,18 +15,19 @@ const max_body_bytes = 65_536
 // Twenty of these come to just under the limit on a whole form.
 const photo_bytes = 2_470_000
 
-// Hard snow and surface hoar in turn, so that hundreds of layers tie. The notes fill the file.
-fn profile_file(note_bytes: Size) -> Text {
+// Hard snow and surface hoar in turn, so that hundreds of layers tie. The notes fill the file
+// with inch marks.
+fn profile_file(inch_marks: Size) -> Text {
   var file = "top_cm,bottom_cm,hardness,grain_type,grain_size_mm,notes\n"
   for at in 0..max_layers {
     snow = if at % 2 == 0 { "P,RG,0.5" } else { "F,SH,4" }
-    file.add("{at * 10},{at * 10 + 10},{snow},{"n".repeat(note_bytes)}\n")
+    file.add("{at * 10},{at * 10 + 10},{snow},6{"\"".repeat(inch_marks)}\n")
   }
 
   file
 }
 
-fn send_pit(api: web.Client, site: Str, profile: Str, photos: [List<u8>]) -> Text {
+fn upload(api: web.Client, site: Str, profile: Str, photos: [List<u8>]) -> web.Response {
   var parts: List<multipart.Part> = [
     :field("site", site),
     :field("latitude", "46.83"),
@@ -39,7 +40,13 @@ fn send_pit(api: web.Client, site: Str, profile: Str, photos: [List<u8>]) -> Tex
   for _ in 0..max_tests { parts.push(:field("test", "ECTP14@9980")) }
   for photo in photos { parts.push(:file("photo", "wall.jpg", "image/jpeg", photo)) }
   form = multipart.encode(parts)
-  pit = api.post("/pits", :bytes(form.content_type, form.body)).json()
+  call = web.Request { method: "POST", body: :bytes(form.content_type, form.body) }
+  :response(reply) = api.send("/pits", call) else panic("an upload got no reply")
+  reply
+}
+
+fn send_pit(api: web.Client, site: Str, profile: Str, photos: [List<u8>]) -> Text {
+  pit = upload(api, site, profile, photos).json()
   if pit.at("failure_layer").at("number").int() != 998 { panic("the wrong layer was chosen") }
   pit.at("id").text()
 }
@@ -50,7 +57,7 @@ fn main() {
 
   photos =
     List.filled_by(max_photos, at => concat([[0xff, 0xd8, 0xff], List.filled(photo_bytes, u8(at))]))
-  (long_profile, short_profile) = (profile_file(479), profile_file(0))
+  (long_profile, short_profile) = (profile_file(478), profile_file(0))
   id = send_pit(api, "Largest", long_profile, photos)
   for number in 0..pits_on_map { _ = send_pit(api, "Site {number}", short_profile, []) }
 
@@ -61,6 +68,11 @@ fn main() {
   _ = exec.stop(server, :kill, 0s)
   server = start()
   if send_pit(api, "Largest", long_profile, photos) != id { panic("a repeat was stored") }
+  refusal = upload(api, "Largest", long_profile, photos.reversed())
+  if refusal.status != 409 or refusal.json().at("id").text() != id {
+    panic("a pit with other photos wasn't refused")
+  }
+
   if api.get("/pits/{id}/profile").text() != long_profile { panic("the profile file is lost") }
   for at, photo in photos {
     if api.get("/pits/{id}/photos/{at + 1}").body != photo { panic("a photo is lost") }
