@@ -211,8 +211,9 @@ Proved of sending, showing and withdrawing a pit:
 - The pit that an upload stores, or is found to repeat, has each of the form's tests and no others, and the
   layers that were read from its file. What a test's code or a file's row is read as is only tested.
 - An upload leaves every earlier pit as it was. A withdrawal removes the pit that it names, and no other.
-- An upload is turned away for a stored pit just when it differs from that one only in its photos, elevation
-  or aspect, and repeats none. That the reply is then 409, with the pit's id, is only tested.
+- An upload that repeats a stored pit, with or without the values that were filled in, gets a pit that it
+  repeats. Any other is turned away just when it differs from one of its member's pits only in its photos,
+  elevation or aspect. Neither changes any pit. The replies' statuses, and the 409's `id`, are only tested.
 - A pit, alone or in a list, is shown with the layer that's chosen from all of its stored fractures, with
   that layer's own depths and score. If a test broke the snow, it's never shown with no failure layer, or
   with a top layer that no fracture counts for.

@@ -1,5 +1,8 @@
 # Reviews
 
+Each review describes the commit that it names. Since then, gaps 4, 8 and 13 have been mended, and so have 11's
+second pit and 12's inch mark. The second forms in 1 and 2 now get 409 too.
+
 ## 2027-01-07, at bcd3554
 
 **I found no bug.** All of this was against the built server:
