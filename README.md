@@ -51,7 +51,7 @@ Besides `site`, `latitude`, `longitude`, `observed_at` and `depth_cm`, the form 
 - **`profile`:** a CSV file like [examples/north-bowl.csv](examples/north-bowl.csv), of up to 1,000 layers
   and 500 KB. It's UTF-8, with decimal points, and up to 100 columns separated by commas, semicolons, tabs
   or bars. Depths are measured down from the surface. The rows may be in any order, and blank rows and other
-  columns are ignored. Hardness is F, 4F, 1F, P, K or I, with an optional + or -. The grain type is PP, MM,
+  columns are ignored. CAAML isn't read. Hardness is F, 4F, 1F, P, K or I, with an optional + or -. The grain type is PP, MM,
   DF, RG, FC, DH, SH, MF or IF, and a subclass such as FCxr counts as its class. The size may be empty.
   A quote is ordinary text, as in `6" wind slab`, unless it begins its cell. Then it opens a quoted cell,
   which runs to the next quote that isn't doubled, even on a later row. So a ditto mark (`"`) can't be a
@@ -117,6 +117,7 @@ The top layer has no slab on it, so unless a fracture counts for it, its hardnes
 most 1 point each.
 
 The highest total wins, and a tie goes to the shallower layer. If no layer has any points, `failure_layer` is null.
+That doesn't mean that the slope is safe.
 
 A pit's marker and the dot in its row have one of four colors:
 
@@ -291,5 +292,4 @@ Only tested:
 - Speed, on the built server with 40,000 pits of ten layers. The filters that read every pit answer within 2
   seconds, and took under 0.1. Old pits don't slow the unfiltered page, or a page or a summary with `since`.
 
-The points haven't been tried against real avalanches. NOTES.md has the owner's decisions, and the rules that
-must always hold.
+The points haven't been tried against real avalanches. NOTES.md has the rules that must always hold.
