@@ -26,7 +26,8 @@ There are no open questions about the spec.
 ## Other rules
 
 ### Accounts
-- A disabled member's pits are kept. Someone who forgets their password needs a new account.
+- A disabled member can't be enabled again, and their name can't be added again. Their pits are kept.
+- Someone who forgets their password needs a new account.
 - A session lasts at most 30 days. It may end sooner, since a member has at most 20, and one more login
   ends the one that was used least recently. An open map then goes back to the login form.
 - Logging out ends only that session, and a new password ends all of the member's earlier ones. An
@@ -57,6 +58,7 @@ There are no open questions about the spec.
   out, and the reply has it either way.
 - A form whose tests are in another order, or whose profile file differs by even a byte, is another
   pit. So is one that another member sends.
+- A withdrawn pit is forgotten, so a late retry of its form brings it back, even if the office withdrew it.
 - Older data may hold one pit twice. Either copy can be filled in, even to match the other, and both
   stay until one is withdrawn. If a repeat fits both, it gets the one that was sent just like it.
 - In a `PATCH`, an empty aspect is a bad value. A bad body gets 400 before any 403, 404 or 409.
