@@ -89,7 +89,7 @@ test "a pit is stored with its failure layer, and survives a crash" with scenari
 
     kill()
     start([])
-    path = "/pits/{added.text_at("id")}"
+    path = path_of(added)
     expect log_in("office").get(path).body == added.body
     expect anonymous().get(path).status() == 401
     expect ann.get("/pits/unknown").status() == 404
@@ -128,7 +128,7 @@ test "a pit's files come back as they were sent, after a power failure" with sce
     }
 
     for number in [Int.min_value(), 0, 3] {
-      expect office.get("/pits/{added.text_at("id")}/photos/{number}").status() == 404
+      expect office.get("{path_of(added)}/photos/{number}").status() == 404
     }
   })
 }
@@ -216,7 +216,7 @@ test "a misspelled field is refused, and not ignored" with scenarios {
     form = PitForm {}
     var parts = form.parts()
     parts.push(each(:field("tests", "CT3@35"), :file("tests", "tests.txt", "", "CT3@35")))
-    expect send_parts(log_in("office"), parts).text_at("field") == "tests"
+    expect refuses(send_parts(log_in("office"), parts), 400, "tests")
   })
 }
 
@@ -255,10 +255,7 @@ test "a bad field is refused by its name" with scenarios {
       ("photo", PitForm { photos: List.filled(21, jpeg("wall")) }),
     ]
 
-    for (field, form) in cases {
-      reply = send(office, form)
-      expect reply.status() == 400 and reply.text_at("field") == field
-    }
+    for (field, form) in cases { expect refuses(send(office, form), 400, field) }
 
     expect stored_rows("pits").is_empty()
   })
@@ -271,11 +268,11 @@ test "only the office adds and disables members" with scenarios {
     expect add_member(ann, "eve").status() == 403
     expect add_member(office, "ann").status() == 409
 
-    expect bo.post("/members/ann/disable", "").status() == 403
+    expect disable(bo, "ann") == 403
     expect send(ann).status() == 201
-    expect office.post("/members/ann/disable", "").status() == 204
+    expect disable(office, "ann") == 204
     expect send(ann).status() == 401
-    expect office.post("/members/eve/disable", "").status() == 404
+    expect disable(office, "eve") == 404
   })
 }
 
@@ -286,7 +283,7 @@ test "the office can disable a member whose name is an email address, or looks l
     ann = new_member(name)
     expect ann.get("/pits").status() == 200
 
-    expect log_in("office").post("/members/{name.percent_encode()}/disable", "").status() == 204
+    expect disable(log_in("office"), name) == 204
     expect ann.get("/pits").status() == 401 and send(ann).status() == 401
   })
 }
@@ -295,7 +292,9 @@ fn restart_with_office(name: Str) {
   start(["OFFICE_NAME={name}", "OFFICE_PASSWORD={name} password"])
 }
 
-fn disable(by: TestClient, name: Str) -> Int { by.post("/members/{name}/disable", "").status() }
+fn disable(by: TestClient, name: Str) -> Int {
+  by.post("/members/{name.percent_encode()}/disable", "").status()
+}
 
 test "a new office account shuts out the old one for good" with scenarios {
   with_server(() => {
@@ -408,15 +407,14 @@ fn end_session(ann: TestClient, ending: Ending) {
       change = `{"password":"ann password","new_password":"only mine now"}`
       expect log_in("ann").put("/me/password", change).status() == 200
     }
-    :disabled => expect log_in("office").post("/members/ann/disable", "").status() == 204
+    :disabled => expect disable(log_in("office"), "ann") == 204
   }
 }
 
 test "when a session ends, so do its live updates" with scenarios {
   with_server(() => {
     ann = new_member("ann")
-    live = ann.stream("/updates")
-    expect live.next(1s).header("event") == "changed"
+    live = open_map(ann)
 
     end_session(ann, each(Ending.all))
     expect live.next(31s).is_closed()
@@ -557,7 +555,7 @@ test "its observer or the office may withdraw a pit, and its files go too" with 
   with_server(() => {
     (ann, bo) = (new_member("ann"), new_member("bo"))
     added = send(ann, PitForm { photos: [jpeg("the north wall")] })
-    path = "/pits/{added.text_at("id")}"
+    path = path_of(added)
     expect bo.delete(path).status() == 403
     expect count_files_containing("the north wall") == 1
 
@@ -593,7 +591,7 @@ test "neither a stranger nor a disabled member can tell that a pit was sent" wit
   set_time_limit(5m)
   two_worlds.run(with_server, worlds => {
     (ann, bo) = (new_member("ann"), new_member("bo"))
-    expect log_in("office").post("/members/bo/disable", "").status() == 204
+    expect disable(log_in("office"), "bo") == 204
     _ = worlds.secretly(owner: ann, outsiders: [bo, anonymous()], () => send(ann, PitForm {
       photos: [jpeg("wall")],
     }))
@@ -609,17 +607,16 @@ test "a listener hears when a pit arrives or is withdrawn, and of nothing else" 
   with_server(() => {
     ann = new_member("ann")
     expect anonymous().get("/updates").status() == 401
-    live = log_in("office").stream("/updates")
-    expect live.next(1s).header("event") == "changed"
+    live = open_map(log_in("office"))
 
-    id = send(ann).text_at("id")
+    path = path_of(send(ann))
     expect live.next(1s).header("event") == "changed"
 
     expect send(ann).status() == 200 and send(ann, PitForm { depth_cm: "130" }).status() == 422
     _ = new_member("bo")
     expect live.next(5s).end is :gave_up
 
-    expect ann.delete("/pits/{id}").status() == 204
+    expect ann.delete(path).status() == 204
     expect live.next(1s).header("event") == "changed"
   })
 }
@@ -837,7 +834,7 @@ test "last winter's pits don't push today's off the map" with scenarios {
     order = "with the latest first. Of two dug at the same moment, the later to arrive is first."
     expect ann.get("/").contains("<caption>Only the last 200 pits to be dug, {order}</caption>")
 
-    expect ann.delete("/pits/{today.text_at("id")}").status() == 204
+    expect ann.delete(path_of(today)).status() == 204
     expect sites_on_map(ann) == numbered_sites("Old", 200, 1)
     expect ann.get("/").contains("<caption>All pits, by when they were dug, {order}</caption>")
   })
@@ -1099,7 +1096,7 @@ test "a pit that's sent again while it's withdrawn is either gone, or stored ane
   with_server(() => {
     (ann, office, form) = (new_member("ann"), log_in("office"), numbered_form(0))
     first = send(ann, form)
-    path = "/pits/{first.text_at("id")}"
+    path = path_of(first)
     (again, by_ann, by_office) = simulate(only: [], () => {
       tasks.all(() => send(ann, form), () => ann.delete(path), () => office.delete(path))
     })
@@ -1254,10 +1251,7 @@ test "the list refuses a bad filter, and names the parameter" with scenarios {
       ("bands=2000", "bands"),
     ]
 
-    for (filter, name) in cases {
-      reply = office.get("/pits?{filter}")
-      expect reply.status() == 400 and reply.text_at("field") == name
-    }
+    for (filter, name) in cases { expect refuses(office.get("/pits?{filter}"), 400, name) }
   })
 }
 
@@ -1367,8 +1361,7 @@ test "the summary needs a session, `since` and rising bands" with scenarios {
     ]
 
     for (query, name) in cases {
-      reply = log_in("office").get("/summary{query}")
-      expect reply.status() == 400 and reply.text_at("field") == name
+      expect refuses(log_in("office").get("/summary{query}"), 400, name)
     }
   })
 }
@@ -1470,7 +1463,7 @@ test "an open page's table and summary follow the pits, under its filter" with s
     expect sites_on_map(ann, refresh) == ["F", "A", "D"]
     expect grid_lines(ann.get(refresh)) == ["2500 m and above, N: 2 2 2 2", "unplaced: 1 1 1 0"]
 
-    expect ann.delete("/pits/{send(ann, pit_a).text_at("id")}").status() == 204
+    expect ann.delete(path_of(send(ann, pit_a))).status() == 204
     expect live.next(2s).header("event") == "changed"
     expect sites_on_map(ann, refresh) == ["F", "D"]
     expect grid_lines(ann.get(refresh)) == ["2500 m and above, N: 1 1 1 1", "unplaced: 1 1 1 0"]
