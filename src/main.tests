@@ -500,7 +500,7 @@ test "pits are listed in pages, with the latest to arrive first" with scenarios 
 test "a bad cursor is refused, and a real one outlasts its pit and a restart" with scenarios {
   with_server(() => {
     ann = new_member("ann")
-    added = ["P1", "P2", "P3", "P4"].map(site => send(ann, usual_pit(site)))
+    added = ["P1", "P2", "P3", "P4"].map(site => send(ann, PitForm { ..hoar_pit, site }))
     first = ann.get("/pits?limit=2")
     next = first.text_at("next")
     expect sites_in(first) == ["P4", "P3"] and ann.get("/pits?limit=2&from=").body == first.body
@@ -535,7 +535,10 @@ test "the list takes no `from` but an empty one, or a cursor that it gave" (dama
   set_time_limit(120s)
   with_server(() => {
     office = log_in("office")
-    for site in ["A", "B"] { expect send(office, usual_pit(site)).status() == 201 }
+    for site in ["A", "B"] {
+      expect send(office, PitForm { ..hoar_pit, site }).status() == 201
+    }
+
     next = office.get("/pits?limit=1").text_at("next")
     for damage in damages {
       from = damage.apply(next)
@@ -1115,38 +1118,66 @@ test "a pit that's sent again while it's withdrawn is either gone, or stored ane
 
 // ## Elevation and aspect
 
-fn hoar_pit(site: Str, tests: Str, observed_at: Str, elevation_m: Str, aspect: Str) -> PitForm {
-  PitForm {
-    site,
-    latitude: "46.8",
-    longitude: "9.8",
-    observed_at,
-    elevation_m,
-    aspect,
-    tests: tests.words().map(code => Text(code)),
-    profile: profile_text("0,35,1F,RG,0.3 35,36,F,SH,4 36,120,P,RG,0.5"),
-  }
-}
-
+const hoar = profile_text("0,35,1F,RG,0.3 35,36,F,SH,4 36,120,P,RG,0.5")
 const storm = profile_text("0,8,F,PP,2 8,50,P,RG,0.3 50,55,1F,FC,0.7 55,120,P,RG,0.5")
 const plain = profile_text("0,120,P,RG,0.5")
 
-const pit_a = hoar_pit("A", "ECTP14@35 ECTP16@35", "2027-01-05T10:00:00Z", "2500", "N")
+// A test broke its buried surface hoar. Its elevation and aspect were left empty.
+const hoar_pit = PitForm {
+  site: "A",
+  latitude: "46.8",
+  longitude: "9.8",
+  observed_at: "2027-01-05T10:00:00Z",
+  elevation_m: "",
+  aspect: "",
+  tests: ["ECTP14@35"],
+  profile: hoar,
+}
+
+const pit_a = PitForm {
+  ..hoar_pit,
+  elevation_m: "2500",
+  aspect: "N",
+  tests: ["ECTP14@35", "ECTP16@35"],
+}
 
 const pit_b = PitForm {
-  ..hoar_pit("B", "CT3@5 ECTP22@50", "2027-01-06T00:30:00+01:00", "2499", "ne"),
+  ..hoar_pit,
+  site: "B",
+  observed_at: "2027-01-06T00:30:00+01:00",
+  elevation_m: "2499",
+  aspect: "ne",
+  tests: ["CT3@5", "ECTP22@50"],
   profile: storm,
 }
 
 const pit_c = PitForm {
-  ..hoar_pit("C", "ECTX", "2027-01-06T00:00:00Z", "2000", "NE"),
-  profile: plain,
+  site: "C",
   latitude: "47",
   longitude: "10",
+  observed_at: "2027-01-06T00:00:00Z",
+  elevation_m: "2000",
+  aspect: "NE",
+  tests: ["ECTX"],
+  profile: plain,
 }
 
-const pit_d = hoar_pit("D", "CT12@35", "2027-01-04T10:00:00Z", "", "N")
-const pit_e = hoar_pit("E", "", "2026-12-01T10:00:00Z", "1999", "FLAT")
+const pit_d = PitForm {
+  ..hoar_pit,
+  site: "D",
+  observed_at: "2027-01-04T10:00:00Z",
+  aspect: "N",
+  tests: ["CT12@35"],
+}
+
+const pit_e = PitForm {
+  ..hoar_pit,
+  site: "E",
+  observed_at: "2026-12-01T10:00:00Z",
+  elevation_m: "1999",
+  aspect: "FLAT",
+  tests: [],
+}
 
 test "a pit's elevation and aspect are in its reply and on the map" with scenarios {
   with_server(() => {
@@ -1276,9 +1307,17 @@ test "a filter reaches past the 200 pits that were dug last" with scenarios {
   set_time_limit(120s)
   with_server(() => {
     ann = send_five_pits()
+    form = PitForm {
+      ..hoar_pit,
+      observed_at: "2027-01-06T12:00:00Z",
+      elevation_m: "1500",
+      aspect: "S",
+      tests: [],
+      profile: plain,
+    }
+
     for number in 1..=250 {
-      form = hoar_pit("New {number}", "", "2027-01-06T12:00:00Z", "1500", "S")
-      expect send(ann, PitForm { ..form, profile: plain }).status() == 201
+      expect send(ann, PitForm { ..form, site: "New {number}" }).status() == 201
       if number == 200 {
         expect ann.get("/?aspect=S").contains("Aspect: S. All matching pits")
       }
@@ -1539,24 +1578,35 @@ test "a stranger gets the login form alone, whatever the filter" with scenarios 
 
 // ## Filters and the summary against a plain list
 
-// A profile and its tests, with the failure layer's grain type and what the tests did.
-data Snowpack { profile: Text, tests: Text, grains: Text, broke: Bool, propagated: Bool }
-
-fn snowpack(profile: Str, tests: Str, grains: Str, broke: Bool, propagated: Bool) -> Snowpack {
-  Snowpack { profile, tests, grains, broke, propagated }
-}
-
-fn weak_layer_of(grains: Str) -> Text {
-  profile_text("0,35,1F,RG,0.3 35,36,F,{grains},4 36,120,P,RG,0.5")
+// A profile and its tests, with what a summary should make of them. `grains` is the failure layer's
+// grain type, or "" if there's none.
+data Snowpack {
+  profile: Text,
+  tests: List<Text>,
+  grains: Text,
+  broke: Bool = false,
+  propagated: Bool = false,
 }
 
 const snowpacks: List<Snowpack> = [
-  snowpack(weak_layer_of("SH"), "CTN ECTPV@35", "SH", true, true),
-  snowpack(weak_layer_of("FCxr"), "ECTN12@35", "FC", true, false),
-  snowpack(weak_layer_of("DH"), "ECTX RB7", "DH", false, false),
-  snowpack(weak_layer_of("DF"), "RB3@35", "DF", true, false),
-  snowpack(storm, "CT3@5 ECTP22@50", "PP", true, true),
-  snowpack(plain, "", "", false, false),
+  Snowpack {
+    profile: hoar,
+    tests: ["CTN", "ECTPV@35"],
+    grains: "SH",
+    broke: true,
+    propagated: true,
+  },
+  Snowpack { profile: hoar.replace("SH", "FCxr"), tests: ["ECTN12@35"], grains: "FC", broke: true },
+  Snowpack { profile: hoar.replace("SH", "DH"), tests: ["ECTX", "RB7"], grains: "DH" },
+  Snowpack { profile: hoar.replace("SH", "DF"), tests: ["RB3@35"], grains: "DF", broke: true },
+  Snowpack {
+    profile: storm,
+    tests: ["CT3@5", "ECTP22@50"],
+    grains: "PP",
+    broke: true,
+    propagated: true,
+  },
+  Snowpack { profile: plain, tests: [], grains: "" },
 ]
 
 // There are few of each, so that pits often lie on the edge of a filter or a band.
@@ -1592,12 +1642,15 @@ fn draw_pit(edit rng: random.Rng, site: Str) -> PlainPit {
 }
 
 fn PlainPit.form(self) -> PitForm {
-  elevation = @elevation.map(meters => "{meters}") else ""
   PitForm {
-    ..hoar_pit(@site, @snow.tests, dig_times[@time].0, elevation, @aspect),
-    profile: @snow.profile,
+    site: @site,
     latitude: "{@latitude}",
     longitude: "{@longitude}",
+    observed_at: dig_times[@time].0,
+    elevation_m: @elevation.map(meters => "{meters}") else "",
+    aspect: @aspect,
+    tests: @snow.tests,
+    profile: @snow.profile,
   }
 }
 
@@ -1742,10 +1795,6 @@ test "under any filter, the list, the map, the summary and its links agree with 
 
 // ## Filling in an elevation or an aspect
 
-const bare_a = hoar_pit("A", "ECTP14@35", "2027-01-05T10:00:00Z", "", "")
-const bare_b = hoar_pit("B", "", "2027-01-06T10:00:00Z", "1900", "")
-const bare_c = hoar_pit("C", "CT12@35", "2027-01-04T10:00:00Z", "", "")
-
 const high_northeast = `{"elevation_m":2500,"aspect":"ne"}`
 
 fn path_of(pit: Reply) -> Text { "/pits/{pit.text_at("id")}" }
@@ -1760,8 +1809,23 @@ test "pits are filled in, and the replies, the filters, the summary and an open 
     with scenarios {
   with_server(() => {
     (ann, bo, office) = (new_member("ann"), new_member("bo"), log_in("office"))
-    sent_a = send(ann, bare_a)
-    (a, b, c) = (path_of(sent_a), path_of(send(ann, bare_b)), path_of(send(ann, bare_c)))
+    form_b = PitForm {
+      ..hoar_pit,
+      site: "B",
+      observed_at: "2027-01-06T10:00:00Z",
+      elevation_m: "1900",
+      tests: [],
+    }
+
+    form_c = PitForm {
+      ..hoar_pit,
+      site: "C",
+      observed_at: "2027-01-04T10:00:00Z",
+      tests: ["CT12@35"],
+    }
+
+    sent_a = send(ann, hoar_pit)
+    (a, b, c) = (path_of(sent_a), path_of(send(ann, form_b)), path_of(send(ann, form_c)))
     since = "since=2027-01-01"
     expect summary(ann, since) == ["unplaced: 3 3 2 1"]
 
@@ -1825,11 +1889,12 @@ test "pits are filled in, and the replies, the filters, the summary and an open 
   })
 }
 
-// The last build without `PATCH` wrote this, in a scene where Ann sent it `bare_a`.
+// The last build without `PATCH` wrote this, in a scene where Ann sent it `hoar_pit`.
 const unfilled_journal: [u8] = embed "testdata/before_filling_in.journal"
 
 test "a pit that an earlier build stored can be filled in, and isn't stored again" with scenarios {
-  (journal, name, form) = each((unfilled_journal, "ann", bare_a), (old_journal, "office", old_pit))
+  (journal, name, form) =
+    each((unfilled_journal, "ann", hoar_pit), (old_journal, "office", old_pit))
   scenarios.run(main, files: [("data/state.1", journal)], () => {
     observer = log_in(name)
     filled = observer.patch("/pits/{observer.get("/pits").text_at("pits.0.id")}", high_northeast)
@@ -1845,7 +1910,7 @@ test "a pit that an earlier build stored can be filled in, and isn't stored agai
 test "filling in takes the values that an upload does, and names what it refuses" with scenarios {
   with_server(() => {
     office = log_in("office")
-    path = path_of(send(office, bare_a))
+    path = path_of(send(office, hoar_pit))
     cases = [
       (`{"elevation_m":-1}`, "elevation_m"),
       (`{"elevation_m":"2450"}`, "elevation_m"),
@@ -1868,7 +1933,7 @@ test "filling in takes the values that an upload does, and names what it refuses
 
 test "a pit that's been filled in keeps its files until it's withdrawn" with scenarios {
   with_server(() => {
-    (ann, form) = (new_member("ann"), PitForm { ..bare_a, photos: [jpeg("the north wall")] })
+    (ann, form) = (new_member("ann"), PitForm { ..hoar_pit, photos: [jpeg("the north wall")] })
     filled = log_in("office").patch(path_of(send(ann, form)), high_northeast)
     wait(5m)  // for any file that's no longer needed to be deleted
     expect ann.get(filled.text_at("profile_file")).body == form.profile
@@ -1883,14 +1948,17 @@ test "a form is a repeat with or without what was filled in, but not with anothe
     with scenarios {
   with_server(() => {
     ann = new_member("ann")
-    filled = log_in("office").patch(path_of(send(ann, bare_a)), high_northeast)
+    filled = log_in("office").patch(path_of(send(ann, hoar_pit)), high_northeast)
     if each(false, true) { start([]) }
 
-    again = send(ann, PitForm { ..bare_a, elevation_m: each("", "2500"), aspect: each("", "NE") })
+    again = send(ann, PitForm { ..hoar_pit, elevation_m: each("", "2500"), aspect: each("", "NE") })
     expect again.status() == 200 and again.body == filled.body
 
-    expect clashes_with(send(ann, PitForm { ..bare_a, elevation_m: "2400", aspect: "NE" }), filled)
-    expect clashes_with(send(ann, PitForm { ..bare_a, aspect: "E" }), filled)
+    expect clashes_with(
+      send(ann, PitForm { ..hoar_pit, elevation_m: "2400", aspect: "NE" }),
+      filled,
+    )
+    expect clashes_with(send(ann, PitForm { ..hoar_pit, aspect: "E" }), filled)
   })
 }
 
@@ -1898,12 +1966,12 @@ test "of two different values that are given at once, one is kept and the other 
     with scenarios {
   with_server(() => {
     (ann, office) = (new_member("ann"), log_in("office"))
-    path = path_of(send(ann, bare_a))
+    path = path_of(send(ann, hoar_pit))
     (by_ann, by_office, again) = simulate(only: [], () => {
       tasks.all(
         () => ann.patch(path, `{"aspect":"N"}`),
         () => office.patch(path, `{"elevation_m":2000,"aspect":"S"}`),
-        () => send(ann, bare_a),
+        () => send(ann, hoar_pit),
       )
     })
 
@@ -1916,7 +1984,7 @@ test "of two different values that are given at once, one is kept and the other 
 test "filling in doesn't bring back a pit that's withdrawn at the same time" with scenarios {
   with_server(() => {
     (ann, office) = (new_member("ann"), log_in("office"))
-    path = path_of(send(ann, bare_a))
+    path = path_of(send(ann, hoar_pit))
     (filled, withdrawn) = simulate(only: [], () => {
       tasks.all(() => office.patch(path, high_northeast), () => ann.delete(path))
     })
@@ -1931,7 +1999,7 @@ test "whatever fails, both values are filled in or neither, and acknowledged one
   set_time_limit(120s)
   with_server(() => {
     ann = new_member("ann")
-    path = path_of(send(ann, bare_a))
+    path = path_of(send(ann, hoar_pit))
     reply = simulate(() => ann.patch(path, high_northeast))
     kept = terrain_of(ann.get(path))
     expect kept == `2500 "NE"` or (kept == "null null" and reply.end is not :status(200))
@@ -1966,7 +2034,7 @@ fn FilledPit.is_repeated_by(self, form: FillForm) -> Bool {
 
 fn send_values(ann: TestClient, edit model: List<FilledPit>, form: FillForm) {
   reply = send(ann, PitForm {
-    ..bare_a,
+    ..hoar_pit,
     site: if form.is_second_site { "B" } else { "A" },
     elevation_m: form.values.elevation_m().map(meters => "{meters}"),
     aspect: form.values.aspect_code(),
@@ -2043,10 +2111,6 @@ test "filling in, repeats and an open map agree with a plain list" (actions: Fil
 
 // ## Sending a pit again with other photos, or another elevation or aspect
 
-fn usual_pit(site: Str, aspect: Str = "") -> PitForm {
-  hoar_pit(site, "ECTP14@35", "2027-01-05T10:00:00Z", "2450", aspect)
-}
-
 fn clashes_with(reply: Reply, stored: Reply) -> Bool {
   reply.status() == 409 and reply.text_at("id") == stored.text_at("id")
 }
@@ -2054,7 +2118,8 @@ fn clashes_with(reply: Reply, stored: Reply) -> Bool {
 test "a pit that's sent again with a photo, or other values, is refused and counted once"
     with scenarios {
   with_server(() => {
-    (ann, bo, form) = (new_member("ann"), new_member("bo"), usual_pit("A", "W"))
+    (ann, bo) = (new_member("ann"), new_member("bo"))
+    form = PitForm { ..hoar_pit, elevation_m: "2450", aspect: "W" }
     with_photo = PitForm { ..form, photos: [jpeg("the west wall")] }
     first = send(ann, form)
     expect first.status() == 201
@@ -2083,16 +2148,16 @@ test "a pit that's sent again with a photo, or other values, is refused and coun
 
 test "a pit gets its aspect by being filled in, or withdrawn and sent again" with scenarios {
   with_server(() => {
-    ann = new_member("ann")
-    first = send(ann, usual_pit("B"))
-    expect first.status() == 201 and clashes_with(send(ann, usual_pit("B", "N")), first)
+    (ann, form) = (new_member("ann"), PitForm { ..hoar_pit, elevation_m: "2450" })
+    first = send(ann, form)
+    expect first.status() == 201 and clashes_with(send(ann, PitForm { ..form, aspect: "N" }), first)
 
     expect log_in("office").patch(path_of(first), `{"aspect":"N"}`).status() == 200
-    for aspect in ["N", ""] { expect send(ann, usual_pit("B", aspect)).status() == 200 }
-    expect clashes_with(send(ann, usual_pit("B", "S")), first)
+    for aspect in ["N", ""] { expect send(ann, PitForm { ..form, aspect }).status() == 200 }
+    expect clashes_with(send(ann, PitForm { ..form, aspect: "S" }), first)
 
     expect ann.delete(path_of(first)).status() == 204
-    expect send(ann, usual_pit("B", "S")).status() == 201
+    expect send(ann, PitForm { ..form, aspect: "S" }).status() == 201
     expect summary(ann, "since=2027-01-01") == ["2000 to 2500, S: 1 1 1 1", "unplaced: 0 0 0 0"]
   })
 }
@@ -2102,7 +2167,11 @@ test "of eight forms that are sent at once, each with its own photo, one is stor
   with_server(() => {
     ann = new_member("ann")
     replies = simulate(only: [], () => {
-      tasks.map_index(8, i => send(ann, PitForm { ..usual_pit("C"), photos: [jpeg("wall {i}")] }))
+      tasks.map_index(8, i => send(ann, PitForm {
+        ..hoar_pit,
+        elevation_m: "2450",
+        photos: [jpeg("wall {i}")],
+      }))
     })
 
     kept = replies.find_where(reply => reply.status() == 201) else panic("none was stored")
@@ -2113,13 +2182,13 @@ test "of eight forms that are sent at once, each with its own photo, one is stor
 }
 
 // The last build that could store a pit twice wrote this, in a scene where Ann sent it
-// `usual_pit("A")`, and then the same with the aspect W.
+// `hoar_pit` at 2450 m, and then the same with the aspect W.
 const doubled_journal: [u8] = embed "testdata/one_pit_stored_twice.journal"
 
 test "a pit that an earlier build stored twice can be filled in, and each form finds its own"
     with scenarios {
   scenarios.run(main, files: [("data/state.1", doubled_journal)], () => {
-    ann = log_in("ann")
+    (ann, form) = (log_in("ann"), PitForm { ..hoar_pit, elevation_m: "2450" })
     ids = listed_ids(ann)
     [west, bare] = ids else panic("both are listed")
     for is_filled_in in [false, true] {
@@ -2128,17 +2197,17 @@ test "a pit that an earlier build stored twice can be filled in, and each form f
       }
 
       for (aspect, id) in [("", bare), ("W", west)] {
-        again = send(ann, usual_pit("A", aspect))
+        again = send(ann, PitForm { ..form, aspect })
         expect again.status() == 200 and again.body == ann.get("/pits/{id}").body
       }
 
-      south = send(ann, usual_pit("A", "S"))
+      south = send(ann, PitForm { ..form, aspect: "S" })
       expect south.status() == 409 and ids.has(south.text_at("id")) and listed_ids(ann) == ids
     }
 
     // Either one is enough to refuse a third.
     (withdrawn, left) = each((west, bare), (bare, west))
     expect ann.delete("/pits/{withdrawn}").status() == 204
-    expect clashes_with(send(ann, usual_pit("A", "S")), ann.get("/pits/{left}"))
+    expect clashes_with(send(ann, PitForm { ..form, aspect: "S" }), ann.get("/pits/{left}"))
   })
 }
