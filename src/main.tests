@@ -6,31 +6,21 @@ import tasks
 import server/access_test { Customer }
 import server/request_search
 import server/scenarios {
-  OpenStream, Reply, TestClient, anonymous, as_user, becomes_true, count_files_containing, kill,
-  move_clock, power_loss, start, stored_rows, wait,
+  anonymous, becomes_true, count_files_containing, kill, move_clock, OpenStream, power_loss, Reply,
+  start, stored_rows, TestClient, wait,
 }
 import server/two_worlds
 import ./query { Field }
 import ./samples { profile_text }
+import ./scenes/support/people {
+  add_member, disable, everyone, log_in, new_member, Person, restart_with_office, try_login,
+}
+import ./scenes/support/replies {
+  aspects, clashes_with, counts_at, listed_ids, path_of, refuses, sites_in, summary, terrain_of,
+}
 
 fn with_server(scene: fn()) {
   scenarios.run(main, settings: ["OFFICE_NAME=office", "OFFICE_PASSWORD=office password"], scene)
-}
-
-fn try_login(name: Str) -> Reply {
-  anonymous().post("/login", "name={name}&password={name}+password", :form)
-}
-
-fn log_in(name: Str) -> TestClient { as_user(name).with_login(try_login(name)) }
-
-fn add_member(by: TestClient, name: Str) -> Reply {
-  by.post("/members", json.object().put("name", name).put("password", "{name} password").finish())
-}
-
-// Has the office add a member, and returns them logged in.
-fn new_member(name: Str) -> TestClient {
-  expect add_member(log_in("office"), name).status() == 201
-  log_in(name)
 }
 
 // The form for a valid pit, which a test can change. A field that's none is left out.
@@ -286,14 +276,6 @@ test "the office can disable a member whose name is an email address, or looks l
     expect disable(log_in("office"), name) == 204
     expect ann.get("/pits").status() == 401 and send(ann).status() == 401
   })
-}
-
-fn restart_with_office(name: Str) {
-  start(["OFFICE_NAME={name}", "OFFICE_PASSWORD={name} password"])
-}
-
-fn disable(by: TestClient, name: Str) -> Int {
-  by.post("/members/{name.percent_encode()}/disable", "").status()
 }
 
 test "a new office account shuts out the old one for good" with scenarios {
@@ -904,7 +886,6 @@ test "as pits come and go, the map holds the 200 that were dug last" with scenar
 
 // ## The server against a plain list
 
-type Person = ann | bo | office
 type FormNumber = Int where 0 <= it <= 2
 
 // `withdraw` counts among all the pits that were ever stored, so some are already gone.
@@ -912,18 +893,6 @@ type Action = send(Person, FormNumber) | withdraw(Person, u8) | lose_power
 type Actions = List<Action> where it.size <= 16
 
 data ModelPit { id: Text, observer: Person, number: FormNumber, reply: Text }
-
-// The ids on every page of the list. All but the last have to be full.
-fn listed_ids(client: TestClient, filter: Str = "", limit: Int = 2) -> List<Text> {
-  var ids = List<Text>(), cursor = ""
-  loop {
-    page = client.get("/pits?limit={limit}&from={cursor}&{filter}")
-    for at in 0..page.int_at("pits.size") { ids.push(page.text_at("pits.{at}.id")) }
-    if page.json_at("next") == "null" { return ids }
-    expect page.int_at("pits.size") == limit
-    cursor = page.text_at("next")
-  }
-}
 
 fn open_map(client: TestClient) -> OpenStream {
   live = client.stream("/updates")
@@ -935,7 +904,7 @@ test "the pits, their files and an open map agree with a plain list" (actions: A
     with scenarios {
   set_time_limit(5m)
   with_server(() => {
-    clients = [new_member("ann"), new_member("bo"), log_in("office")]
+    clients = everyone()
     office = clients[2]
     var model = List<ModelPit>(), all_ids = List<Text>(), live = open_map(office)
     for action in actions {
@@ -1237,10 +1206,6 @@ fn send_five_pits() -> TestClient {
   ann
 }
 
-fn sites_in(page: Reply) -> List<Text> {
-  List.filled_by(page.int_at("pits.size"), at => page.text_at("pits.{at}.site"))
-}
-
 test "the list has just the pits that match every filter" with scenarios {
   with_server(() => {
     ann = send_five_pits()
@@ -1336,27 +1301,6 @@ test "a filter reaches past the 200 pits that were dug last" with scenarios {
 }
 
 // ## The summary
-
-const aspects = ["N", "NE", "E", "SE", "S", "SW", "W", "NW", "flat"]
-
-fn counts_at(reply: Reply, path: Str) -> Text {
-  ["pits", "persistent", "broke", "propagated"]
-    .map(name => reply.json_at("{path}.{name}"))
-    .join(" ")
-}
-
-// A line for each cell that isn't all zeros, and then one for the unplaced pits.
-fn summary(client: TestClient, query: Str) -> List<Text> {
-  reply = client.get("/summary?{query}")
-  var lines = List<Text>()
-  for at in 0..reply.int_at("cells.size") {
-    (from, to) = (reply.json_at("cells.{at}.from_m"), reply.json_at("cells.{at}.to_m"))
-    (aspect, counts) = (reply.text_at("cells.{at}.aspect"), counts_at(reply, "cells.{at}"))
-    if counts != "0 0 0 0" { lines.push("{from} to {to}, {aspect}: {counts}") }
-  }
-
-  lines + ["unplaced: {counts_at(reply, "unplaced")}"]
-}
 
 test "the summary has a cell for each band and aspect, even if it's empty" with scenarios {
   with_server(() => {
@@ -1797,14 +1741,6 @@ test "under any filter, the list, the map, the summary and its links agree with 
 
 const high_northeast = `{"elevation_m":2500,"aspect":"ne"}`
 
-fn path_of(pit: Reply) -> Text { "/pits/{pit.text_at("id")}" }
-
-fn terrain_of(pit: Reply) -> Text { "{pit.json_at("elevation_m")} {pit.json_at("aspect")}" }
-
-fn refuses(reply: Reply, status: Int, field: Str) -> Bool {
-  reply.status() == status and reply.text_at("field") == field
-}
-
 test "pits are filled in, and the replies, the filters, the summary and an open page follow"
     with scenarios {
   with_server(() => {
@@ -2072,7 +2008,7 @@ test "filling in, repeats and an open map agree with a plain list" (actions: Fil
     with scenarios {
   set_time_limit(5m)
   with_server(() => {
-    clients = [new_member("ann"), new_member("bo"), log_in("office")]
+    clients = everyone()
     ann = clients[0]
     var model = List<FilledPit>()
     values = Values { elevation: :left_out, aspect: :left_out }
@@ -2110,10 +2046,6 @@ test "filling in, repeats and an open map agree with a plain list" (actions: Fil
 }
 
 // ## Sending a pit again with other photos, or another elevation or aspect
-
-fn clashes_with(reply: Reply, stored: Reply) -> Bool {
-  reply.status() == 409 and reply.text_at("id") == stored.text_at("id")
-}
 
 test "a pit that's sent again with a photo, or other values, is refused and counted once"
     with scenarios {
