@@ -1,17 +1,23 @@
 // These tests run the real server on a simulated network, disk and clock.
 import json
-import multipart
 import random
 import tasks
 import server/access_test { Customer }
 import server/request_search
 import server/scenarios {
-  anonymous, becomes_true, count_files_containing, kill, move_clock, OpenStream, power_loss, Reply,
-  start, stored_rows, TestClient, wait,
+  anonymous, becomes_true, count_files_containing, kill, move_clock, power_loss, Reply, start,
+  stored_rows, TestClient, wait,
 }
 import server/two_worlds
 import ./query { Field }
 import ./samples { profile_text }
+import ./scenes/support/forms {
+  dig_times, high_northeast, hoar, hoar_pit, jpeg, numbered_form, pit_a, pit_b, pit_d, pit_e,
+  PitForm, plain, png, send, send_five_pits, send_parts, storm,
+}
+import ./scenes/support/pages {
+  after, grid_cells, grid_lines, is_login_form, numbered_sites, open_map, sites_on_map,
+}
 import ./scenes/support/people {
   add_member, disable, everyone, log_in, new_member, Person, restart_with_office, try_login,
 }
@@ -21,47 +27,6 @@ import ./scenes/support/replies {
 
 fn with_server(scene: fn()) {
   scenarios.run(main, settings: ["OFFICE_NAME=office", "OFFICE_PASSWORD=office password"], scene)
-}
-
-// The form for a valid pit, which a test can change. A field that's none is left out.
-data PitForm {
-  site: Text? = "North Bowl",
-  latitude: Text? = "46.83",
-  longitude: Text? = "9.81",
-  observed_at: Text? = "2027-03-01T09:30:00+01:00",
-  elevation_m: Text? = none,
-  aspect: Text? = none,
-  depth_cm: Text? = "120",
-  tests: List<Text> = ["ECTP14@35", "CTN"],
-  profile: Text? = profile_text("0,15,F,PP,1 15,35,1F,RG,0.3 35,36,F,SH,4 36,120,P,RG,"),
-  photos: List<List<u8>> = [],
-}
-
-fn jpeg(name: Str) -> List<u8> { concat([[0xff, 0xd8, 0xff], name]) }
-fn png(name: Str) -> List<u8> { concat([[0x89], "PNG\r\n\u{1a}\n", name]) }
-
-fn PitForm.parts(self) -> List<multipart.Part> {
-  var parts = List<multipart.Part>()
-  if @site is some(text) { parts.push(:field("site", text)) }
-  if @latitude is some(text) { parts.push(:field("latitude", text)) }
-  if @longitude is some(text) { parts.push(:field("longitude", text)) }
-  if @observed_at is some(text) { parts.push(:field("observed_at", text)) }
-  if @elevation_m is some(text) { parts.push(:field("elevation_m", text)) }
-  if @aspect is some(text) { parts.push(:field("aspect", text)) }
-  if @depth_cm is some(text) { parts.push(:field("depth_cm", text)) }
-  for text in @tests { parts.push(:field("test", text)) }
-  if @profile is some(text) { parts.push(:file("profile", "pit.csv", "text/csv", text)) }
-  for bytes in @photos { parts.push(:file("photo", "wall.jpg", "image/jpeg", bytes)) }
-  parts
-}
-
-fn send_parts(client: TestClient, parts: [multipart.Part]) -> Reply {
-  form = multipart.encode(parts) catch _ { panic("a part has a name that no form can have") }
-  client.with_header("content-type", form.content_type).call_with_bytes("POST", "/pits", form.body)
-}
-
-fn send(client: TestClient, form: PitForm = PitForm {}) -> Reply {
-  send_parts(client, form.parts())
 }
 
 test "a pit is stored with its failure layer, and survives a crash" with scenarios {
@@ -443,10 +408,6 @@ test "when a form is sent twice at once, one pit is stored" with scenarios {
   })
 }
 
-fn numbered_form(number: Int) -> PitForm {
-  PitForm { site: "Site {number}", photos: [jpeg("wall {number}")] }
-}
-
 test "whatever fails, an acknowledged pit is kept whole, and a retry doesn't store it twice"
     with scenarios {
   set_time_limit(120s)
@@ -628,13 +589,6 @@ test "a forecaster logs in on the page, and sees each pit's failure layer" with 
   })
 }
 
-fn is_login_form(reply: Reply, problem: Str) -> Bool {
-  reply.header("content-type").starts_with("text/html")
-    and reply.body.contains(`<form method="post" action="/map/login">`)
-    and reply.body.contains("<p role=\"alert\">{problem}</p>")
-    and not reply.contains("set-cookie")
-}
-
 test "a disabled member who logs in on the page is told so, on the form" with scenarios {
   with_server(() => {
     _ = new_member("ann")
@@ -699,10 +653,6 @@ test "whatever is typed, the page logs in or gives the form, with the status tha
 fn first_fill(markup: Str) -> Text {
   rest = markup.replace("'", "\"").cut_text(`fill="`).1 else panic("nothing has a color")
   Text(rest.cut('"').0)
-}
-
-fn after(markup: Str, start: Str) -> Text {
-  Text(markup.cut_text(start).1 else panic("the page lacks {start}"))
 }
 
 fn legend_of(map: Str) -> List<Text> {
@@ -783,21 +733,6 @@ test "a pit's marker is drawn where it was dug, and names its layer" with scenar
 
 // ## Which pits are on the map
 
-// The sites in the map's table, from its first row. Their markers have to be drawn in the opposite
-// order, so that the first is on top.
-fn sites_on_map(client: TestClient, path: Str = "/map/pits") -> List<Text> {
-  map = after(client.get(path).body, "<svg")
-  rows = map.split_text("<tr id=").list()[1..].map(row => Text(after(row, "</td><td>").cut('<').0))
-  markers = map.split_text("<title>").list()[1..].map(marker => Text(marker.cut(':').0))
-  expect markers == rows.reversed()
-  rows
-}
-
-// From "{name} {first}" down to "{name} {last}".
-fn numbered_sites(name: Str, first: Int, last: Int) -> List<Text> {
-  List.filled_by(first - last + 1, at => "{name} {first - at}")
-}
-
 test "last winter's pits don't push today's off the map" with scenarios {
   set_time_limit(120s)
   with_server(() => {
@@ -846,18 +781,6 @@ test "of two pits dug at one moment, the later to arrive is first, even if the c
   })
 }
 
-// Each time comes with its rank. Two are one moment, and one is a microsecond after them.
-const dig_times: List<(Text, Int)> = [
-  ("0001-01-01T00:00:00Z", 0),
-  ("1969-12-31T23:59:59Z", 1),
-  ("2026-02-01T10:00:00Z", 2),
-  ("2027-01-06T10:00:00+01:00", 3),
-  ("2027-01-06T09:00:00Z", 3),
-  ("2027-01-06T09:00:00.000001Z", 4),
-  ("2027-01-05T23:30:00-10:00", 5),
-  ("2027-03-02T08:00:00Z", 6),  // ahead of the server's clock
-]
-
 data DugPit { id: Text, site: Text, rank: Int }
 
 // Generated lists are too short to fill the map, so this draws a long run from a seed.
@@ -893,12 +816,6 @@ type Action = send(Person, FormNumber) | withdraw(Person, u8) | lose_power
 type Actions = List<Action> where it.size <= 16
 
 data ModelPit { id: Text, observer: Person, number: FormNumber, reply: Text }
-
-fn open_map(client: TestClient) -> OpenStream {
-  live = client.stream("/updates")
-  expect live.next(1s).header("event") == "changed"
-  live
-}
 
 test "the pits, their files and an open map agree with a plain list" (actions: Actions)
     with scenarios {
@@ -1087,67 +1004,6 @@ test "a pit that's sent again while it's withdrawn is either gone, or stored ane
 
 // ## Elevation and aspect
 
-const hoar = profile_text("0,35,1F,RG,0.3 35,36,F,SH,4 36,120,P,RG,0.5")
-const storm = profile_text("0,8,F,PP,2 8,50,P,RG,0.3 50,55,1F,FC,0.7 55,120,P,RG,0.5")
-const plain = profile_text("0,120,P,RG,0.5")
-
-// A test broke its buried surface hoar. Its elevation and aspect were left empty.
-const hoar_pit = PitForm {
-  site: "A",
-  latitude: "46.8",
-  longitude: "9.8",
-  observed_at: "2027-01-05T10:00:00Z",
-  elevation_m: "",
-  aspect: "",
-  tests: ["ECTP14@35"],
-  profile: hoar,
-}
-
-const pit_a = PitForm {
-  ..hoar_pit,
-  elevation_m: "2500",
-  aspect: "N",
-  tests: ["ECTP14@35", "ECTP16@35"],
-}
-
-const pit_b = PitForm {
-  ..hoar_pit,
-  site: "B",
-  observed_at: "2027-01-06T00:30:00+01:00",
-  elevation_m: "2499",
-  aspect: "ne",
-  tests: ["CT3@5", "ECTP22@50"],
-  profile: storm,
-}
-
-const pit_c = PitForm {
-  site: "C",
-  latitude: "47",
-  longitude: "10",
-  observed_at: "2027-01-06T00:00:00Z",
-  elevation_m: "2000",
-  aspect: "NE",
-  tests: ["ECTX"],
-  profile: plain,
-}
-
-const pit_d = PitForm {
-  ..hoar_pit,
-  site: "D",
-  observed_at: "2027-01-04T10:00:00Z",
-  aspect: "N",
-  tests: ["CT12@35"],
-}
-
-const pit_e = PitForm {
-  ..hoar_pit,
-  site: "E",
-  observed_at: "2026-12-01T10:00:00Z",
-  elevation_m: "1999",
-  aspect: "FLAT",
-  tests: [],
-}
-
 test "a pit's elevation and aspect are in its reply and on the map" with scenarios {
   with_server(() => {
     ann = new_member("ann")
@@ -1198,13 +1054,6 @@ test "a pit from before elevations and aspects has neither, and isn't stored aga
 }
 
 // ## Filters
-
-// Returns the member who sent them.
-fn send_five_pits() -> TestClient {
-  ann = new_member("ann")
-  for form in [pit_a, pit_b, pit_c, pit_d, pit_e] { expect send(ann, form).status() == 201 }
-  ann
-}
 
 test "the list has just the pits that match every filter" with scenarios {
   with_server(() => {
@@ -1350,40 +1199,6 @@ test "the summary needs a session, `since` and rising bands" with scenarios {
 }
 
 // ## The summary on the page
-
-// `counts` are the numbers that it shows. A cell that says "No pits" has none, and no link.
-data GridCell { place: Text, counts: Text, link: Text }
-
-fn numbers_in(markup: Str) -> Text {
-  markup.replace(">", " ").words().filter(word => word.to_int() is not none).join(" ")
-}
-
-fn grid_cells(page: Reply) -> List<GridCell> {
-  rows = after(page.body, `<table class="summary"`).cut_text("</table>").0.split_text("<tr>").list()
-  headings = rows[1].split_text("<th scope='col'>").list()[1..].map(it => Text(it.cut('<').0))
-  var cells = List<GridCell>()
-  for row in rows[2..] {
-    band = Text(after(row, "<th scope='row'>").cut('<').0)
-    for at, cell in row.split_text("<td").list()[1..] {
-      place = "{band}, {headings[at]}"
-      if cell.contains(">No pits</td>") {
-        cells.push(GridCell { place, counts: numbers_in(cell), link: "" })
-      } else {
-        link = after(cell, "href='").cut('\'').0.replace("&amp;", "&")
-        cells.push(GridCell { place, counts: numbers_in(cell), link })
-      }
-    }
-  }
-
-  cells
-}
-
-// A line for each cell that has counts, from the top left, and then one for the unplaced pits.
-fn grid_lines(page: Reply) -> List<Text> {
-  unplaced = numbers_in(after(after(page.body, "</table>"), "<p>Unplaced").cut_text("</p>").0)
-  lines = grid_cells(page).filter(it => it.counts != "").map(it => "{it.place}: {it.counts}")
-  lines + ["unplaced: {unplaced}"]
-}
 
 fn link_at(page: Reply, place: Str) -> Text {
   (grid_cells(page).first_where(cell => cell.place == place) else panic("no such cell")).link
@@ -1738,8 +1553,6 @@ test "under any filter, the list, the map, the summary and its links agree with 
 }
 
 // ## Filling in an elevation or an aspect
-
-const high_northeast = `{"elevation_m":2500,"aspect":"ne"}`
 
 test "pits are filled in, and the replies, the filters, the summary and an open page follow"
     with scenarios {
