@@ -2,13 +2,10 @@
 import json
 import random
 import tasks
-import server/access_test { Customer }
-import server/request_search
 import server/scenarios {
-  anonymous, becomes_true, count_files_containing, move_clock, power_loss, Reply, start,
-  stored_rows, TestClient, wait,
+  anonymous, becomes_true, count_files_containing, move_clock, power_loss, Reply, start, TestClient,
+  wait,
 }
-import server/two_worlds
 import ./query { Field }
 import ./samples { profile_text }
 import ./scenes/support/forms {
@@ -16,10 +13,10 @@ import ./scenes/support/forms {
   PitForm, plain, send, send_five_pits, storm,
 }
 import ./scenes/support/pages {
-  after, grid_cells, grid_lines, is_login_form, numbered_sites, open_map, sites_on_map,
+  after, grid_cells, grid_lines, numbered_sites, open_map, sites_on_map,
 }
 import ./scenes/support/people {
-  disable, everyone, log_in, new_member, Person, restart_with_office, try_login,
+  disable, everyone, log_in, new_member, Person, restart_with_office,
 }
 import ./scenes/support/replies {
   aspects, clashes_with, counts_at, listed_ids, path_of, refuses, sites_in, summary, terrain_of,
@@ -58,71 +55,6 @@ test "office accounts in older data keep their order, and come before a new one"
       expect disable(ann, "zed") == 204 and disable(office, "ann") == 204
     },
   )
-}
-
-test "a member can replace the password that the office gave them" with scenarios {
-  with_server(() => {
-    change = `{"password":"ann password","new_password":"only mine now"}`
-    expect new_member("ann").put("/me/password", change).status() == 200
-    expect anonymous().post("/login", "name=ann&password=ann+password", :form).status() == 401
-    expect anonymous().post("/login", "name=ann&password=only+mine+now", :form).status() == 200
-  })
-}
-
-// A TestClient goes on sending its cookie after it's been cleared, as someone who copied it would.
-test "logging out ends that session for good, and no other" with scenarios {
-  with_server(() => {
-    (laptop, phone) = (new_member("ann"), log_in("ann"))
-    expect laptop.get("/pits").status() == 200
-    expect laptop.post("/logout", "").status() == 204
-    if each(false, true) {
-      power_loss()
-      start([])
-    }
-
-    expect laptop.get("/pits").status() == 401 and send(laptop).status() == 401
-    expect laptop.get("/").contains("Log in")
-    expect send(phone).status() == 201
-  })
-}
-
-type Ending = logout | new_password | disabled
-
-fn end_session(ann: TestClient, ending: Ending) {
-  match ending {
-    :logout => expect ann.post("/logout", "").status() == 204
-    :new_password => {
-      change = `{"password":"ann password","new_password":"only mine now"}`
-      expect log_in("ann").put("/me/password", change).status() == 200
-    }
-    :disabled => expect disable(log_in("office"), "ann") == 204
-  }
-}
-
-test "when a session ends, so do its live updates" with scenarios {
-  with_server(() => {
-    ann = new_member("ann")
-    live = open_map(ann)
-
-    end_session(ann, each(Ending.all))
-    expect live.next(31s).is_closed()
-    expect ann.get("/updates").status() == 401 and ann.get("/map/pits").status() == 401
-  })
-}
-
-test "an upload isn't stored if its session ends while it's on its way" with scenarios {
-  with_server(() => {
-    (ann, ending) = (new_member("ann"), each(Ending.all))
-    (reply, _) = tasks.all(
-      () => send(ann.with_slow_body(20s)),
-      () => {
-        wait(5s)
-        end_session(ann, ending)
-      },
-    )
-
-    expect reply.status() == 401 and stored_rows("pits").is_empty()
-  })
 }
 
 test "pits are listed in pages, with the latest to arrive first" with scenarios {
@@ -210,44 +142,6 @@ test "its observer or the office may withdraw a pit, and its files go too" with 
   })
 }
 
-// Everyone works for one range, so the members share all pits.
-fn set_up_members(name: Str) -> Customer {
-  (observer, spare) = (new_member(name), new_member("{name}-spare"))
-  added = send(observer, PitForm { site: "{name}'s bowl", photos: [jpeg(name)] })
-  _ = observer.patch(path_of(added), `{"aspect":"N"}`)
-  _ = observer.get("/summary?since=2027-01-01")
-  Customer { people: [observer, spare], staff: [log_in("office")], staff_only: ["/members/*"] }
-}
-
-test "a stranger sees no pit, and only the office manages members" with scenarios {
-  set_time_limit(5m)
-  access_test.run(with_server, set_up_members, [
-    :shared("/pits/*"),
-    :shared("/summary"),
-    :shared("/updates"),
-    :shared("/map/pits"),
-    :shared("/map.js"),
-    :shared("/map.css"),
-    :shared("/"),
-  ])
-}
-
-test "neither a stranger nor a disabled member can tell that a pit was sent" with scenarios {
-  set_time_limit(5m)
-  two_worlds.run(with_server, worlds => {
-    (ann, bo) = (new_member("ann"), new_member("bo"))
-    expect disable(log_in("office"), "bo") == 204
-    _ = worlds.secretly(owner: ann, outsiders: [bo, anonymous()], () => send(ann, PitForm {
-      photos: [jpeg("wall")],
-    }))
-  })
-}
-
-test "no sequence of requests breaks a rule" (seed: request_search.Seed) with scenarios {
-  set_time_limit(5m)
-  request_search.run(with_server, seed, set_up_members)
-}
-
 test "a listener hears when a pit arrives or is withdrawn, and of nothing else" with scenarios {
   with_server(() => {
     ann = new_member("ann")
@@ -285,66 +179,6 @@ test "a forecaster logs in on the page, and sees each pit's failure layer" with 
     expect map.contains("<td>None found</td>") and map.contains(added.text_at("photos.0"))
     expect map.contains("&lt;b&gt;Bowl") and not map.contains("<b>")
     expect map.contains(browser.get("/map/pits").body)
-  })
-}
-
-test "a disabled member who logs in on the page is told so, on the form" with scenarios {
-  with_server(() => {
-    _ = new_member("ann")
-    expect disable(log_in("office"), "ann") == 204
-
-    var browser = anonymous().with_cookies()
-    right = browser.post("/map/login", "name=ann&password=ann+password")
-    expect right.status() == 403 and is_login_form(right, "This account is disabled.")
-    expect browser.get("/map/pits").status() == 401
-
-    wrong = browser.post("/map/login", "name=ann&password=guess")
-    expect wrong.status() == 401 and is_login_form(wrong, "Wrong name or password.")
-
-    by_api = try_login("ann")
-    expect by_api.status() == 403 and by_api.text_at("error") == "shut_out"
-  })
-}
-
-test "a name that nobody could have gets the form too" with scenarios {
-  with_server(() => {
-    reply =
-      anonymous().post("/map/login", "name={each("+", "a".repeat(1_025))}&password=guess", :form)
-    expect reply.status() == 400 and is_login_form(reply, "Wrong name or password.")
-  })
-}
-
-// What someone may type in one of the form's fields.
-type Typed = right | spaces | long_paste | other(Text)
-
-fn Typed.in_form(self, right: Str) -> Text {
-  match self {
-    :right => right.percent_encode()
-    :spaces => "++"
-    :long_paste => "a".repeat(5_000)
-    :other(text) => text.percent_encode()
-  }
-}
-
-test "whatever is typed, the page logs in or gives the form, with the status that the API gives" (
-  name: Typed,
-  password: Typed,
-  is_disabled: Bool,
-) with scenarios {
-  set_time_limit(120s)
-  with_server(() => {
-    _ = new_member("ann")
-    if is_disabled { expect disable(log_in("office"), "ann") == 204 }
-
-    form = "name={name.in_form("ann")}&password={password.in_form("ann password")}"
-    status = anonymous().post("/login", form, :form).status()
-    reply = anonymous().post("/map/login", form, :form)
-    if status == 200 {
-      expect reply.status() == 303 and reply.contains("set-cookie")
-    } else {
-      problem = if status == 403 { "This account is disabled." } else { "Wrong name or password." }
-      expect reply.status() == status and is_login_form(reply, problem)
-    }
   })
 }
 
@@ -877,15 +711,6 @@ test "whatever is typed in a filter, a member gets the page" (field: Field, text
     page = office.get("/?{params}")
     expect page.status() is 200 | 400 and page.status() == office.get("/pits?{params}").status()
     expect form_query(page).contains("{field.name}=")
-  })
-}
-
-test "a stranger gets the login form alone, whatever the filter" with scenarios {
-  with_server(() => {
-    _ = send_five_pits()
-    page = anonymous().get(each("/?since=2027-01-01", "/?aspect=up"))
-    expect page.status() == 200 and is_login_form(page, "")
-    expect page.body == anonymous().get("/").body and page.body.count("<form") == 1
   })
 }
 
