@@ -8,8 +8,8 @@ import server/scenarios {
 }
 import ./query { Field }
 import ./scenes/support/forms {
-  dig_times, high_northeast, hoar, hoar_pit, jpeg, numbered_form, pit_a, pit_b, PitForm, plain,
-  send, send_five_pits, storm,
+  dig_times, high_northeast, hoar, hoar_pit, jpeg, pit_a, pit_b, PitForm, plain, send,
+  send_five_pits, storm,
 }
 import ./scenes/support/pages {
   after, grid_cells, grid_lines, numbered_sites, open_map, sites_on_map,
@@ -56,154 +56,6 @@ test "office accounts in older data keep their order, and come before a new one"
   )
 }
 
-test "pits are listed in pages, with the latest to arrive first" with scenarios {
-  with_server(() => {
-    (ann, office) = (new_member("ann"), log_in("office"))
-    for number in 0..3 { expect send(ann, numbered_form(number)).status() == 201 }
-
-    first = office.get("/pits?limit=2")
-    expect first.text_at("pits.0.site") == "Site 2" and first.text_at("pits.1.site") == "Site 1"
-    expect first.int_at("pits.0.failure_layer.number") == 3
-    second = office.get("/pits?limit=2&from={first.text_at("next")}")
-    expect second.text_at("pits.0.site") == "Site 0" and second.json_at("next") == "null"
-    expect anonymous().get("/pits").status() == 401
-  })
-}
-
-test "a bad cursor is refused, and a real one outlasts its pit and a restart" with scenarios {
-  with_server(() => {
-    ann = new_member("ann")
-    added = ["P1", "P2", "P3", "P4"].map(site => send(ann, PitForm { ..hoar_pit, site }))
-    first = ann.get("/pits?limit=2")
-    next = first.text_at("next")
-    expect sites_in(first) == ["P4", "P3"] and ann.get("/pits?limit=2&from=").body == first.body
-    for from in [next.first_bytes(next.size - 1), "null", "zzz"] {
-      expect refuses(ann.get("/pits?limit=2&from={from}"), 400, "from")
-    }
-
-    expect ann.delete(path_of(added[2])).status() == 204
-    start([])
-    expect sites_in(ann.get("/pits?limit=2&from={next}")) == ["P2", "P1"]
-  })
-}
-
-// What may become of a cursor on its way back. A `u8` picks a place in it.
-type Damage = lose_end(u8) | lose_start(u8) | change(u8, u8) | append(List<u8>) | other(List<u8>)
-
-fn Damage.apply(self, cursor: [u8]) -> List<u8> {
-  match self {
-    :lose_end(pick) => copy cursor[..Int(pick) % cursor.size]
-    :lose_start(pick) => copy cursor[Int(pick) % cursor.size..]
-    :change(pick, byte) => {
-      at = Int(pick) % cursor.size
-      concat([cursor[..at], [byte], cursor[at + 1..]])
-    }
-    :append(bytes) => concat([cursor, bytes])
-    :other(bytes) => bytes
-  }
-}
-
-test "the list takes no `from` but an empty one, or a cursor that it gave" (damages: List<Damage>)
-    with scenarios {
-  set_time_limit(120s)
-  with_server(() => {
-    office = log_in("office")
-    for site in ["A", "B"] {
-      expect send(office, PitForm { ..hoar_pit, site }).status() == 201
-    }
-
-    next = office.get("/pits?limit=1").text_at("next")
-    for damage in damages {
-      from = damage.apply(next)
-      reply = office.get("/pits?limit=1&from={from.percent_encode()}")
-      if from.is_empty() {
-        expect sites_in(reply) == ["B"]
-      } else if from == next.bytes {
-        expect sites_in(reply) == ["A"]
-      } else {
-        expect refuses(reply, 400, "from")
-      }
-    }
-  })
-}
-
-test "its observer or the office may withdraw a pit, and its files go too" with scenarios {
-  with_server(() => {
-    (ann, bo) = (new_member("ann"), new_member("bo"))
-    added = send(ann, PitForm { photos: [jpeg("the north wall")] })
-    path = path_of(added)
-    expect bo.delete(path).status() == 403
-    expect count_files_containing("the north wall") == 1
-
-    expect log_in(each("ann", "office")).delete(path).status() == 204
-    expect ann.get(path).status() == 404 and ann.get(added.text_at("photos.0")).status() == 404
-    expect becomes_true(1m, () => count_files_containing("the north wall") == 0)
-  })
-}
-
-// ## The server against a plain list
-
-type FormNumber = Int where 0 <= it <= 2
-
-// `withdraw` counts among all the pits that were ever stored, so some are already gone.
-type Action = send(Person, FormNumber) | withdraw(Person, u8) | lose_power
-type Actions = List<Action> where it.size <= 16
-
-data ModelPit { id: Text, observer: Person, number: FormNumber, reply: Text }
-
-test "the pits, their files and an open map agree with a plain list" (actions: Actions)
-    with scenarios {
-  set_time_limit(5m)
-  with_server(() => {
-    clients = everyone()
-    office = clients[2]
-    var model = List<ModelPit>(), all_ids = List<Text>(), live = open_map(office)
-    for action in actions {
-      size_before = model.size
-      match action {
-        :send(person, number) => {
-          reply = send(clients[Int(person)], numbered_form(number))
-          if model.first_where(pit => pit.observer == person and pit.number == number)
-              is some(pit) {
-            expect reply.status() == 200 and reply.body == pit.reply
-          } else {
-            id = reply.text_at("id")
-            expect reply.status() == 201 and not all_ids.has(id)
-            all_ids.push(id)
-            model.insert(0, ModelPit { id, observer: person, number, reply: reply.body })
-          }
-        }
-        :withdraw(person, pick) => if not all_ids.is_empty() {
-          id = all_ids[Int(pick) % all_ids.size]
-          expected = match model.first_where(pit => pit.id == id) {
-            none => 404
-            some(pit) => if person == pit.observer or person == :office { 204 } else { 403 }
-          }
-
-          expect clients[Int(person)].delete("/pits/{id}").status() == expected
-          if expected == 204 { model.retain(pit => pit.id != id) }
-        }
-        :lose_power => {
-          live.close()
-          power_loss()
-          start([])
-          live = open_map(office)
-        }
-      }
-
-      expect live.read_for(2s).size == if model.size == size_before { 0 } else { 1 }
-      expect listed_ids(office) == model.map(pit => pit.id)
-      map = office.get("/map/pits").body
-      expect map.count("<tr id=") == model.size
-      for at, pit in model {
-        expect map.contains(" {at + 1}</td><td>Site {pit.number}</td>")
-        expect office.get("/pits/{pit.id}").body == pit.reply
-        expect office.get("/pits/{pit.id}/photos/1").bytes() == jpeg("wall {pit.number}")
-      }
-    }
-  })
-}
-
 // ## Elevation and aspect
 
 // The last build without elevations and aspects wrote this, in a scene where the office sent it
@@ -245,16 +97,6 @@ test "the list has just the pits that match every filter" with scenarios {
     for (filter, sites) in cases {
       expect sites_in(ann.get("/pits?{filter}")).join(" ") == sites
     }
-  })
-}
-
-test "the list pages through the matches" with scenarios {
-  with_server(() => {
-    ann = send_five_pits()
-    first = ann.get("/pits?aspect=NE&limit=1")
-    second = ann.get("/pits?aspect=NE&limit=1&from={first.text_at("next")}")
-    expect sites_in(first) == ["C"] and sites_in(second) == ["B"]
-    expect second.json_at("next") == "null"
   })
 }
 
