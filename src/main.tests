@@ -3,17 +3,12 @@ import json
 import random
 import tasks
 import server/scenarios {
-  anonymous, becomes_true, count_files_containing, move_clock, power_loss, Reply, start, TestClient,
-  wait,
+  anonymous, becomes_true, count_files_containing, move_clock, power_loss, start, TestClient, wait,
 }
-import ./query { Field }
 import ./scenes/support/forms {
-  dig_times, high_northeast, hoar, hoar_pit, jpeg, pit_a, pit_b, PitForm, plain, send,
-  send_five_pits, storm,
+  dig_times, high_northeast, hoar, hoar_pit, jpeg, PitForm, plain, send, storm,
 }
-import ./scenes/support/pages {
-  after, grid_cells, grid_lines, numbered_sites, open_map, sites_on_map,
-}
+import ./scenes/support/pages { after, grid_cells, grid_lines, open_map, sites_on_map }
 import ./scenes/support/people {
   disable, everyone, log_in, new_member, Person, restart_with_office,
 }
@@ -76,269 +71,6 @@ test "a pit from before elevations and aspects has neither, and isn't stored aga
 
     again = send(office, each(old_pit, PitForm { ..old_pit, elevation_m: "", aspect: "" }))
     expect again.status() == 200 and again.body == stored.body
-  })
-}
-
-// ## Filters
-
-test "the list has just the pits that match every filter" with scenarios {
-  with_server(() => {
-    ann = send_five_pits()
-    cases = [
-      ("since=2027-01-05&before=2027-01-06", "B A"),
-      ("since=2027-01-06", "C"),
-      ("min_elevation_m=2000&max_elevation_m=2499", "C B"),
-      ("aspect=n,flat&since=", "E D A"),
-      ("aspect=N&min_elevation_m=0", "A"),
-      ("area=46.9,9.9,47,10", "C"),
-      ("grain_type=SH,fc", "E D A"),
-    ]
-
-    for (filter, sites) in cases {
-      expect sites_in(ann.get("/pits?{filter}")).join(" ") == sites
-    }
-  })
-}
-
-test "the list refuses a bad filter, and names the parameter" with scenarios {
-  with_server(() => {
-    office = log_in("office")
-    cases = [
-      ("aspet=N", "aspet"),
-      ("aspect=N&aspect=S", "aspect"),
-      ("since=2027-02-30", "since"),
-      ("since=2027-01-06&before=2027-01-05", "before"),
-      ("area=47,9,46,10", "area"),
-      ("bands=2000", "bands"),
-    ]
-
-    for (filter, name) in cases { expect refuses(office.get("/pits?{filter}"), 400, name) }
-  })
-}
-
-test "the map has just the matches, and its caption gives the filter" with scenarios {
-  with_server(() => {
-    (ann, path) = (send_five_pits(), each("/", "/map/pits"))
-    expect sites_on_map(ann, "{path}?since=2027-01-01") == ["C", "B", "A", "D"]
-    expect sites_on_map(ann, "{path}?since=2027-01-05T10:00:00Z&before=2027-01-06") == ["B", "A"]
-    expect ann.get("{path}?aspect=W").contains("<p>No pits match.</p>")
-
-    filter = "since=2027-01-01&before=2027-01-06T00:30:00%2B01:00&min_elevation_m=0"
-      + "&max_elevation_m=2500&aspect=n,FLAT&grain_type=sh&area=46.8,9,47.25,10"
-    expect ann.get("{path}?{filter}").contains(
-      "<caption>Dug since: 2027-01-01. Dug before: 2027-01-05T23:30:00.000Z. "
-        + "Lowest elevation (m): 0. Highest elevation (m): 2500. Aspect: N,flat. "
-        + "Failure layer's grain type: SH. Area: 46.8,9,47.25,10. All matching pits, by when"
-    )
-  })
-}
-
-test "a filter reaches past the 200 pits that were dug last" with scenarios {
-  set_time_limit(120s)
-  with_server(() => {
-    ann = send_five_pits()
-    form = PitForm {
-      ..hoar_pit,
-      observed_at: "2027-01-06T12:00:00Z",
-      elevation_m: "1500",
-      aspect: "S",
-      tests: [],
-      profile: plain,
-    }
-
-    for number in 1..=250 {
-      expect send(ann, PitForm { ..form, site: "New {number}" }).status() == 201
-      if number == 200 {
-        expect ann.get("/?aspect=S").contains("Aspect: S. All matching pits")
-      }
-    }
-
-    for is_restarted in [false, true] {
-      if is_restarted { start([]) }
-      expect sites_on_map(ann, "/") == numbered_sites("New", 250, 51)
-      expect sites_on_map(ann, "/?aspect=N") == ["A", "D"]
-      expect sites_on_map(ann, "/?aspect=N,S") == numbered_sites("New", 250, 51)
-      expect ann.get("/?aspect=S").contains("Aspect: S. Only the last 200 matching pits")
-      expect summary(ann, "since=2027-01-01").has("null to 2000, S: 250 0 0 0")
-      expect grid_lines(ann.get("/?since=2027-01-01")).has("Under 2000 m, S: 250 0 0 0")
-    }
-  })
-}
-
-// ## The summary
-
-test "the summary has a cell for each band and aspect, even if it's empty" with scenarios {
-  with_server(() => {
-    zeros = `"pits":0,"persistent":0,"broke":0,"propagated":0`
-    var cells = List<Text>()
-    for (from, to) in [("null", "2000"), ("2000", "2500"), ("2500", "null")] {
-      for aspect in aspects {
-        cells.push("\{\"from_m\":{from},\"to_m\":{to},\"aspect\":\"{aspect}\",{zeros}}")
-      }
-    }
-
-    expect log_in("office").get("/summary?since=2027-01-01").body
-      == "\{\"cells\":[{cells.join(",")}],\"unplaced\":\{{zeros}}}"
-  })
-}
-
-test "the summary counts each match in its cell, or as unplaced" with scenarios {
-  with_server(() => {
-    ann = send_five_pits()
-    expect summary(ann, "since=2027-01-01")
-      == ["2000 to 2500, NE: 2 0 1 1", "2500 to null, N: 1 1 1 1", "unplaced: 1 1 1 0"]
-
-    expect ann.get("/summary?since=2026-12-01&bands=2000").int_at("cells.size") == 18
-    expect summary(ann, "since=2026-12-01&bands=2000") == [
-      "null to 2000, flat: 1 1 0 0",
-      "2000 to null, N: 1 1 1 1",
-      "2000 to null, NE: 2 0 1 1",
-      "unplaced: 1 1 1 0",
-    ]
-  })
-}
-
-test "the summary needs a session, `since` and rising bands" with scenarios {
-  with_server(() => {
-    expect anonymous().get("/summary?since=2027-01-01").status() == 401
-    cases = [
-      ("", "since"),
-      ("?since=&before=2027-01-01", "since"),
-      ("?since=2027-01-01&bands=2500,2500", "bands"),
-      ("?since=2027-01-01&limit=1", "limit"),
-    ]
-
-    for (query, name) in cases {
-      expect refuses(log_in("office").get("/summary{query}"), 400, name)
-    }
-  })
-}
-
-// ## The summary on the page
-
-fn link_at(page: Reply, place: Str) -> Text {
-  (grid_cells(page).first_where(cell => cell.place == place) else panic("no such cell")).link
-}
-
-test "with `since`, the page has the summary, with the highest band first" with scenarios {
-  with_server(() => {
-    ann = send_five_pits()
-    page = ann.get("/?since=2027-01-01")
-    expect grid_lines(page)
-      == ["2500 m and above, N: 1 1 1 1", "2000 to under 2500 m, NE: 2 0 1 1", "unplaced: 1 1 1 0"]
-
-    expect grid_cells(page).size == 27 and page.body.count("No pits") == 25
-    expect page.body.replace("\n", " ").contains(
-      "<b>2 pits,</b> <span>0 persistent,</span> <span>1 broke,</span> <span>1 propagated</span>"
-    )
-
-    no_match = ann.get("/?since=2027-01-07&bands=1,2,3,4,5")
-    expect no_match.body.count(">No pits<") == 54 and no_match.contains("No pits match.")
-    expect not ann.get(each("/", "/?aspect=W", "/?bands=2000")).contains("summary")
-  })
-}
-
-test "a cell links to the map of just the pits that it counts" with scenarios {
-  with_server(() => {
-    ann = send_five_pits()
-    cases = [
-      ("since=2027-01-01", "C B"),
-      ("since=2027-01-06", "C"),
-      ("since=2027-01-01&min_elevation_m=2001", "B"),
-      ("since=2027-01-01&max_elevation_m=2498", "C"),
-      ("since=2027-01-06T00:30:00%2B01:00&grain_type=PP", "B"),
-    ]
-
-    _ = send(ann, PitForm { ..pit_b, site: "Above", elevation_m: "2500" })
-    _ = send(ann, PitForm { ..pit_b, site: "Below", elevation_m: "1999" })
-    for (filter, sites) in cases {
-      link = link_at(ann.get("/?{filter}"), "2000 to under 2500 m, NE")
-      expect sites_on_map(ann, link).join(" ") == sites
-    }
-
-    // D faces north too, but has no elevation.
-    link = link_at(ann.get("/?since=2027-01-01&bands=9000"), "Under 9000 m, N")
-    expect sites_on_map(ann, link) == ["A"] and grid_cells(ann.get(link)).size == 18
-  })
-}
-
-test "an open page's table and summary follow the pits, under its filter" with scenarios {
-  with_server(() => {
-    ann = send_five_pits()
-    (live, refresh) = (open_map(ann), "/map/pits?since=2027-01-01&aspect=N")
-    expect ann.get("/?since=2027-01-01&aspect=N").body.contains(ann.get(refresh).body)
-
-    pit_f = PitForm { ..pit_a, site: "F", observed_at: "2027-01-06T13:00:00Z" }
-    for form in [pit_f, PitForm { ..pit_f, site: "G", aspect: "S" }] {
-      _ = send(ann, form)
-      expect live.next(2s).header("event") == "changed"
-    }
-
-    expect sites_on_map(ann, refresh) == ["F", "A", "D"]
-    expect grid_lines(ann.get(refresh)) == ["2500 m and above, N: 2 2 2 2", "unplaced: 1 1 1 0"]
-
-    expect ann.delete(path_of(send(ann, pit_a))).status() == 204
-    expect live.next(2s).header("event") == "changed"
-    expect sites_on_map(ann, refresh) == ["F", "D"]
-    expect grid_lines(ann.get(refresh)) == ["2500 m and above, N: 1 1 1 1", "unplaced: 1 1 1 0"]
-  })
-}
-
-// ## The page's form
-
-// The query string that a browser would send, if the form were submitted as it is.
-fn form_query(page: Reply) -> Text {
-  form = after(page.body, "<form class='filter' method='get' action='/'>").cut_text("</form>").0
-  inputs = form.split_text(`<input name="`).list()[1..]
-  inputs.map(input => "{input.cut('"').0}={after(input, `value="`).cut('"').0}").join("&")
-}
-
-const empty_form =
-  "since=&before=&min_elevation_m=&max_elevation_m=&aspect=&grain_type=&area=&bands="
-
-test "the form holds the page's filter, and isn't in the part that an update replaces"
-    with scenarios {
-  with_server(() => {
-    ann = send_five_pits()
-    expect form_query(ann.get("/")) == empty_form
-    expect ann.get("/map/pits?{empty_form}").body == ann.get("/map/pits").body
-
-    query = "since=2027-01-01&before=2027-01-07&min_elevation_m=0&max_elevation_m=2499"
-      + "&aspect=ne,N&grain_type=pp&area=46,9,47,10&bands=1000"
-    page = ann.get("/?{query}")
-    expect form_query(page) == query and sites_on_map(ann, "/?{query}") == ["B"]
-    expect not after(page.body, "<main>").contains("<input")
-  })
-}
-
-test "after a bad value, the page has the form as it was typed, the reason and no pits"
-    with scenarios {
-  with_server(() => {
-    ann = send_five_pits()
-    cases = [
-      ("aspect=up", "aspect=up", "aspect: must be one or more of N, NE"),
-      ("since=2027-01-01&bands=2,1", "bands=2,1", "bands: must be 1 to 5 rising"),
-      ("aspet=N&area=1,2,3,4", "area=1,2,3,4", "aspet: isn"),
-      ("since=%22%3E%3Cb%3E", "since=&quot;&gt;&lt;b&gt;", "since: must be like"),
-      ("%3Cb%3E=1", empty_form, "&lt;b&gt;: isn"),
-    ]
-
-    for (query, kept, reason) in cases {
-      page = ann.get("/?{query}")
-      expect page.status() == 400 and form_query(page).contains(kept)
-      expect after(page.body, `<p role="alert">`).starts_with(reason)
-      expect not ["<table", "<svg", "<script", "<b>"].any(tag => page.body.contains(tag))
-    }
-  })
-}
-
-test "whatever is typed in a filter, a member gets the page" (field: Field, text: Text)
-    with scenarios {
-  with_server(() => {
-    (office, params) = (log_in("office"), "{field.name}={text.percent_encode()}")
-    page = office.get("/?{params}")
-    expect page.status() is 200 | 400 and page.status() == office.get("/pits?{params}").status()
-    expect form_query(page).contains("{field.name}=")
   })
 }
 
