@@ -1,15 +1,31 @@
-// These tests run the real server on a simulated network, disk and clock.
-import server/scenarios { move_clock, start, wait }
-import ./scenes/support/forms { high_northeast, hoar_pit, PitForm, send }
-import ./scenes/support/people { disable, log_in, restart_with_office }
-import ./scenes/support/replies { clashes_with, listed_ids, summary, terrain_of }
+// The ways to start a scene, which runs the real server on a simulated network, disk and clock. The
+// scenes are in scenes/, with a file for each subject, and their other helpers in scenes/support/.
+import server/scenarios { start }
 
 pub fn with_server(scene: fn()) {
   scenarios.run(main, settings: ["OFFICE_NAME=office", "OFFICE_PASSWORD=office password"], scene)
 }
 
-// First adds the office account in UNRECORDED_NAME, as builds did before `State.office_ids`.
-fn main_with_older_data() -> u8 {
+// Starts on the data that an earlier build left, which has its own accounts.
+pub fn with_journal(journal: [u8], scene: fn()) {
+  scenarios.run(main, files: [("data/state.1", journal)], scene)
+}
+
+// Starts with an office account that's made as builds did before `State.office_ids`.
+pub fn with_unrecorded_office(name: Str, scene: fn()) {
+  scenarios.run(
+    main_with_unrecorded_office,
+    settings: ["UNRECORDED_NAME={name}", "UNRECORDED_PASSWORD={name} password"],
+    scene,
+  )
+}
+
+// Adds another such account, in a scene that began with one.
+pub fn restart_with_unrecorded_office(name: Str) {
+  start(["UNRECORDED_NAME={name}", "UNRECORDED_PASSWORD={name} password"])
+}
+
+fn main_with_unrecorded_office() -> u8 {
   {
     with saved_state.Store = database.open(store_options) {
       members.add_admin_from_env("UNRECORDED_NAME", "UNRECORDED_PASSWORD", database, office_role)
@@ -19,98 +35,4 @@ fn main_with_older_data() -> u8 {
   }
 
   main()
-}
-
-test "office accounts in older data keep their order, and come before a new one" with scenarios {
-  scenarios.run(
-    main_with_older_data,
-    settings: ["UNRECORDED_NAME=zed", "UNRECORDED_PASSWORD=zed password"],
-    () => {
-      wait(1s)
-      start(["UNRECORDED_NAME=ann", "UNRECORDED_PASSWORD=ann password"])
-      move_clock(-48h)
-      restart_with_office("office")
-
-      (zed, ann, office) = (log_in("zed"), log_in("ann"), log_in("office"))
-      expect disable(zed, "ann") == 403 and disable(ann, "ann") == 403
-      expect disable(zed, "office") == 403 and disable(ann, "office") == 403
-      expect disable(ann, "zed") == 204 and disable(office, "ann") == 204
-    },
-  )
-}
-
-// ## Elevation and aspect
-
-// The last build without elevations and aspects wrote this, in a scene where the office sent it
-// `old_pit`.
-const old_journal: [u8] = embed "testdata/before_elevations.journal"
-const old_pit = PitForm { observed_at: "2027-01-06T10:00:00Z" }
-
-fn with_old_data(scene: fn()) {
-  scenarios.run(main, files: [("data/state.1", old_journal)], scene)
-}
-
-test "a pit from before elevations and aspects has neither, and isn't stored again" with scenarios {
-  with_old_data(() => {
-    office = log_in("office")
-    stored = office.get("/pits/{office.get("/pits").text_at("pits.0.id")}")
-    expect stored.body.contains(`"elevation_m":null,"aspect":null`)
-    expect summary(office, "since=2027-01-06") == ["unplaced: 1 1 1 1"]
-
-    again = send(office, each(old_pit, PitForm { ..old_pit, elevation_m: "", aspect: "" }))
-    expect again.status() == 200 and again.body == stored.body
-  })
-}
-
-// ## Filling in an elevation or an aspect
-
-// The last build without `PATCH` wrote this, in a scene where Ann sent it `hoar_pit`.
-const unfilled_journal: [u8] = embed "testdata/before_filling_in.journal"
-
-test "a pit that an earlier build stored can be filled in, and isn't stored again" with scenarios {
-  (journal, name, form) =
-    each((unfilled_journal, "ann", hoar_pit), (old_journal, "office", old_pit))
-  scenarios.run(main, files: [("data/state.1", journal)], () => {
-    observer = log_in(name)
-    filled = observer.patch("/pits/{observer.get("/pits").text_at("pits.0.id")}", high_northeast)
-    expect filled.status() == 200 and terrain_of(filled) == `2500 "NE"`
-    expect summary(observer, "since=2027-01-01")
-      == ["2500 to null, NE: 1 1 1 1", "unplaced: 0 0 0 0"]
-
-    again = send(observer, form)
-    expect again.status() == 200 and again.body == filled.body
-  })
-}
-
-// ## Sending a pit again with other photos, or another elevation or aspect
-
-// The last build that could store a pit twice wrote this, in a scene where Ann sent it
-// `hoar_pit` at 2450 m, and then the same with the aspect W.
-const doubled_journal: [u8] = embed "testdata/one_pit_stored_twice.journal"
-
-test "a pit that an earlier build stored twice can be filled in, and each form finds its own"
-    with scenarios {
-  scenarios.run(main, files: [("data/state.1", doubled_journal)], () => {
-    (ann, form) = (log_in("ann"), PitForm { ..hoar_pit, elevation_m: "2450" })
-    ids = listed_ids(ann)
-    [west, bare] = ids else panic("both are listed")
-    for is_filled_in in [false, true] {
-      if is_filled_in {
-        expect ann.patch("/pits/{bare}", `{"aspect":"W"}`).status() == 200
-      }
-
-      for (aspect, id) in [("", bare), ("W", west)] {
-        again = send(ann, PitForm { ..form, aspect })
-        expect again.status() == 200 and again.body == ann.get("/pits/{id}").body
-      }
-
-      south = send(ann, PitForm { ..form, aspect: "S" })
-      expect south.status() == 409 and ids.has(south.text_at("id")) and listed_ids(ann) == ids
-    }
-
-    // Either one is enough to refuse a third.
-    (withdrawn, left) = each((west, bare), (bare, west))
-    expect ann.delete("/pits/{withdrawn}").status() == 204
-    expect clashes_with(send(ann, PitForm { ..form, aspect: "S" }), ann.get("/pits/{left}"))
-  })
 }
