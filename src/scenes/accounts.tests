@@ -2,8 +2,10 @@
 import tasks
 import server/scenarios { anonymous, move_clock, TestClient }
 import /src/main { with_server }
-import ./support/forms { send }
+import ./support/forms { hoar_pit, send }
+import ./support/pages { sites_on_map }
 import ./support/people { add_member, disable, log_in, new_member, restart_with_office, try_login }
+import ./support/replies { path_of }
 
 test "only the office adds and disables members" with scenarios {
   with_server(() => {
@@ -29,6 +31,20 @@ test "the office can disable a member whose name is an email address, or looks l
 
     expect disable(log_in("office"), name) == 204
     expect ann.get("/pits").status() == 401 and send(ann).status() == 401
+  })
+}
+
+test "a disabled member's pit is kept under their name, which can't be added again" with scenarios {
+  with_server(() => {
+    (ann, bo, office) = (new_member("ann"), new_member("bo"), log_in("office"))
+    path = path_of(send(bo, hoar_pit))
+    expect disable(office, "bo") == 204
+    expect ann.get(path).text_at("observer") == "bo"
+    expect sites_on_map(ann, "/") == ["A"] and ann.get("/").contains("<td>bo</td>")
+
+    expect office.patch(path, `{"aspect":"N"}`).status() == 200
+    expect office.delete(path).status() == 204
+    expect add_member(office, "bo").status() == 409
   })
 }
 

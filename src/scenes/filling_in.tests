@@ -118,6 +118,19 @@ test "filling in takes the values that an upload does, and names what it refuses
   })
 }
 
+test "a bad body is refused before a withdrawn pit is missed" with scenarios {
+  with_server(() => {
+    ann = new_member("ann")
+    path = path_of(send(ann, hoar_pit))
+    expect ann.delete(path).status() == 204
+
+    expect refuses(ann.patch(path, `{"aspect":"NNE"}`), 400, "aspect")
+    expect refuses(ann.patch(path, `{"elevation_m":9001}`), 400, "elevation_m")
+    expect ann.patch(path, `{}`).status() == 400
+    expect ann.patch(path, `{"aspect":"N"}`).status() == 404
+  })
+}
+
 test "a pit that's been filled in keeps its files until it's withdrawn" with scenarios {
   with_server(() => {
     (ann, form) = (new_member("ann"), PitForm { ..hoar_pit, photos: [jpeg("the north wall")] })

@@ -19,6 +19,21 @@ test "pits are listed in pages, with the latest to arrive first" with scenarios 
   })
 }
 
+test "a page has 50 pits, or a `limit` of up to 200, and a bad parameter is named" with scenarios {
+  with_server(() => {
+    ann = new_member("ann")
+    for number in 0..51 { expect send(ann, numbered_form(number)).status() == 201 }
+
+    (first, whole) = (ann.get("/pits"), ann.get("/pits?limit=200"))
+    expect first.int_at("pits.size") == 50 and first.json_at("next") != "null"
+    expect whole.int_at("pits.size") == 51 and whole.json_at("next") == "null"
+
+    for limit in ["0", "201", "x"] { expect refuses(ann.get("/pits?limit={limit}"), 400, "limit") }
+    expect refuses(ann.get("/pits?from=zzz&aspect=up"), 400, "aspect")
+    expect refuses(ann.get("/pits?from=%20{first.text_at("next")}"), 400, "from")
+  })
+}
+
 test "the list pages through the matches" with scenarios {
   with_server(() => {
     ann = send_five_pits()

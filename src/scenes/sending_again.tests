@@ -3,7 +3,7 @@
 import tasks
 import server/scenarios { becomes_true, count_files_containing, start, stored_rows, wait }
 import /src/main { with_server }
-import ./support/forms { high_northeast, hoar_pit, jpeg, numbered_form, pit_b, PitForm, send }
+import ./support/forms { high_northeast, hoar, hoar_pit, jpeg, numbered_form, pit_b, PitForm, send }
 import ./support/people { log_in, new_member }
 import ./support/replies { clashes_with, listed_ids, path_of, summary }
 
@@ -19,6 +19,19 @@ test "a form that's sent again gets the stored pit, and only another pit is stor
     expect send(ann, PitForm { ..form, tests: ["CT3@35"] }).status() == 201
     expect send(ann, PitForm { ..form, latitude: "46.84" }).status() == 201
     expect clashes_with(send(ann, PitForm { ..form, photos: [jpeg("other wall")] }), first)
+  })
+}
+
+test "a repeat may spell its tests another way, but not reorder them or change its file"
+    with scenarios {
+  with_server(() => {
+    (ann, form) = (new_member("ann"), PitForm { ..hoar_pit, tests: ["ECTP14@35", "CTN"] })
+    first = send(ann, form)
+    again = send(ann, PitForm { ..form, tests: ["ectp14 @ 35.0", "ctn"] })
+    expect first.status() == 201 and again.status() == 200 and again.body == first.body
+
+    expect send(ann, PitForm { ..form, tests: ["CTN", "ECTP14@35"] }).status() == 201
+    expect send(ann, PitForm { ..form, profile: "{hoar}\n" }).status() == 201
   })
 }
 

@@ -105,6 +105,15 @@ test "logging out ends that session for good, and no other" with scenarios {
   })
 }
 
+test "a member's 21st login ends their first session, and no other" with scenarios {
+  with_server(() => {
+    first = new_member("bo")
+    others = List.filled_by(20, _ => log_in("bo"))
+    expect first.get("/pits").status() == 401
+    for other in others { expect other.get("/pits").status() == 200 }
+  })
+}
+
 type Ending = logout | new_password | disabled
 
 fn end_session(ann: TestClient, ending: Ending) {

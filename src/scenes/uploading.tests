@@ -2,7 +2,7 @@
 import server/scenarios { anonymous, kill, power_loss, start, stored_rows }
 import /src/main { with_server }
 import /src/samples { profile_text }
-import ./support/forms { hoar, jpeg, PitForm, png, send, send_parts }
+import ./support/forms { hoar, hoar_pit, jpeg, PitForm, png, send, send_parts, webp }
 import ./support/people { log_in, new_member }
 import ./support/replies { path_of, refuses }
 
@@ -65,6 +65,28 @@ test "a pit's files come back as they were sent, after a power failure" with sce
   })
 }
 
+test "a form at its limits is stored, and another member gets its files with their types"
+    with scenarios {
+  with_server(() => {
+    (ann, bo) = (new_member("ann"), new_member("bo"))
+    added = send(ann, PitForm {
+      ..hoar_pit,
+      site: "é".repeat(120),
+      latitude: "-90",
+      longitude: "180",
+      photos: [webp("wall")],
+    })
+
+    expect added.status() == 201
+    expect bo.get(added.text_at("photos.0")).header("content-type") == "image/webp"
+
+    (file, name) = (bo.get(added.text_at("profile_file")), "pit-{added.text_at("id")}.csv")
+    expect file.header("content-type") == "text/csv"
+    expect file.header("content-disposition")
+      == "attachment; filename=\"{name}\"; filename*=UTF-8''{name}"
+  })
+}
+
 // ## Its failure layer
 
 test "a pit with no sign of weakness is stored with no failure layer" with scenarios {
@@ -115,6 +137,27 @@ test "a profile file that can't be read is rejected with its line" with scenario
       send(log_in("office"), PitForm { profile: profile_text("0,20,F,PP,1 20,120,hard,RG,1") })
     expect reply.status() == 422 and reply.text_at("error") == "bad_profile_file"
     expect reply.text_at("message").starts_with("profile, line 3: hardness must be")
+  })
+}
+
+test "a file that loses its last row has a gap, but one that's cut in its last cell is accepted"
+    with scenarios {
+  with_server(() => {
+    (ann, form) = (new_member("ann"), PitForm { ..hoar_pit, tests: [] })
+    file =
+      profile_text("0,40,1F,RG,0.3 40,60,4F,FC,0.6 60,100,1F,RG,1 100,120,4F,FC,1.5").trim_end()
+    for (lost_bytes, depths, total) in [
+      (0, `"top_cm":100.0,"bottom_cm":120.0`, 5),
+      (2, `"top_cm":40.0,"bottom_cm":60.0`, 4),
+    ] {
+      added = send(ann, PitForm { ..form, profile: file.first_bytes(file.size - lost_bytes) })
+      expect added.status() == 201 and added.json_at("failure_layer").contains(depths)
+      expect added.int_at("failure_layer.score.total") == total
+    }
+
+    refusal = send(ann, PitForm { ..form, profile: file.cut_last('\n').0 })
+    expect refusal.status() == 422
+    expect refusal.json_at("faults") == `[{"kind":"gap","from_cm":100.0,"to_cm":120.0}]`
   })
 }
 
@@ -196,5 +239,16 @@ test "a bad field is refused by its name" with scenarios {
     for (field, form) in cases { expect refuses(send(office, form), 400, field) }
 
     expect stored_rows("pits").is_empty()
+  })
+}
+
+test "a bad aspect is refused before bad layers, and those before a bad photo" with scenarios {
+  with_server(() => {
+    (ann, form) = (new_member("ann"), PitForm { ..hoar_pit, photos: [copy "not a picture".bytes] })
+    expect refuses(send(ann, PitForm { ..form, aspect: "NNE", depth_cm: "130" }), 400, "aspect")
+
+    too_deep = send(ann, PitForm { ..form, aspect: none, depth_cm: "130" })
+    expect too_deep.status() == 422 and too_deep.text_at("error") == "bad_layers"
+    expect refuses(send(ann, PitForm { ..form, aspect: none }), 400, "photo")
   })
 }

@@ -44,6 +44,7 @@ pub fn send(client: TestClient, form: PitForm = PitForm {}) -> Reply {
 
 pub fn jpeg(name: Str) -> List<u8> { concat([[0xff, 0xd8, 0xff], name]) }
 pub fn png(name: Str) -> List<u8> { concat([[0x89], "PNG\r\n\u{1a}\n", name]) }
+pub fn webp(name: Str) -> List<u8> { concat(["RIFF1234WEBP", name]) }
 
 // ## Samples
 
