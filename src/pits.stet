@@ -67,9 +67,18 @@ data Stored { id: Text, pit: Pit, outcome: Outcome }
 type Outcome = added | repeat | twin
 
 // An observer whose signal dropped can't tell whether their pit arrived, and sends it again.
+// same_pit.stet says what repeats and twins are.
 fn store_once(edit state: State, edit tx: Tx, pit: Pit) -> Stored {
-  // The harm: a pit is taken for a repeat or a twin of a different one, and is lost.
+  // The harms: a pit is taken for a repeat or a twin of a different one, and is lost.
   claim state.pits.row(result.id) == result.pit and are_twins(pit, result.pit)
+
+  // Or it's sent again with other photos or terrain, and that changes what's stored.
+  claim every id: Text {
+    if (old state).pits.row(id) is some(earlier) and are_twins(earlier, pit) {
+      identical(state, old state)
+    }
+  }
+
   claim if result.outcome is :twin {
     every id: Text {
       if state.pits.row(id) is some(other) { not is_repeat(pit, other) }
@@ -80,13 +89,6 @@ fn store_once(edit state: State, edit tx: Tx, pit: Pit) -> Stored {
 
   claim (result.outcome is :added) == not (old state).pits.has(result.id)
   claim keeps_every_pit(old state, state)
-
-  // Or it's sent again with other photos or terrain, and that changes what's stored.
-  claim every id: Text {
-    if (old state).pits.row(id) is some(earlier) and are_twins(earlier, pit) {
-      identical(state, old state)
-    }
-  }
 
   if state.find_repeat(pit) is some((id, earlier)) {
     return Stored { id, pit: earlier, outcome: :repeat }

@@ -1,14 +1,14 @@
-// Is this the same pit?
+// Tells whether an upload is a pit that's already stored. Two pits can be alike in three ways, each
+// narrower than the one before:
+//
+// - Twins are one pit in the snow. The same member sent both, and they differ at most in their
+//   photos, their elevation and their aspect. The store refuses a second twin.
+// - A repeat is a twin with the same photos, whose elevation and aspect are each as they were first
+//   sent, or as they've been filled in since. It's answered with the stored pit.
+// - The same upload is a repeat whose elevation and aspect are both as they were first sent.
+//
+// The time of arrival and the place where a file is kept play no part in any of them.
 part of state
-
-// Whether these came from the same form, sent by the same member.
-fn Pit.is_same_upload(self, other: Pit) -> Bool {
-  claim result == are_one_upload(self, other)
-
-  @is_twin_of(other)
-    and @sent_visit() == other.sent_visit()
-    and @photos.map(it => it.file.sha256) == other.photos.map(it => it.file.sha256)
-}
 
 fn Pit.is_twin_of(self, other: Pit) -> Bool {
   claim result == are_twins(self, other)
@@ -20,7 +20,17 @@ fn Pit.is_twin_of(self, other: Pit) -> Bool {
     and @profile_file.sha256 == other.profile_file.sha256
 }
 
+fn Pit.is_same_upload_as(self, other: Pit) -> Bool {
+  claim result == are_same_upload(self, other)
+
+  @is_twin_of(other)
+    and @sent_visit() == other.sent_visit()
+    and @photos.map(it => it.file.sha256) == other.photos.map(it => it.file.sha256)
+}
+
 fn Visit.without_terrain(self) -> Visit { Visit { ..self, elevation: none, aspect: none } }
+
+// ## The searches
 
 // Returns the id and the row of a stored pit that this new one repeats, if there is one.
 pub fn State.find_repeat(self, pit: Pit) -> (Text, Pit)? {
@@ -45,16 +55,20 @@ fn State.find_upload(self, pit: Pit, filled_in: FilledIn) -> (Text, Pit)? {
     @pits.row(id) == found and is_repeat(pit, found)
   } else {
     every id: Text {
-      if @pits.row(id) is some(other) and are_one_upload(other, Pit { ..pit, filled_in }) {
+      if @pits.row(id) is some(other) and are_same_upload(other, Pit { ..pit, filled_in }) {
         not other.report.visit.has_terrain_of(pit.report.visit)
       }
     }
   }
 
-  wanted = Pit { ..pit, filled_in }
-  for row in @pits.all_with_key(it => it.upload, wanted.upload_key()) {
+  // A stored pit is indexed as it was sent. Marking this one's values as filled in leaves them out
+  // of its `sent_visit`, so it gets the key of an upload that lacked them. `has_terrain_of` then
+  // checks that the stored pit has since been given those very values.
+  first_sent = Pit { ..pit, filled_in }
+  for row in @pits.all_with_key(it => it.upload, first_sent.upload_key()) {
     stored = row.value()
-    if stored.is_same_upload(wanted) and stored.report.visit.has_terrain_of(pit.report.visit) {
+    if stored.is_same_upload_as(first_sent)
+        and stored.report.visit.has_terrain_of(pit.report.visit) {
       return (row.key(), stored)
     }
   }
@@ -105,10 +119,8 @@ fn Pit.twin_key(self) -> [u8; 32] {
   }))
 }
 
-// ## The same relations, for claims
+// ## The three ways of being alike, for claims
 
-// They're one pit in the snow: the same member sent both, and they differ at most in their photos,
-// their elevation and their aspect.
 pub spec fn are_twins(a: Pit, b: Pit) -> Bool {
   visit = a.report.visit
   a.observer_id == b.observer_id
@@ -118,22 +130,20 @@ pub spec fn are_twins(a: Pit, b: Pit) -> Bool {
     and a.profile_file.sha256 == b.profile_file.sha256
 }
 
-// The same member sent the same fields and files, in the same order. The time of arrival, the place
-// where a file is kept and what was filled in later play no part.
-spec fn are_one_upload(a: Pit, b: Pit) -> Bool {
-  match_but_for_terrain(a, b) and a.sent_visit() == b.sent_visit()
-}
-
-// It's the same upload, except that it may give a value that has since been filled in.
 pub spec fn is_repeat(pit: Pit, stored: Pit) -> Bool {
   (given, sent, now) = (pit.report.visit, stored.sent_visit(), stored.report.visit)
-  match_but_for_terrain(pit, stored)
+  are_twins(pit, stored)
+    and have_same_photos(pit, stored)
     and (given.elevation == sent.elevation or given.elevation == now.elevation)
     and (given.aspect == sent.aspect or given.aspect == now.aspect)
 }
 
-spec fn match_but_for_terrain(a: Pit, b: Pit) -> Bool {
-  are_twins(a, b)
-    and a.photos.size == b.photos.size
+spec fn are_same_upload(a: Pit, b: Pit) -> Bool {
+  are_twins(a, b) and have_same_photos(a, b) and a.sent_visit() == b.sent_visit()
+}
+
+// They're in the same order too.
+spec fn have_same_photos(a: Pit, b: Pit) -> Bool {
+  a.photos.size == b.photos.size
     and every at in 0..a.photos.size { a.photos[at].file.sha256 == b.photos[at].file.sha256 }
 }

@@ -121,7 +121,7 @@ fn Pit.only_adds_to(self, earlier: Pit) -> Bool {
       and (if was.aspect is some(aspect) { now.aspect == aspect })
       and now == Visit { ..was, elevation: now.elevation, aspect: now.aspect }
       and @received_at == earlier.received_at
-      and are_one_upload(self, earlier)
+      and are_same_upload(self, earlier)
   }
 
   @report.visit.has_terrain_of(earlier.report.visit) and @as_sent() == earlier.as_sent()
