@@ -96,27 +96,28 @@ pub fn State.find_twin(self, pit: Pit, own_id: Text? = none) -> (Text, Pit)? {
 
 // ## The keys of the indexes that those searches use
 
-// All that a member chooses about an upload. `files` are the hashes of the profile file, which
-// stands for the layers and the depth, and then of the photos.
-data Sent is Bytes { observer_id: Text, visit: Visit, tests: List<TestResult>, files: List<Text> }
-
 // Only pits that are the same upload share this. Otherwise a member could store thousands under one
 // key, and every write would wait while an upload was compared with each of them.
-fn Pit.upload_key(self) -> [u8; 32] {
-  files = [@profile_file.sha256] + @photos.map(it => it.file.sha256)
-  sent = Sent { observer_id: @observer_id, visit: @sent_visit(), tests: @report.tests, files }
-  sha256.sha256(bytes.encode(sent))
-}
+fn Pit.upload_key(self) -> [u8; 32] { @key_with(@sent_visit(), @photos) }
 
 // Only twins share this. Older data may have any number of them, so it can't replace `upload_key`.
-fn Pit.twin_key(self) -> [u8; 32] {
-  (visit, files) = (@report.visit.without_terrain(), [@profile_file.sha256])
-  sha256.sha256(bytes.encode(Sent {
-    observer_id: @observer_id,
-    visit,
-    tests: @report.tests,
-    files,
-  }))
+fn Pit.twin_key(self) -> [u8; 32] { @key_with(@report.visit.without_terrain(), []) }
+
+// Hashes this visit and these photos, with the rest of what the member chose about the upload.
+fn Pit.key_with(self, take visit: Visit, photos: [Photo]) -> [u8; 32] {
+  var files: List<Text> = [@profile_file.sha256]
+  for photo in photos { files.push(photo.file.sha256) }
+  parts = KeyParts { observer_id: @observer_id, visit, tests: @report.tests, files }
+  sha256.sha256(bytes.encode(parts))
+}
+
+// `files` are the hashes of the profile file, which stands for the layers and the depth, and then
+// of any photos.
+data KeyParts is Bytes {
+  observer_id: Text,
+  visit: Visit,
+  tests: List<TestResult>,
+  files: List<Text>,
 }
 
 // ## The three ways of being alike, for claims
