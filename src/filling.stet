@@ -3,9 +3,9 @@ import error
 import json { Json }
 import unicode
 import server/saved_state { Tx }
+import ./refusals { bad_field }
 import ./state { office_role, Pit, State }
-import ./terrain { Aspect, Elevation }
-import ./upload { aspect_need, bad_field }
+import ./terrain { Aspect, aspect_need, Elevation }
 
 pub data Body is Json { elevation_m: Elevation? = none, aspect: Text? = none }
 

@@ -12,6 +12,7 @@ import ./filter { Filter }
 import ./profile { BadProfile }
 import ./profile_file { BadFile }
 import ./query { Query }
+import ./refusals { bad_field }
 import ./state { are_twins, database, is_repeat, Photo, Pit, State }
 import ./tally { Bands, counts_the_matches, Tally }
 import ./upload { Upload }
@@ -160,7 +161,7 @@ fn list_matches(request: Request, filter: Filter, wanted: Wanted) -> views.Listi
 // Returns the id of the previous page's last pit, or none for the first page.
 fn read_cursor(from: Str) -> Text? {
   if from.is_empty() { return none }
-  cursor.id_in(from) else fail upload.bad_field("from", "must be empty, or a page's whole `next`")
+  cursor.id_in(from) else fail bad_field("from", "must be empty, or a page's whole `next`")
 }
 
 fn summarize(_: SignedIn<Text>, request: Request) -> views.TallyView {
@@ -171,7 +172,7 @@ fn summarize(_: SignedIn<Text>, request: Request) -> views.TallyView {
   }
 
   (filter, bands) = Query(request.target()).filter_and_bands()
-  if filter.since is none { fail upload.bad_field("since", "is needed") }
+  if filter.since is none { fail bad_field("since", "is needed") }
   views.tally_view(count_matches(request, filter, bands))
 }
 

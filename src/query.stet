@@ -5,11 +5,11 @@ import time
 import unicode
 import url
 import ./filter { Area, Filter }
+import ./refusals { bad_field }
 import ./snow { GrainType }
 import ./state { Degrees, Latitude, Longitude }
 import ./tally { Bands, Boundary }
 import ./terrain
-import ./upload { bad_field }
 
 const default_bands: Bands = [2_000, 2_500]
 
@@ -26,7 +26,7 @@ pub table Field   | label: Str                   | hint: Str {
 
 table need(field: Field) -> Literal {
   :since or :before                    => "must be like 2027-01-06 or 2027-01-06T10:30:00+01:00"
-  :min_elevation_m or :max_elevation_m => "must be a whole number from 0 to 9000"
+  :min_elevation_m or :max_elevation_m => terrain.elevation_need
   :aspect                              => "must be one or more of N, NE, E, SE, S, SW, W, NW and flat, with commas between"
   :grain_type                          => "must be one or more of PP, MM, DF, RG, FC, DH, SH, MF and IF, with commas between"
   :area                                => "must be south,west,north,east in degrees, to at most 6 places"

@@ -3,6 +3,9 @@
 // In meters above sea level.
 pub type Elevation = Int where 0 <= it <= 9_000
 
+// What someone is told whose elevation can't be read.
+pub const elevation_need: Literal = "must be a whole number from 0 to 9000"
+
 pub fn parse_elevation(text: Str) -> Elevation? { Elevation.of(try Int.of(try text.to_u64())) }
 
 // The way that a slope faces. A summary lists them in this order.
@@ -17,6 +20,9 @@ pub table Aspect | code: Str {
   northwest      | "NW"
   flat           | "flat"
 }
+
+// What someone is told whose aspect can't be read.
+pub const aspect_need: Literal = "must be N, NE, E, SE, S, SW, W, NW or flat"
 
 pub fn parse_aspect(text: Str) -> Aspect? {
   Aspect.all.first_where(aspect => text.equals_no_case_ascii(aspect.code))

@@ -1,15 +1,15 @@
 // Reads the form that an observer uploads.
-import error
 import multipart { Fields, Form }
 import time
 import unicode
 import ./photo
 import ./profile { PitDepth, Profile }
 import ./profile_file
+import ./refusals { bad_field }
 import ./snow
 import ./stability { TestResult }
 import ./state { Degrees, Latitude, Longitude, Report, SiteName, Visit }
-import ./terrain
+import ./terrain { aspect_need, elevation_need }
 
 // A wrong time zone can put an honest observer's time this far ahead of the server's.
 const clock_slack = 24h
@@ -23,8 +23,6 @@ const text_fields = [
 ]
 
 const file_fields = ["profile", "photo"]
-
-pub const aspect_need: Literal = "must be N, NE, E, SE, S, SW, W, NW or flat"
 
 // It borrows its files from the form.
 pub data Upload { report: Report, profile_file: [u8], photos: List<SentPhoto> }
@@ -141,13 +139,8 @@ fn read_visit(fields: Fields, now: Moment) -> Visit {
 
   if observed_at > now + clock_slack { fail bad_field("observed_at", "is in the future") }
 
-  elevation = read_optional(
-    fields,
-    "elevation_m",
-    "must be a whole number from 0 to 9000",
-    text => { terrain.parse_elevation(text) },
-  )
-
+  elevation =
+    read_optional(fields, "elevation_m", elevation_need, text => terrain.parse_elevation(text))
   aspect = read_optional(fields, "aspect", aspect_need, text => terrain.parse_aspect(text))
 
   Visit { site, latitude, longitude, observed_at, elevation, aspect }
@@ -163,8 +156,4 @@ fn read_field<T: Owned>(fields: Fields, name: Str, need: Literal, parse: fn(Str)
 fn read_optional<T: Owned>(fields: Fields, name: Str, need: Literal, parse: fn(Str) -> T?) -> T? {
   if unicode.trim(try fields.get(name)).is_empty() { return none }
   read_field(fields, name, need, parse)
-}
-
-pub fn bad_field(name: Str, take reason: error.Sentence) -> error.Error {
-  error.with_field(error.bad_request(reason, code: "bad_field"), name)
 }
