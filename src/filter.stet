@@ -1,8 +1,9 @@
 // Which pits a forecaster wants to see.
+import ./coordinates { Latitude, Longitude }
 import ./failure_layer
 import ./snow { GrainType }
 import ./stability
-import ./state { Latitude, Longitude, Report, State }
+import ./state { Report, State }
 import ./terrain { Aspect, Elevation }
 
 pub data Area { south: Latitude, west: Longitude, north: Latitude, east: Longitude }

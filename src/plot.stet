@@ -1,7 +1,7 @@
 // Draws markers on a grid of latitude and longitude, scaled to fit them all. It has no terrain,
 // since that would have to come from another site.
 import markup
-import ./state { Degrees, Latitude, Longitude }
+import ./coordinates { Degrees, Latitude, Longitude }
 
 const width = 900.0
 const height = 480.0

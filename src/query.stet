@@ -4,10 +4,10 @@ import error
 import time
 import unicode
 import url
+import ./coordinates { Degrees, Latitude, Longitude }
 import ./filter { Area, Filter }
 import ./refusals { bad_field }
 import ./snow { GrainType }
-import ./state { Degrees, Latitude, Longitude }
 import ./tally { Bands, Boundary }
 import ./terrain
 

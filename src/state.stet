@@ -6,6 +6,7 @@ import sha256
 import server/attachments
 import server/saved_state { Tx }
 import server/store
+import ./coordinates { Latitude, Longitude }
 import ./photo
 import ./profile { PitDepth, Profile }
 import ./stability { TestResult }
@@ -15,10 +16,6 @@ import ./terrain { Aspect, Elevation }
 pub const office_role = 1
 
 pub type SiteName = Text where 1 <= it.char_count() <= 120
-
-pub type Degrees = Decimal(6)
-pub type Latitude = Degrees where -90 <= it <= 90
-pub type Longitude = Degrees where -180 <= it <= 180
 
 // Where and when a pit was dug.
 pub data Visit {

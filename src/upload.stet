@@ -2,13 +2,14 @@
 import multipart { Fields, Form }
 import time
 import unicode
+import ./coordinates { Degrees, Latitude, Longitude }
 import ./photo
 import ./profile { PitDepth, Profile }
 import ./profile_file
 import ./refusals { bad_field }
 import ./snow
 import ./stability { TestResult }
-import ./state { Degrees, Latitude, Longitude, Report, SiteName, Visit }
+import ./state { Report, SiteName, Visit }
 import ./terrain { aspect_need, elevation_need }
 
 // A wrong time zone can put an honest observer's time this far ahead of the server's.

@@ -3,6 +3,7 @@
 import format { Flat }
 import json { Json }
 import server/members { Members }
+import ./coordinates { Latitude, Longitude }
 import ./cursor
 import ./failure_layer { Finding }
 import ./filter { Filter, is_match }
@@ -10,7 +11,7 @@ import ./profile { BadProfile, FaultKind }
 import ./profile_file { BadFile }
 import ./snow { Depth, GrainSize, Layer }
 import ./stability
-import ./state { Latitude, Longitude, Pit, State }
+import ./state { Pit, State }
 import ./tally { Bands, Counts, counts_the_matches, has_broken, Tally }
 import ./terrain { Elevation }
 
