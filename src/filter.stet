@@ -83,16 +83,12 @@ pub fn Filter.matches(self, report: Report) -> Bool {
   if @area is some(area) and not area.has(visit.latitude, visit.longitude) { return false }
 
   // This comes last, since choosing the layer takes the longest.
-  @grain_types.is_empty() or @grain_types.has(failing_grains(report) else return false)
+  @grain_types.is_empty()
+    or @grain_types.has(report.failure_layer()?.layer.grain_type else return false)
 }
 
 fn Area.has(self, latitude: Latitude, longitude: Longitude) -> Bool {
   @south <= latitude <= @north and @west <= longitude <= @east
-}
-
-// The grain type of the pit's failure layer, if it has one.
-pub fn failing_grains(report: Report) -> GrainType? {
-  failure_layer.find(report.profile, stability.fractures_of(report.tests))?.layer.grain_type
 }
 
 // They're matches, in order, and none is left out while there's room, or for one dug before it.

@@ -5,8 +5,8 @@ import ./filter { Filter }
 import ./grid
 import ./plot { Marker }
 import ./query { Field, Query }
-import ./state { Pit }
-import ./tally { Bands, has_broken }
+import ./state { has_broken, Pit }
+import ./tally { Bands }
 import ./views { FindingView, LastDug, Overview, shows_pit, Summary }
 
 // The colors say which signs a layer has. They aren't a rating of the danger.

@@ -7,6 +7,7 @@ import server/attachments
 import server/saved_state { Tx }
 import server/store
 import ./coordinates { Latitude, Longitude }
+import ./failure_layer { Finding }
 import ./photo
 import ./profile { PitDepth, Profile }
 import ./stability { TestResult }
@@ -52,6 +53,18 @@ pub fn Report.new(
   proved require break_within(profile.depth, tests)
 
   Report { visit, profile, tests }
+}
+
+// Returns none if no layer shows any sign of weakness.
+pub fn Report.failure_layer(self) -> Finding? {
+  failure_layer.find(@profile, stability.fractures_of(@tests))
+}
+
+// Whether any test broke the snow.
+pub fn Report.broke(self) -> Bool { @tests.any(test => test is :broke(_)) }
+
+pub spec fn has_broken(report: Report) -> Bool {
+  any test in report.tests { test is :broke(_) }
 }
 
 pub spec fn break_within(depth: PitDepth, tests: [TestResult]) -> Bool {

@@ -2,9 +2,9 @@
 part tally_proofs
 
 import ./failure_layer
-import ./filter { failing_grains, Filter, is_match, is_stored_match }
+import ./filter { Filter, is_match, is_stored_match }
 import ./stability
-import ./state { Report, State }
+import ./state { has_broken, Report, State }
 import ./terrain { Aspect, Elevation }
 
 pub type Boundary = Elevation where it >= 1
@@ -113,8 +113,8 @@ fn signs_of(report: Report) -> Signs {
   Signs {
     elevation: report.visit.elevation,
     aspect: report.visit.aspect,
-    is_persistent: failing_grains(report) is some(grains) and grains.is_persistent,
-    broke: report.tests.any(test => test is :broke(_)),
+    is_persistent: report.failure_layer() is some(found) and found.layer.grain_type.is_persistent,
+    broke: report.broke(),
     propagated: report.tests.any(test => {
       test is :broke(fracture) and fracture.trigger is :propagating_column(_)
     }),
@@ -212,10 +212,6 @@ spec fn is_in_one_cell(elevation: Elevation, aspect: Aspect, cells: [Cell]) -> B
 spec fn fails_on_persistent_grains(report: Report) -> Bool {
   failure_layer.find(report.profile, stability.fractures_of(report.tests)) is some(found)
     and found.layer.grain_type is :faceted | :depth_hoar | :surface_hoar
-}
-
-pub spec fn has_broken(report: Report) -> Bool {
-  any test in report.tests { test is :broke(_) }
 }
 
 spec fn has_propagated(report: Report) -> Bool {

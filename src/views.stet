@@ -11,8 +11,8 @@ import ./profile { BadProfile, FaultKind }
 import ./profile_file { BadFile }
 import ./snow { Depth, GrainSize, Layer }
 import ./stability
-import ./state { Pit, State }
-import ./tally { Bands, Counts, counts_the_matches, has_broken, Tally }
+import ./state { has_broken, Pit, State }
+import ./tally { Bands, Counts, counts_the_matches, Tally }
 import ./terrain { Elevation }
 
 pub data LayerView {
@@ -146,7 +146,6 @@ fn summary(id: Str, pit: Pit, people: Members) -> Summary {
 
   (report, visit) = (pit.report, pit.report.visit)
   observer = people.get(pit.observer_id) else panic("a member is never removed")
-  finding = failure_layer.find(report.profile, stability.fractures_of(report.tests))
   Summary {
     id,
     site: visit.site,
@@ -158,11 +157,11 @@ fn summary(id: Str, pit: Pit, people: Members) -> Summary {
     received_at: pit.received_at,
     observer: observer.name,
     depth_cm: report.profile.depth,
-    failure_layer: finding.map(found => finding_view(found)),
+    failure_layer: report.failure_layer().map(found => finding_view(found)),
     tests: report.tests.map(test => test.code()),
     profile_file: "/pits/{id}/profile",
     photos: List.filled_by(pit.photos.size, at => "/pits/{id}/photos/{at + 1}"),
-    broke: report.tests.any(test => test is :broke(_)),
+    broke: report.broke(),
   }
 }
 
