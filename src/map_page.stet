@@ -7,7 +7,7 @@ import ./plot { Marker }
 import ./query { Field, Query }
 import ./state { has_broken, Pit }
 import ./tally { Bands }
-import ./views { FindingView, LastDug, Overview, shows_pit, Summary }
+import ./views { FindingView, LastDug, Overview, PitView, shows_pit }
 
 // The colors say which signs a layer has. They aren't a rating of the danger.
 table Category | color: Str | meaning: Str {
@@ -17,13 +17,13 @@ table Category | color: Str | meaning: Str {
   no_sign      | "#55697b"  | "No layer stands out"
 }
 
-fn category_of(pit: Summary) -> Category {
+fn category_of(pit: PitView) -> Category {
   found = pit.failure_layer else return :no_sign
   if found.score.tests > 0 { :fractured } else if pit.broke { :elsewhere } else { :structural }
 }
 
 // The harm: a forecaster who scans the map takes a pit that broke for one that held.
-pub proof fn broken_pits_stand_out(broken: Pit, as_broken: Summary, held: Pit, as_held: Summary) {
+pub proof fn broken_pits_stand_out(broken: Pit, as_broken: PitView, held: Pit, as_held: PitView) {
   require has_broken(broken.report) and shows_pit(as_broken, broken)
   require not has_broken(held.report) and shows_pit(as_held, held)
   claim category_of(as_broken).color != category_of(as_held).color
@@ -121,7 +121,7 @@ fn caption(shown: LastDug, filter: Filter) -> Text {
   "{parts.join(" ")} {extent}, {order}"
 }
 
-fn marker(number: Int, pit: Summary) -> Marker {
+fn marker(number: Int, pit: PitView) -> Marker {
   title = "{pit.site}: {describe(pit.failure_layer)}"
   Marker {
     latitude: pit.latitude,
@@ -132,7 +132,7 @@ fn marker(number: Int, pit: Summary) -> Marker {
   }
 }
 
-fn row(number: Int, pit: Summary) -> Html {
+fn row(number: Int, pit: PitView) -> Html {
   var links: List<Html> = ["<a href='{pit.profile_file}'>profile</a>"]
   for at, path in pit.photos { links.push(" <a href='{path}'>photo {at + 1}</a>") }
   elevation = pit.elevation_m.map(meters => "{meters} m") else ""

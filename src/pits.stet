@@ -198,7 +198,7 @@ pub fn overview(request: Request, filter: Filter, bands: Bands, limit: Size) -> 
 
 fn show_pit(_: SignedIn<Text>, id: Str) -> views.Details {
   claim if succeeds {
-    last find_pit(id) returned pit and views.shows_pit(result.summary.value, pit)
+    last find_pit(id) returned pit and views.shows_pit(result.pit.value, pit)
   }
 
   views.details(id, find_pit(id), database.members())

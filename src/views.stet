@@ -32,7 +32,7 @@ pub data FindingView { number: Int, layer: Flat<LayerView>, score: ScoreView }
 
 // `profile_file` and `photos` are the paths to fetch them from. `broke` says whether any test broke
 // the snow, and is only for the page.
-pub data Summary {
+pub data PitView {
   id: Text,
   site: Text,
   latitude: Latitude,
@@ -50,22 +50,22 @@ pub data Summary {
   broke: Bool = false,
 }
 
-pub Summary is Json {
+pub PitView is Json {
   writes_null = true
   skip broke
 }
 
 // `next` is the cursor for the following page.
-pub data Listing { pits: List<Summary>, next: Text? }
+pub data Listing { pits: List<PitView>, next: Text? }
 pub Listing is Json { writes_null = true }
 
 // What the map shows. `is_all` is false if some matches were left out.
-pub data LastDug { pits: List<Summary>, is_all: Bool }
+pub data LastDug { pits: List<PitView>, is_all: Bool }
 
 // All that the map's page shows. It has a summary if the filter has `since`.
 pub data Overview { map: LastDug, tally: Tally? }
 
-pub data Details { summary: Flat<Summary>, layers: List<LayerView> }
+pub data Details { pit: Flat<PitView>, layers: List<LayerView> }
 
 pub Details is Json
 
@@ -85,7 +85,7 @@ pub fn listing(
   })
 
   next = if page.next is none { none } else { page.items.last().map(id => cursor.after(id)) }
-  Listing { pits: summaries(state, people, page.items), next }
+  Listing { pits: pit_views(state, people, page.items), next }
 }
 
 pub fn overview(
@@ -107,23 +107,23 @@ fn last_dug(state: State, people: Members, filter: Filter, limit: Size) -> LastD
   claim shows_last_dug(result.pits, state, filter, limit)
 
   ids = filter.last_dug(state, limit + 1)  // The extra one tells whether any are left out.
-  LastDug { pits: summaries(state, people, ids.first_items(limit)), is_all: ids.size <= limit }
+  LastDug { pits: pit_views(state, people, ids.first_items(limit)), is_all: ids.size <= limit }
 }
 
-fn summaries(state: State, people: Members, ids: [Text]) -> List<Summary> {
+fn pit_views(state: State, people: Members, ids: [Text]) -> List<PitView> {
   claim shows_stored_pits(result, state)
   claim result.size == ids.size and every at, id in ids { result[at].id == id }
 
-  var pits = List<Summary>()
+  var pits = List<PitView>()
   for id in ids {
     pit = state.pits.get(id) else panic("the ids are those of stored pits")
-    pits.push(summary(id, pit, people))
+    pits.push(pit_view(id, pit, people))
   }
 
   pits
 }
 
-fn summary(id: Str, pit: Pit, people: Members) -> Summary {
+fn pit_view(id: Str, pit: Pit, people: Members) -> PitView {
   claim result.id == id and shows_pit(result, pit)
 
   // The harm: a test broke the snow, and the reply says that the pit has no failure layer.
@@ -146,7 +146,7 @@ fn summary(id: Str, pit: Pit, people: Members) -> Summary {
 
   (report, visit) = (pit.report, pit.report.visit)
   observer = people.get(pit.observer_id) else panic("a member is never removed")
-  Summary {
+  PitView {
     id,
     site: visit.site,
     latitude: visit.latitude,
@@ -166,18 +166,18 @@ fn summary(id: Str, pit: Pit, people: Members) -> Summary {
 }
 
 pub fn details(id: Str, pit: Pit, people: Members) -> Details {
-  claim result.summary.value.id == id and shows_pit(result.summary.value, pit)
+  claim result.pit.value.id == id and shows_pit(result.pit.value, pit)
   claim result.layers.size == pit.report.profile.layers.size
     and every at, layer in pit.report.profile.layers { shows_layer(result.layers[at], layer) }
 
   // SPEC.md's first rule, as a client can check it from the reply alone.
-  claim if result.summary.value.failure_layer is some(shown) {
+  claim if result.pit.value.failure_layer is some(shown) {
     result.layers.get(shown.number - 1) == shown.layer.value
-      and shown.layer.value.bottom_cm <= result.summary.value.depth_cm
+      and shown.layer.value.bottom_cm <= result.pit.value.depth_cm
   }
 
   Details {
-    summary: Flat(summary(id, pit, people)),
+    pit: Flat(pit_view(id, pit, people)),
     layers: pit.report.profile.layers.map(layer => layer_view(layer)),
   }
 }
@@ -207,14 +207,14 @@ fn layer_view(layer: Layer) -> LayerView {
 }
 
 // This doesn't say which pits are on the page, or in what order.
-pub spec fn shows_stored_pits(pits: [Summary], state: State) -> Bool {
+pub spec fn shows_stored_pits(pits: [PitView], state: State) -> Bool {
   every shown in pits {
     state.pits.row(shown.id) is some(pit) and shows_pit(shown, pit)
   }
 }
 
 // Each is a stored pit that matches the filter.
-pub spec fn shows_matches(pits: [Summary], state: State, filter: Filter) -> Bool {
+pub spec fn shows_matches(pits: [PitView], state: State, filter: Filter) -> Bool {
   shows_stored_pits(pits, state) and every shown in pits {
     state.pits.row(shown.id) is some(pit) and is_match(filter, pit.report)
   }
@@ -247,7 +247,7 @@ pub spec fn shows_tally(shown: TallyView, tally: Tally) -> Bool {
 }
 
 // They're in order, and no match is left out while there's room, or for one dug before it.
-pub spec fn shows_last_dug(pits: [Summary], state: State, filter: Filter, limit: Int) -> Bool {
+pub spec fn shows_last_dug(pits: [PitView], state: State, filter: Filter, limit: Int) -> Bool {
   shows_matches(pits, state, filter)
     and pits.size <= limit
     and (every at in 1..pits.size { pits[at - 1].observed_at >= pits[at].observed_at })
@@ -263,7 +263,7 @@ pub spec fn shows_last_dug(pits: [Summary], state: State, filter: Filter, limit:
 
 // Whether it has the pit's place, time and depth, whether it broke, and the layer that's chosen
 // from all of its fractures.
-pub spec fn shows_pit(shown: Summary, pit: Pit) -> Bool {
+pub spec fn shows_pit(shown: PitView, pit: Pit) -> Bool {
   report = pit.report
   chosen = failure_layer.find(report.profile, stability.fractures_of(report.tests))
   shown.site == report.visit.site
