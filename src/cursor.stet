@@ -1,5 +1,4 @@
-// A place in the list of pits. The store's own cursors won't do, since it takes a damaged one for
-// the first page.
+// A place in the list of pits. Unlike one of the store's own cursors, a damaged one is noticed.
 import codec
 import sha256
 

@@ -8,9 +8,9 @@ import server/updates
 import server/verbs { Verbs }
 import ./filter { Filter }
 import ./map_page
-import ./pits
 import ./query { Query }
-import ./state { database }
+import ./selection { Overview }
+import ./state { database, State }
 import ./tally { Bands }
 
 const pits_on_map = 200
@@ -28,10 +28,10 @@ pub fn add_routes(edit router: http.Router<Text>) {
 }
 
 fn show_map(visitor: IfSignedIn<Text>, request: Request) -> Response {
-  claim if visitor.caller is none { pits.overview never called }
+  claim if visitor.caller is none { read_overview never called }
 
   // Nor are the pits read in any other way, even to count them.
-  claim never uses saved_state.Store except [pits.overview]
+  claim never uses saved_state.Store except [read_overview]
 
   if visitor.caller is none { return page.html(200, map_page.login()) }
 
@@ -50,7 +50,18 @@ fn show_pits(_: SignedIn<Text>, request: Request) -> Response {
 }
 
 fn live_part(request: Request, filter: Filter, bands: Bands) -> Html {
-  map_page.overview(pits.overview(request, filter, bands, pits_on_map), filter, bands)
+  map_page.draw_overview(read_overview(request, filter, bands, pits_on_map), filter, bands)
+}
+
+fn read_overview(request: Request, filter: Filter, bands: Bands, limit: Size) -> Overview {
+  claim if succeeds {
+    last saved_state.Database<State>.state returned state
+      and selection.is_overview(result, state, filter, bands, limit)
+  }
+
+  // The members are read last, so that they include each pit's observer.
+  (state, people) = (database.state(), database.members())
+  request.compute(() => selection.overview(state, people, filter, bands, limit))
 }
 
 fn log_in(_: Anyone<NoLimit>, request: Request) -> Response {

@@ -5,9 +5,10 @@ import ./filter { Filter }
 import ./grid
 import ./plot { Marker }
 import ./query { Field, Query }
+import ./selection { LastDug, Overview }
 import ./state { has_broken, Pit }
 import ./tally { Bands }
-import ./views { FindingView, LastDug, Overview, PitView, shows_pit }
+import ./views { FindingView, PitView, shows_pit }
 
 // The colors say which signs a layer has. They aren't a rating of the danger.
 table Category | color: Str | meaning: Str {
@@ -75,7 +76,7 @@ fn input(query: Query, name: Str, label: Str, hint: Str) -> Html {
     """
 }
 
-pub fn overview(shown: Overview, filter: Filter, bands: Bands) -> Html {
+pub fn draw_overview(shown: Overview, filter: Filter, bands: Bands) -> Html {
   summary: Html = if shown.tally is some(tally) { grid.draw(tally, filter, bands) } else { "" }
   "{summary}{pits(shown.map, filter)}"
 }

@@ -13,6 +13,7 @@ import ./profile { BadProfile }
 import ./profile_file { BadFile }
 import ./query { Query }
 import ./refusals { bad_field }
+import ./selection
 import ./state { are_twins, database, is_repeat, Photo, Pit, State }
 import ./tally { Bands, counts_the_matches, Tally }
 import ./upload { Upload }
@@ -148,14 +149,14 @@ fn list_pits(_: SignedIn<Text>, request: Request, wanted: Wanted) -> views.Listi
 fn list_matches(request: Request, filter: Filter, wanted: Wanted) -> views.Listing {
   claim if succeeds {
     last saved_state.Database<State>.state returned state
-      and views.shows_matches(result.pits, state, filter)
+      and selection.shows_matches(result.pits, state, filter)
   }
 
   last_seen = read_cursor(wanted.from)
 
   // The members are read last, so that they include each pit's observer.
   (state, people) = (database.state(), database.members())
-  request.compute(() => views.listing(state, people, filter, last_seen, wanted.limit))
+  request.compute(() => selection.listing(state, people, filter, last_seen, wanted.limit))
 }
 
 // Returns the id of the previous page's last pit, or none for the first page.
@@ -184,16 +185,6 @@ fn count_matches(request: Request, filter: Filter, bands: Bands) -> Tally {
 
   state = database.state()
   request.compute(() => Tally(state, filter, bands))
-}
-
-pub fn overview(request: Request, filter: Filter, bands: Bands, limit: Size) -> views.Overview {
-  claim if succeeds {
-    last saved_state.Database<State>.state returned state
-      and views.is_overview(result, state, filter, bands, limit)
-  }
-
-  (state, people) = (database.state(), database.members())  // in that order, as in `list_pits`
-  request.compute(() => views.overview(state, people, filter, bands, limit))
 }
 
 fn show_pit(_: SignedIn<Text>, id: Str) -> views.Details {

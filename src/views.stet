@@ -4,16 +4,16 @@ import format { Flat }
 import json { Json }
 import server/members { Members }
 import ./coordinates { Latitude, Longitude }
-import ./cursor
 import ./failure_layer { Finding }
-import ./filter { Filter, is_match }
 import ./profile { BadProfile, FaultKind }
 import ./profile_file { BadFile }
 import ./snow { Depth, GrainSize, Layer }
 import ./stability
-import ./state { has_broken, Pit, State }
-import ./tally { Bands, Counts, counts_the_matches, Tally }
+import ./state { has_broken, Pit }
+import ./tally { Counts, Tally }
 import ./terrain { Elevation }
+
+// ## Pits
 
 pub data LayerView {
   top_cm: Depth,
@@ -59,71 +59,11 @@ pub PitView is Json {
 pub data Listing { pits: List<PitView>, next: Text? }
 pub Listing is Json { writes_null = true }
 
-// What the map shows. `is_all` is false if some matches were left out.
-pub data LastDug { pits: List<PitView>, is_all: Bool }
-
-// All that the map's page shows. It has a summary if the filter has `since`.
-pub data Overview { map: LastDug, tally: Tally? }
-
 pub data Details { pit: Flat<PitView>, layers: List<LayerView> }
 
 pub Details is Json
 
-// The matches that arrived last come first. With `last_seen`, it has only those from before that
-// pit.
-pub fn listing(
-  state: State,
-  people: Members,
-  filter: Filter,
-  last_seen: Text?,
-  limit: Int,
-) -> Listing {
-  claim shows_matches(result.pits, state, filter)
-
-  page = state.pits.all().before(last_seen).reversed().page<Text>("", limit, (id, pit) => {
-    if filter.matches(pit.report) { Text(id) } else { none }
-  })
-
-  next = if page.next is none { none } else { page.items.last().map(id => cursor.after(id)) }
-  Listing { pits: pit_views(state, people, page.items), next }
-}
-
-pub fn overview(
-  state: State,
-  people: Members,
-  filter: Filter,
-  bands: Bands,
-  limit: Size,
-) -> Overview {
-  claim is_overview(result, state, filter, bands, limit)
-
-  Overview {
-    map: last_dug(state, people, filter, limit),
-    tally: filter.since.map(_ => Tally(state, filter, bands)),
-  }
-}
-
-fn last_dug(state: State, people: Members, filter: Filter, limit: Size) -> LastDug {
-  claim shows_last_dug(result.pits, state, filter, limit)
-
-  ids = filter.last_dug(state, limit + 1)  // The extra one tells whether any are left out.
-  LastDug { pits: pit_views(state, people, ids.first_items(limit)), is_all: ids.size <= limit }
-}
-
-fn pit_views(state: State, people: Members, ids: [Text]) -> List<PitView> {
-  claim shows_stored_pits(result, state)
-  claim result.size == ids.size and every at, id in ids { result[at].id == id }
-
-  var pits = List<PitView>()
-  for id in ids {
-    pit = state.pits.get(id) else panic("the ids are those of stored pits")
-    pits.push(pit_view(id, pit, people))
-  }
-
-  pits
-}
-
-fn pit_view(id: Str, pit: Pit, people: Members) -> PitView {
+pub fn pit_view(id: Str, pit: Pit, people: Members) -> PitView {
   claim result.id == id and shows_pit(result, pit)
 
   // The harm: a test broke the snow, and the reply says that the pit has no failure layer.
@@ -206,97 +146,7 @@ fn layer_view(layer: Layer) -> LayerView {
   }
 }
 
-// This doesn't say which pits are on the page, or in what order.
-pub spec fn shows_stored_pits(pits: [PitView], state: State) -> Bool {
-  every shown in pits {
-    state.pits.row(shown.id) is some(pit) and shows_pit(shown, pit)
-  }
-}
-
-// Each is a stored pit that matches the filter.
-pub spec fn shows_matches(pits: [PitView], state: State, filter: Filter) -> Bool {
-  shows_stored_pits(pits, state) and every shown in pits {
-    state.pits.row(shown.id) is some(pit) and is_match(filter, pit.report)
-  }
-}
-
-pub spec fn is_overview(
-  shown: Overview,
-  state: State,
-  filter: Filter,
-  bands: Bands,
-  limit: Int,
-) -> Bool {
-  shows_last_dug(shown.map.pits, state, filter, limit)
-    and if shown.tally is some(tally) {
-      filter.since is not none and counts_the_matches(tally, state, filter, bands)
-    } else {
-      filter.since is none
-    }
-}
-
-pub spec fn shows_tally(shown: TallyView, tally: Tally) -> Bool {
-  shown.unplaced == tally.unplaced
-    and shown.cells.size == tally.cells.size
-    and every at, cell in tally.cells {
-      shown.cells[at].from_m == cell.band.from
-        and shown.cells[at].to_m == cell.band.to
-        and shown.cells[at].aspect == cell.aspect.code
-        and shown.cells[at].counts.value == cell.counts
-    }
-}
-
-// They're in order, and no match is left out while there's room, or for one dug before it.
-pub spec fn shows_last_dug(pits: [PitView], state: State, filter: Filter, limit: Int) -> Bool {
-  shows_matches(pits, state, filter)
-    and pits.size <= limit
-    and (every at in 1..pits.size { pits[at - 1].observed_at >= pits[at].observed_at })
-    and every id: Text {
-      if state.pits.row(id) is some(pit)
-          and is_match(filter, pit.report)
-          and not pits.any(shown => shown.id == id) {
-        pits.size == limit
-          and every shown in pits { shown.observed_at >= pit.report.visit.observed_at }
-      }
-    }
-}
-
-// Whether it has the pit's place, time and depth, whether it broke, and the layer that's chosen
-// from all of its fractures.
-pub spec fn shows_pit(shown: PitView, pit: Pit) -> Bool {
-  report = pit.report
-  chosen = failure_layer.find(report.profile, stability.fractures_of(report.tests))
-  shown.site == report.visit.site
-    and shown.latitude == report.visit.latitude
-    and shown.longitude == report.visit.longitude
-    and shown.elevation_m == report.visit.elevation
-    and shown.aspect == report.visit.aspect?.code
-    and shown.observed_at == report.visit.observed_at
-    and shown.depth_cm == report.profile.depth
-    and shown.broke == has_broken(report)
-    and if chosen is some(found) {
-      shown.failure_layer is some(finding) and shows_finding(finding, found)
-    } else {
-      shown.failure_layer is none
-    }
-}
-
-spec fn shows_finding(shown: FindingView, found: Finding) -> Bool {
-  shown.number == found.at + 1
-    and shows_layer(shown.layer.value, found.layer)
-    and shown.score.hardness == found.score.hardness
-    and shown.score.grains == found.score.grains
-    and shown.score.tests == found.score.tests
-    and shown.score.total == shown.score.hardness + shown.score.grains + shown.score.tests
-}
-
-spec fn shows_layer(shown: LayerView, layer: Layer) -> Bool {
-  shown.top_cm == layer.top
-    and shown.bottom_cm == layer.bottom
-    and shown.hardness == layer.hardness.code()
-    and shown.grain_type == layer.grain_type.code
-    and shown.grain_size_mm == layer.grain_size
-}
+// ## The summary
 
 pub data CellView { from_m: Elevation?, to_m: Elevation?, aspect: Text, counts: Flat<Counts> }
 pub CellView is Json { writes_null = true }
@@ -315,6 +165,8 @@ pub fn tally_view(tally: Tally) -> TallyView {
 
   TallyView { cells, unplaced: tally.unplaced }
 }
+
+// ## Uploads that are turned away
 
 pub data FaultView { kind: FaultKind, from_cm: Depth, to_cm: Depth }
 
@@ -356,4 +208,54 @@ pub fn already_stored(id: Str) -> Rejection {
   message = "this pit is already stored, and differs only in its photos, elevation or aspect. "
     + "Fill it in, or withdraw it and send it again"
   Rejection { error: "already_stored", message, id }
+}
+
+// ## What a view has to say, for claims
+
+// Whether it has the pit's place, time and depth, whether it broke, and the layer that's chosen
+// from all of its fractures.
+pub spec fn shows_pit(shown: PitView, pit: Pit) -> Bool {
+  report = pit.report
+  chosen = failure_layer.find(report.profile, stability.fractures_of(report.tests))
+  shown.site == report.visit.site
+    and shown.latitude == report.visit.latitude
+    and shown.longitude == report.visit.longitude
+    and shown.elevation_m == report.visit.elevation
+    and shown.aspect == report.visit.aspect?.code
+    and shown.observed_at == report.visit.observed_at
+    and shown.depth_cm == report.profile.depth
+    and shown.broke == has_broken(report)
+    and if chosen is some(found) {
+      shown.failure_layer is some(finding) and shows_finding(finding, found)
+    } else {
+      shown.failure_layer is none
+    }
+}
+
+spec fn shows_finding(shown: FindingView, found: Finding) -> Bool {
+  shown.number == found.at + 1
+    and shows_layer(shown.layer.value, found.layer)
+    and shown.score.hardness == found.score.hardness
+    and shown.score.grains == found.score.grains
+    and shown.score.tests == found.score.tests
+    and shown.score.total == shown.score.hardness + shown.score.grains + shown.score.tests
+}
+
+spec fn shows_layer(shown: LayerView, layer: Layer) -> Bool {
+  shown.top_cm == layer.top
+    and shown.bottom_cm == layer.bottom
+    and shown.hardness == layer.hardness.code()
+    and shown.grain_type == layer.grain_type.code
+    and shown.grain_size_mm == layer.grain_size
+}
+
+pub spec fn shows_tally(shown: TallyView, tally: Tally) -> Bool {
+  shown.unplaced == tally.unplaced
+    and shown.cells.size == tally.cells.size
+    and every at, cell in tally.cells {
+      shown.cells[at].from_m == cell.band.from
+        and shown.cells[at].to_m == cell.band.to
+        and shown.cells[at].aspect == cell.aspect.code
+        and shown.cells[at].counts.value == cell.counts
+    }
 }
