@@ -2,14 +2,14 @@
 import markup
 import ./filter { Filter }
 import ./query
-import ./tally { Band, Bands, Cell, Counts, Tally }
+import ./summary { Band, Bands, Cell, Counts, Summary }
 import ./terrain { Aspect }
 
-// `tally` was made with this filter and these bands.
-pub fn draw(tally: Tally, filter: Filter, bands: Bands) -> Html {
+// `summary` was made with this filter and these bands.
+pub fn draw(summary: Summary, filter: Filter, bands: Bands) -> Html {
   var headings = List<Html>(), rows = List<Html>()
   for aspect in Aspect.all { headings.push("<th scope='col'>{aspect.code}</th>") }
-  for cells in tally.cells.chunks(Aspect.all.size) {
+  for cells in summary.cells.chunks(Aspect.all.size) {
     var row = List<Html>()
     for cell in cells { row.push(draw_cell(cell, filter, bands)) }
     rows.insert(0, "<tr><th scope='row'>{label(cells[0].band)}</th>{row}</tr>")  // highest first
@@ -19,7 +19,7 @@ pub fn draw(tally: Tally, filter: Filter, bands: Bands) -> Html {
     <table class="summary" aria-label="Summary by elevation and aspect">
     <tr><th scope="col">Elevation</th>{headings}</tr>
     {rows}</table>
-    <p>Unplaced, with no elevation or no aspect: {draw_counts(tally.unplaced)}</p>
+    <p>Unplaced, with no elevation or no aspect: {draw_counts(summary.unplaced)}</p>
     """
 }
 

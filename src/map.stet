@@ -11,7 +11,7 @@ import ./map_page
 import ./query { Query }
 import ./selection { Overview }
 import ./state { database, State }
-import ./tally { Bands }
+import ./summary { Bands }
 
 const pits_on_map = 200
 

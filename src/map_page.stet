@@ -7,7 +7,7 @@ import ./plot { Marker }
 import ./query { Field, Query }
 import ./selection { LastDug, Overview }
 import ./state { has_broken, Pit }
-import ./tally { Bands }
+import ./summary { Bands }
 import ./views { FindingView, PitView, shows_pit }
 
 // The colors say which signs a layer has. They aren't a rating of the danger.
@@ -77,8 +77,8 @@ fn input(query: Query, name: Str, label: Str, hint: Str) -> Html {
 }
 
 pub fn draw_overview(shown: Overview, filter: Filter, bands: Bands) -> Html {
-  summary: Html = if shown.tally is some(tally) { grid.draw(tally, filter, bands) } else { "" }
-  "{summary}{pits(shown.map, filter)}"
+  above: Html = if shown.summary is some(summary) { grid.draw(summary, filter, bands) } else { "" }
+  "{above}{pits(shown.map, filter)}"
 }
 
 fn pits(shown: LastDug, filter: Filter) -> Html {

@@ -15,7 +15,7 @@ import ./query { Query }
 import ./refusals { bad_field }
 import ./selection
 import ./state { are_twins, database, is_repeat, Photo, Pit, State }
-import ./tally { Bands, counts_the_matches, Tally }
+import ./summary { Bands, counts_the_matches, Summary }
 import ./upload { Upload }
 import ./views
 
@@ -165,26 +165,26 @@ fn read_cursor(from: Str) -> Text? {
   cursor.id_in(from) else fail bad_field("from", "must be empty, or a page's whole `next`")
 }
 
-fn summarize(_: SignedIn<Text>, request: Request) -> views.TallyView {
+fn summarize(_: SignedIn<Text>, request: Request) -> views.SummaryView {
   claim if succeeds {
     Query(request.target()).filter_and_bands() returns (filter, bands)
-      and last count_matches(_, filter, bands) returned tally
-      and views.shows_tally(result, tally)
+      and last count_matches(_, filter, bands) returned summary
+      and views.shows_summary(result, summary)
   }
 
   (filter, bands) = Query(request.target()).filter_and_bands()
   if filter.since is none { fail bad_field("since", "is needed") }
-  views.tally_view(count_matches(request, filter, bands))
+  views.summary_view(count_matches(request, filter, bands))
 }
 
-fn count_matches(request: Request, filter: Filter, bands: Bands) -> Tally {
+fn count_matches(request: Request, filter: Filter, bands: Bands) -> Summary {
   claim if succeeds {
     last saved_state.Database<State>.state returned state
       and counts_the_matches(result, state, filter, bands)
   }
 
   state = database.state()
-  request.compute(() => Tally(state, filter, bands))
+  request.compute(() => Summary(state, filter, bands))
 }
 
 fn show_pit(_: SignedIn<Text>, id: Str) -> views.Details {

@@ -8,7 +8,7 @@ import ./coordinates { Degrees, Latitude, Longitude }
 import ./filter { Area, Filter }
 import ./refusals { bad_field }
 import ./snow { GrainType }
-import ./tally { Bands, Boundary }
+import ./summary { Bands, Boundary }
 import ./terrain
 
 const default_bands: Bands = [2_000, 2_500]

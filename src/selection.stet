@@ -3,7 +3,7 @@ import server/members { Members }
 import ./cursor
 import ./filter { Filter, is_match }
 import ./state { State }
-import ./tally { Bands, counts_the_matches, Tally }
+import ./summary { Bands, counts_the_matches, Summary }
 import ./views { Listing, PitView, shows_pit }
 
 // The matches that arrived last come first. With `last_seen`, it has only those from before that
@@ -29,7 +29,7 @@ pub fn listing(
 }
 
 // All that the map's page shows. It has a summary if the filter has `since`.
-pub data Overview { map: LastDug, tally: Tally? }
+pub data Overview { map: LastDug, summary: Summary? }
 
 // What the map shows. `is_all` is false if some matches were left out.
 pub data LastDug { pits: List<PitView>, is_all: Bool }
@@ -45,7 +45,7 @@ pub fn overview(
 
   Overview {
     map: last_dug(state, people, filter, limit),
-    tally: filter.since.map(_ => Tally(state, filter, bands)),
+    summary: filter.since.map(_ => Summary(state, filter, bands)),
   }
 }
 
@@ -79,8 +79,8 @@ pub spec fn is_overview(
   limit: Int,
 ) -> Bool {
   shows_last_dug(shown.map.pits, state, filter, limit)
-    and if shown.tally is some(tally) {
-      filter.since is not none and counts_the_matches(tally, state, filter, bands)
+    and if shown.summary is some(summary) {
+      filter.since is not none and counts_the_matches(summary, state, filter, bands)
     } else {
       filter.since is none
     }

@@ -10,7 +10,7 @@ import ./profile_file { BadFile }
 import ./snow { Depth, GrainSize, Layer }
 import ./stability
 import ./state { has_broken, Pit }
-import ./tally { Counts, Tally }
+import ./summary { Counts, Summary }
 import ./terrain { Elevation }
 
 // ## Pits
@@ -151,19 +151,19 @@ fn layer_view(layer: Layer) -> LayerView {
 pub data CellView { from_m: Elevation?, to_m: Elevation?, aspect: Text, counts: Flat<Counts> }
 pub CellView is Json { writes_null = true }
 
-pub data TallyView is Json { cells: List<CellView>, unplaced: Counts }
+pub data SummaryView is Json { cells: List<CellView>, unplaced: Counts }
 
-pub fn tally_view(tally: Tally) -> TallyView {
-  claim shows_tally(result, tally)
+pub fn summary_view(summary: Summary) -> SummaryView {
+  claim shows_summary(result, summary)
 
-  cells = tally.cells.map(cell => CellView {
+  cells = summary.cells.map(cell => CellView {
     from_m: cell.band.from,
     to_m: cell.band.to,
     aspect: cell.aspect.code,
     counts: Flat(cell.counts),
   })
 
-  TallyView { cells, unplaced: tally.unplaced }
+  SummaryView { cells, unplaced: summary.unplaced }
 }
 
 // ## Uploads that are turned away
@@ -249,10 +249,10 @@ spec fn shows_layer(shown: LayerView, layer: Layer) -> Bool {
     and shown.grain_size_mm == layer.grain_size
 }
 
-pub spec fn shows_tally(shown: TallyView, tally: Tally) -> Bool {
-  shown.unplaced == tally.unplaced
-    and shown.cells.size == tally.cells.size
-    and every at, cell in tally.cells {
+pub spec fn shows_summary(shown: SummaryView, summary: Summary) -> Bool {
+  shown.unplaced == summary.unplaced
+    and shown.cells.size == summary.cells.size
+    and every at, cell in summary.cells {
       shown.cells[at].from_m == cell.band.from
         and shown.cells[at].to_m == cell.band.to
         and shown.cells[at].aspect == cell.aspect.code

@@ -1,5 +1,5 @@
 // How the proof gets from the signs that were read to the stored pits.
-part of tally
+part of summary
 
 spec fn has_signs(report: Report, signs: Signs) -> Bool {
   signs.elevation == report.visit.elevation

@@ -1,5 +1,5 @@
 // The summary: how many pits show each sign of weakness, by elevation band and aspect.
-part tally_proofs
+part summary_proofs
 
 import ./failure_layer
 import ./filter { Filter, is_match, is_stored_match }
@@ -50,7 +50,7 @@ pub fn Cell.narrow(self, filter: Filter) -> Filter {
 
 // `cells` has each band from the lowest, and within it each aspect. `unplaced` counts the pits that
 // lack an elevation or an aspect.
-pub data Tally { cells: List<Cell>, unplaced: Counts }
+pub data Summary { cells: List<Cell>, unplaced: Counts }
 
 // All that the summary needs of a pit, so that each is read only once.
 data Signs {
@@ -61,7 +61,7 @@ data Signs {
   propagated: Bool,
 }
 
-pub fn Tally.new(state: State, filter: Filter, bands: Bands) -> Tally {
+pub fn Summary.new(state: State, filter: Filter, bands: Bands) -> Summary {
   claim counts_the_matches(result, state, filter, bands)
 
   // The harm: a pit on a boundary falls between two cells, or is counted in both.
@@ -85,7 +85,7 @@ pub fn Tally.new(state: State, filter: Filter, bands: Bands) -> Tally {
   }
 
   proof counts_carry_over(pits, state, ids, none)
-  Tally { cells, unplaced }
+  Summary { cells, unplaced }
 }
 
 fn all_matches(state: State, filter: Filter) -> List<Text> {
@@ -155,11 +155,16 @@ fn counts(pits: [Signs]) -> Counts {
 // ## What a summary has to say, for claims
 
 // Its counts are those of a list that has each match once, and no other pit.
-pub spec fn counts_the_matches(tally: Tally, state: State, filter: Filter, bands: Bands) -> Bool {
-  are_laid_out(tally.cells, bands) and any ids: List<Text> {
+pub spec fn counts_the_matches(
+  summary: Summary,
+  state: State,
+  filter: Filter,
+  bands: Bands,
+) -> Bool {
+  are_laid_out(summary.cells, bands) and any ids: List<Text> {
     are_all_matches(ids, state, filter)
-      and (every cell in tally.cells { are_counts_of(cell.counts, state, ids, cell) })
-      and are_counts_of(tally.unplaced, state, ids, none)
+      and (every cell in summary.cells { are_counts_of(cell.counts, state, ids, cell) })
+      and are_counts_of(summary.unplaced, state, ids, none)
   }
 }
 
