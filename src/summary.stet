@@ -168,12 +168,15 @@ pub spec fn counts_the_matches(
   }
 }
 
+// The eight points of the compass, and flat.
+const aspects_per_band = 9
+
 // There's one for each band from the lowest, and within it each aspect.
 spec fn are_laid_out(cells: [Cell], bands: Bands) -> Bool {
-  cells.size == (bands.size + 1) * 9 and every at, cell in cells {
-    cell.band.from == bands.get(at / 9 - 1)
-      and cell.band.to == bands.get(at / 9)
-      and Int(cell.aspect) == at % 9
+  cells.size == (bands.size + 1) * aspects_per_band and every at, cell in cells {
+    cell.band.from == bands.get(at / aspects_per_band - 1)
+      and cell.band.to == bands.get(at / aspects_per_band)
+      and Int(cell.aspect) == at % aspects_per_band
   }
 }
 

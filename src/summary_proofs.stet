@@ -45,6 +45,6 @@ proof fn one_cell_each(elevation: Elevation, aspect: Aspect, cells: [Cell], band
   claim is_in_one_cell(elevation, aspect, cells)
 
   number = bands.find_where(boundary => elevation < boundary) else bands.size
-  at = number * 9 + Int(aspect)
+  at = number * aspects_per_band + Int(aspect)
   prove 0 <= at < cells.size  // This is its cell.
 }
