@@ -10,7 +10,8 @@ import ./state { has_broken, Pit }
 import ./summary { Bands }
 import ./views { FindingView, PitView, shows_pit }
 
-// The colors say which signs a layer has. They aren't a rating of the danger.
+// A pit's color says whether a test broke the snow, and if so, whether that counts for its failure
+// layer. If none did, it says whether the pit has one. It isn't a rating of the danger.
 table Category | color: Str | meaning: Str {
   fractured    | "#b3261e"  | "A test broke the likely layer"
   elsewhere    | "#7b1fd6"  | "A test broke another layer"
