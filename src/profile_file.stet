@@ -1,12 +1,11 @@
 // Reads the layers in a profile file, which is CSV with a header and a row for each layer.
 import csv
+import ./loose_csv
 import ./snow { Layer }
 
 pub const max_layers = 1_000
-const max_columns = 100
 
 const columns = ["top_cm", "bottom_cm", "hardness", "grain_type", "grain_size_mm"]
-const separators: List<csv.Separator> = [',', ';', '\t', '|']
 
 // `line` is none if the problem is with the file as a whole.
 pub data BadFile { line: Int?, problem: Text }
@@ -27,17 +26,17 @@ data Row { names: [Text], cells: [Text], line: Int } where names.size == cells.s
 
 // `csv.named_reader` would refuse a repeated column that we don't read, and a short blank row.
 fn read_rows(text: Str) -> List<Layer> {
-  separator = separator_of(text)
-  strict = quote_cells(text, separator)
+  separator = loose_csv.separator_of(text, columns)
+  strict = loose_csv.to_strict(text, separator)
   var rows = csv.reader(strict, separator), layers = List<Layer>()
-  names = read_header(edit rows)
+  names = loose_csv.read_header(edit rows)
   for column in columns {
     if names.count(name => name == column) > 1 {
       fail BadFile { line: rows.line, problem: "two columns are named {column}" }
     }
   }
 
-  while next_filled_row(edit rows) {
+  while loose_csv.next_filled_row(edit rows) {
     if rows.row.size != names.size {
       problem = "the header has {names.size} cells, but this row has {rows.row.size}"
       fail BadFile { line: rows.line, problem }
@@ -51,67 +50,6 @@ fn read_rows(text: Str) -> List<Layer> {
   }
 
   layers
-}
-
-// The header settles it, since notes may be full of other punctuation. If none fits, the file is
-// going to be refused, and a guess helps to say why.
-fn separator_of(text: Str) -> csv.Separator {
-  for separator in separators {
-    strict = quote_cells(text, separator)
-    var rows = csv.reader(strict, separator)
-    names = read_header(edit rows) catch csv.ParseError(_) { continue }
-    if columns.all(column => names.has(column)) { return separator }
-  }
-
-  csv.guess_separator(text)
-}
-
-// A quote is ordinary text in a cell that doesn't begin with one, as in `6" slab`. This puts quotes
-// around such cells, which the reader needs. `csv.repair` skips one whose quote follows a space.
-fn quote_cells(text: Str, separator: csv.Separator) -> Text {
-  if not text.has('"') { return text }
-
-  var rest = text.trim_prefix("\u{feff}")  // A byte-order mark isn't part of the first cell.
-  var strict = Text(text[..text.size - rest.size])
-  while not rest.is_empty() {
-    piece = rest[..max(cell_size(rest, separator), 1)]  // a cell, or the byte that ends one
-    if piece.has('"') and not piece.starts_with(`"`) {
-      strict.add(`"` + piece.replace(`"`, `""`) + `"`)
-    } else {
-      strict.add(piece)
-    }
-
-    rest = rest[piece.size..]
-  }
-
-  strict
-}
-
-// How many bytes the cell at the start of this text takes up.
-fn cell_size(text: Str, separator: csv.Separator) -> Size {
-  is_quoted = text.starts_with(`"`)
-  var is_open = false
-  for at, byte in text.bytes {
-    if is_quoted and byte == '"' { is_open = not is_open }
-    if not is_open and (byte == separator or byte is '\r' | '\n') { return at }
-  }
-
-  text.size
-}
-
-// Returns the columns' names in lower case. A blank file has none.
-fn read_header(edit rows: csv.Reader) -> List<Text> {
-  rows.max_cells = max_columns
-  if next_filled_row(edit rows) { rows.row.map(name => name.trim().lower_ascii()) } else { [] }
-}
-
-// Skips the blank rows that a spreadsheet may have. Returns false at the end of the file.
-fn next_filled_row(edit rows: csv.Reader) -> Bool {
-  while rows.next() {
-    if not rows.row.all(cell => cell.is_blank()) { return true }
-  }
-
-  false
 }
 
 fn read_layer(row: Row) -> Layer {
