@@ -105,8 +105,7 @@ fn Pit.twin_key(self) -> [u8; 32] { @key_with(@report.visit.without_terrain(), [
 
 // Hashes this visit and these photos, with the rest of what the member chose about the upload.
 fn Pit.key_with(self, take visit: Visit, photos: [Photo]) -> [u8; 32] {
-  var files: List<Text> = [@profile_file.sha256]
-  for photo in photos { files.push(photo.file.sha256) }
+  files = [@profile_file.sha256] + photos.map(it => it.file.sha256)
   parts = KeyParts { observer_id: @observer_id, visit, tests: @report.tests, files }
   sha256.sha256(bytes.encode(parts))
 }
