@@ -1,18 +1,21 @@
 # Snow Pit Stability Reader
 
-An HTTP service for an avalanche forecast office. Observers upload snow pits: a profile file, stability
-test results and photos. It finds the layer that's most likely to fail, stores the pit, and shows it on
-a live map, with a summary by elevation and aspect. The score ranks the layers of one pit. It doesn't rate a slope's danger.
+This is an HTTP service for an avalanche forecast office. An observer digs a snow pit, and uploads its
+profile of layers with the results of stability tests and any photos. The service finds the layer that's
+most likely to fail, stores the pit, and shows it to the forecasters on a live map, with a summary by
+elevation and aspect. Its score ranks the layers of one pit, and doesn't rate a slope's danger.
 
 ## Running it
+
+Build the server and start it, from this folder:
 
     stet build
     OFFICE_NAME=office OFFICE_PASSWORD='a long password' tmp/main
 
-The map is then at http://127.0.0.1:8080/. Those two settings make the office's account on the first
-start. `HOST` and `PORT` change the address, and `DATA` the folder for its data, which is data/.
+Those two settings make the office's account on the first start. `HOST` and `PORT` change the address,
+and `DATA` changes the folder for its data, which is data/.
 
-The office adds an observer, who logs in and sends a pit:
+In a second terminal, in the same folder, have the office add an observer, who logs in and sends a pit:
 
     curl -c /tmp/office 127.0.0.1:8080/login --json '{"name": "office", "password": "a long password"}'
     curl -b /tmp/office 127.0.0.1:8080/members --json '{"name": "ann", "password": "her own password"}'
@@ -25,42 +28,28 @@ The reply is the stored pit, which includes:
 
     "failure_layer":{"number":3,"top_cm":35.0,"bottom_cm":36.0,"hardness":"F","grain_type":"SH","grain_size_mm":4.00,"score":{"hardness":3,"grains":4,"tests":7,"total":14}}
 
-### If the office's password is stolen
-
-1. Restart with a new `OFFICE_NAME` and `OFFICE_PASSWORD`. The name has to be one that no account has, or
-   nothing is added.
-2. Log in as the new account, and disable the old one:
-
-       curl -c /tmp/office 127.0.0.1:8080/login --json '{"name": "office2", "password": "a new password"}'
-       curl -b /tmp/office -X POST 127.0.0.1:8080/members/office/disable
-
-3. List the accounts, which come oldest first, and disable any whom the thief added. Step 2 doesn't undo those.
-
-       curl -b /tmp/office 127.0.0.1:8080/members
-       curl -b /tmp/office -X POST 127.0.0.1:8080/members/NAME/disable
-
-4. Withdraw any made-up pits.
-
-The old account's sessions end, and it stays disabled through restarts, whatever `OFFICE_NAME` says. An
-office account may disable one that was made before it. Disabling itself or a later one gets 403.
+So the layer that's most likely to fail is the surface hoar that's buried 35 cm down. To see the pit on
+the map, open http://127.0.0.1:8080/ and log in with either account.
 
 ## The upload
 
-Besides `site`, `latitude`, `longitude`, `observed_at` and `depth_cm`, the form has these. It may be 50 MB in all.
+The form needs `site`, `latitude`, `longitude`, `observed_at` and `depth_cm`, as in the example, and a
+`profile`. It may be 50 MB in all.
 
-- **`profile`:** a CSV file like [examples/north-bowl.csv](examples/north-bowl.csv), of up to 1,000 layers
+- **`profile`** is a CSV file like [examples/north-bowl.csv](examples/north-bowl.csv), of up to 1,000 layers
   and 500 KB. It's UTF-8, with decimal points, and up to 100 columns separated by commas, semicolons, tabs
   or bars. Depths are measured down from the surface. The rows may be in any order, and blank rows and other
-  columns are ignored. CAAML isn't read. Hardness is F, 4F, 1F, P, K or I, with an optional + or -. The grain type is PP, MM,
+  columns are ignored. Hardness is F, 4F, 1F, P, K or I, with an optional + or -. The grain type is PP, MM,
   DF, RG, FC, DH, SH, MF or IF, and a subclass such as FCxr counts as its class. The size may be empty.
   A quote is ordinary text, as in `6" wind slab`, unless it begins its cell. Then it opens a quoted cell,
   which runs to the next quote that isn't doubled, even on a later row. So a ditto mark (`"`) can't be a
   note unless it's written `""""`. It may swallow the rows below it, and the error may then name a gap.
-- **`test`,** up to 100 times: a score and its fracture's depth in cm, as in `CT12@35`, `CTV@35`,
-  `ECTP14@35`, `ECTN20@35` or `RB3@35`. A test with no fracture is `CTN`, `ECTX` or `RB7`.
-- **`photo`,** up to 20 times: a JPEG, PNG or WebP file.
-- **`elevation_m`,** if it's known: a whole number from 0 to 9000.
-- **`aspect`,** if it's known: N, NE, E, SE, S, SW, W, NW or flat, in either case. Like the elevation, it's
+  Other formats, such as CAAML, aren't read.
+- **`test`** may be sent up to 100 times. Each is a score and its fracture's depth in cm, as in `CT12@35`,
+  `CTV@35`, `ECTP14@35`, `ECTN20@35` or `RB3@35`. A test with no fracture is `CTN`, `ECTX` or `RB7`.
+- **`photo`** may be sent up to 20 times. Each is a JPEG, PNG or WebP file.
+- **`elevation_m`** is a whole number from 0 to 9000, if it's known.
+- **`aspect`** is N, NE, E, SE, S, SW, W, NW or flat, in either case, if it's known. Like the elevation, it's
   null in replies if it was empty or left out, or if the pit was stored before these fields existed.
   Either can be filled in later.
 
@@ -161,7 +150,7 @@ links to the map of the pits that it counts, or else says "No pits".
 
 ## Routes
 
-All need a session's cookie, apart from logging in and `/healthz`.
+Each of these needs a session's cookie, apart from logging in. `/healthz` needs none either.
 
 | Route | What it does |
 |-|-|
@@ -186,110 +175,86 @@ Each member may store 20 GB, in 100,000 files. There's no quota on layers, which
 member's pits of 1,000 layers can take 3.6 GB, and once memory is full, everyone's uploads get 507 until
 pits are withdrawn.
 
+## Accounts
+
+Nobody signs up, since a made-up pit could mislead a forecast. The office adds each observer and forecaster,
+and can disable them.
+
+### If the office's password is stolen
+
+1. Restart with a new `OFFICE_NAME` and `OFFICE_PASSWORD`. The name has to be one that no account has, or
+   nothing is added.
+2. Log in as the new account, and disable the old one:
+
+       curl -c /tmp/office 127.0.0.1:8080/login --json '{"name": "office2", "password": "a new password"}'
+       curl -b /tmp/office -X POST 127.0.0.1:8080/members/office/disable
+
+3. List the accounts, which come oldest first, and disable any whom the thief added. Step 2 doesn't undo those.
+
+       curl -b /tmp/office 127.0.0.1:8080/members
+       curl -b /tmp/office -X POST 127.0.0.1:8080/members/NAME/disable
+
+4. Withdraw any made-up pits.
+
+The old account's sessions end, and it stays disabled through restarts, whatever `OFFICE_NAME` says. An
+office account may disable one that was made before it. Disabling itself or a later one gets 403.
+
 ## What's proved, and what's tested
 
-Proved of a profile, for any depth and layers:
+Some rules are proved, which means that they hold for every possible pit, and not just for those that were
+tried. It's proved that the chosen layer is one of the pit's own, shows a sign of weakness, and has the
+highest score, with a tie going to the shallower layer. It's proved that layers with a gap or an overlap are
+refused, that a stored pit's observations are never changed, and that the summary counts each matching pit
+once. Reading an upload, the number of points for each sign, drawing the page and keeping it live are only
+tested. The points are modeled on the usual field checklists, and haven't been tried against real avalanches.
 
-- It's accepted just when each depth of the pit is in exactly one layer, and no layer goes below the pit's
-  recorded depth. It then has just the layers that were sent.
-- A rejection's `faults` name every gap, every overlap and any snow below the recorded depth, and each is
-  really there at the depths that it names. Its `message`, and that the route sends that rejection with 422,
-  are only tested.
+In more detail, these are proved:
 
-Proved of the failure layer, for any profile and fractures:
-
-- It's one of the profile's own layers, and lies within the pit's recorded depth.
-- No layer scores more, and none that scores the same is shallower.
-- It has a hardness jump, a grain change or a fracture that counts for it, as they're defined above. A layer
-  is chosen whenever any has one.
-- A layer gets the points of the worst fracture that counts for it, the same for a near miss as for a touch.
-  A near miss never gives points to a layer with no hardness jump and no grain change.
-- If a test broke the snow, the top layer is never chosen unless a fracture counts for it.
-- Neither checking a profile nor choosing its layer can panic.
-
-Proved of sending, showing and withdrawing a pit:
-
-- The pit that an upload stores, or is found to repeat, has each of the form's tests and no others, and the
-  layers that were read from its file. What a test's code or a file's row is read as is only tested.
-- An upload leaves every earlier pit as it was. A withdrawal removes the pit that it names, and no other.
-- An upload that repeats a stored pit, with or without the values that were filled in, gets a pit that it
-  repeats. Any other is turned away just when it differs from one of its member's pits only in its photos,
-  elevation or aspect. Neither changes any pit. The replies' statuses, and the 409's `id`, are only tested.
-- A pit, alone or in a list, is shown with the layer that's chosen from all of its stored fractures, with
-  that layer's own depths and score. If a test broke the snow, it's never shown with no failure layer, or
-  with a top layer that no fracture counts for.
-- The color that's picked for a pit where a test broke the snow is never that of a pit where none did. Which
-  color each gets, and that its marker and its dot are drawn in it, are only tested.
-
-Proved of the list, the map and the summary, for any filter and bands:
-
-- Each pit in the list or on the map matches the filter.
-- The pits for the map are in order of `observed_at`, with the latest first. No match is left out while
-  there's room, or in favor of one that was dug before it.
-- The summary counts each match exactly once, in its own cell or as unplaced, and counts no other pit. Its
-  four counts are as they're defined above. The page has one just when the filter has `since`, and it's made
-  from the same pits as the page's map.
-- The filter for a cell's link matches just the pits that the cell counts.
-
-`GET /pits` and `GET /summary` are proved to use the filter and the bands that were read from their address.
-That the page, its live updates and its links use those of the page's address is only tested.
-
-Proved of filling in, for any pit and values:
-
-- It's accepted just when the pit is stored, the caller is its observer or the office, and neither value differs
-  from one that the pit has. The pit then has the values that it had, and those given that it lacked.
-- A refusal changes nothing, and no other pit is ever changed.
-
-That `PATCH` fills in just the pit in its address, with the values in its body, is only tested.
-
-Proved of every route, and checked again by the store at each change:
-
-- None edits a stored pit, except to fill in an elevation or an aspect that it lacks. So neither is ever
-  replaced or cleared.
-- None stores a pit under another member's name, or fills in or removes one for anyone but its observer or the
-  office.
-- None adds a pit that its member already has, even with other photos, another elevation or another aspect,
-  or once it has been filled in. Two files count as the same if their SHA-256 hashes are.
-- Each change to the pits raises a counter, which never falls. That an open map is told when it rises is only
-  tested.
-
-It's also proved that every route needs a session, apart from the two logins, `/healthz`, the map's script
-and styles, and `GET /`, which reads no stored data for a stranger's page. `GET /members` is proved to need an
-office account's.
+- **The layers.** They're accepted just when each depth of the pit is in exactly one, and none goes below
+  the pit's recorded depth. A rejection's `faults` name every gap, every overlap and any snow below that
+  depth, and each is really there.
+- **The failure layer.** It lies within the recorded depth, and one is chosen just when some layer has a
+  hardness jump, a grain change or a fracture that counts for it. A layer gets the points of the worst such
+  fracture, and a near miss gives none to a layer with no other sign. If a test broke the snow, the pit has a
+  failure layer, which isn't the top one unless a fracture counts for it, and the color that's picked for it
+  is never that of a pit where none did. Neither checking the layers nor choosing one can panic.
+- **Uploads.** A pit has just the tests and the layers that were read from its form, and is shown with the
+  layer that's chosen from all of its fractures. A repeat gets a pit that it repeats. No route adds a pit
+  that its member already has, even with other photos, another elevation or another aspect. Two files count
+  as the same if their SHA-256 hashes are.
+- **Stored pits.** An upload leaves the earlier pits as they were, and a withdrawal removes just the pit that
+  it names. No route edits a pit, except to fill in a value that it lacks. Filling in is accepted just when
+  the pit is stored, the caller is its observer or the office, and neither value differs from one that it
+  has. The pit then has the values that were given, no other pit changes, and a refusal changes nothing.
+- **Filters and the summary.** Each pit in the list or on the map matches the filter. The map's pits are in
+  order, and no match is left out while there's room, or in favor of one that was dug before it. The summary
+  counts each match once, in its own cell or as unplaced, and counts no other pit. The filter for a cell's
+  link matches just the pits that the cell counts.
+- **Access.** Every route needs a session, apart from the two logins, `/healthz`, the map's script and
+  styles, and `GET /`, which reads no stored data for a stranger's page. `GET /members` needs the office's.
+  No route stores a pit under another member's name, or changes or removes one for anyone but its observer
+  or the office.
 
 The proofs assume that Stet's store does its own job, such as keeping its indexes complete and in order. They
-stop before a reply is written as JSON or drawn on the page.
+stop before a reply is written as JSON or drawn on the page. All the rest is only tested:
 
-Only tested:
+- **The points.** The proofs take the points, the top layer's limit, and the scales of hardness and grain
+  type as the code has them. Tests compare the choice with a plain model, on generated pits.
+- **Requests and replies.** Tests cover reading a form, a profile's rows, a test's code, a `PATCH`, a filter
+  and a cursor, and that a valid form is accepted. They also cover each reply's status, message and JSON.
+- **The list and the page.** Tests compare them with a plain list, to check that the list misses no match,
+  that the map shows up to 200 pits once each, and that the page and its links use the filter in their
+  address. They read back the page's form, grid, caption and markers.
+- **Live updates.** It's proved that each change to the pits raises a counter, but only tested that an open
+  map hears of it. The map's script is run against a stand-in for a browser, on networks that delay and lose
+  requests. The page hasn't been tried in a real browser.
+- **Keeping the data.** Tests check that a pit and its files survive crashes, disk faults and requests that
+  overlap, and that the data of earlier builds opens.
+- **Accounts.** Tests cover who may add or disable whom, the list of members, logging in, what ends a
+  session, and that neither a stranger nor a disabled member can tell that a pit was sent.
+- **Speed.** On the built server with 40,000 pits of ten layers, the slowest filters answer within 2 seconds.
+  Old pits don't slow the unfiltered page, or a page or a summary with `since`. The search for a pit that's
+  sent again reads no unrelated pit.
 
-- The number of points for each sign, the top layer's 1 point for each, and the scales of hardness and
-  grain type. The proofs take those as the code has them. The points and the choice are compared with a
-  plain model, on generated pits with every kind of layer and test.
-- Reading the site, place, time, elevation, aspect, depth and photos from the form, and that a valid form is
-  accepted.
-- Reading a `PATCH`'s body, its reply, and which status and field a refusal has. Filling in and repeats are
-  compared with a plain list, and tried with requests that overlap, crashes and disk faults.
-- Reading a filter and the bands from an address, refusing bad ones, and writing a link's address.
-- That a damaged cursor is refused, and that a real one outlasts its pit and a restart.
-- That the list leaves out no match, and that its pages are full. Under drawn filters, the list, the map, the
-  summary, its grid and each cell's link are compared with a plain list.
-- That a pit from before elevations and aspects opens with neither, and that older pits can be filled in, even
-  one that was stored twice, on journals that the earlier builds wrote.
-- That a pit's files come back as they were sent, and which pits are on each page of the list. The server
-  is compared with a plain list, through uploads, repeats, withdrawals and power failures.
-- That the search for a pit that's sent again reads no other stored pit, so that uploads don't slow down as
-  pits pile up.
-- That a pit and its files survive crashes and disk faults, and requests that overlap.
-- Who may add or disable members, which office account may disable which, and what the list of members has,
-  through restarts. That logging out, a new password or being disabled ends a session, and that neither a
-  stranger nor a disabled member can tell from a reply that a pit was sent.
-- What the page's login form says to a wrong name or password, and to a disabled member.
-- That the map has room for 200 pits and shows each once, and the order of those dug at the same moment.
-  It's compared with a plain sorted list, as pits come and go.
-- Writing the JSON and the page, with its form, its grid, its caption, and each marker's place, color and order.
-- Live updates. The map's script is tested against a stand-in for a browser, on networks that delay and lose
-  requests and streams. The page hasn't been tried in a real browser.
-- Speed, on the built server with 40,000 pits of ten layers. The filters that read every pit answer within 2
-  seconds, and took under 0.1. Old pits don't slow the unfiltered page, or a page or a summary with `since`.
-
-The points haven't been tried against real avalanches. NOTES.md has the rules that must always hold.
+`stet prove --thorough` checks the proofs, and `stet test --thorough --scripts` runs the tests. Those of the
+whole server are in src/scenes/, with a file for each subject. NOTES.md has the rules that must always hold.
